@@ -1,0 +1,19 @@
+# Notes
+
+## Open questions
+SPEC.md is a short brief. These are the choices that its owner is most likely to want changed.
+
+- **What do collectors compete on?** On the ten rarest different patterns that each has bred, species by species. Rare means rare in the wild, so a score never depends on what others do. Caught and borrowed moths don't count.
+- **How is a moth borrowed?** Its owner puts it on a lending board, and anyone may pair it while it's there. There are no loans to one named player. The eggs belong to whoever arranged the pairing.
+- **What has a borrower seen?** Only the moth's sex and wings. They don't see its parents or its owner's notebook, and its owner doesn't see their hatchlings.
+- **May the keeper change a species?** No, since that could make old notebook entries false. The keeper adds a new species instead.
+- **Does the notebook give odds?** No. Twelve dark hatchlings make a hidden pale allele unlikely, but prove nothing, so the notebook still says "might".
+
+## Rules that must always hold
+1. Every hatchling gets exactly one copy of each gene from each parent.
+2. My notebook never rules out a moth's true genes.
+3. My notebook never uses a fact that I haven't seen.
+4. Asking again never changes what is inside an egg.
+5. Nobody can look inside an egg, and it doesn't hatch before its time.
+6. Nobody breeds from my moth unless I'm lending it.
+7. Only the keeper defines a species, and its genes never change afterward.
