@@ -1,0 +1,26 @@
+// The routes for species.
+import error
+import server/http { Created, Request, Response, Staff }
+import server/verbs { Verbs }
+import ./species { Species }
+import ./state { database }
+
+pub fn add_routes(edit router: http.Router<Text>) {
+  // allow(mass-assignment): the keeper writes every field of a species
+  router.with(http.Options { max_body: 1 << 20 }, group => group.write("POST /species", define))
+}
+
+fn define(keeper: Staff<Text>, request: Request, new: Species) -> Response {
+  new.validate() catch flawed {
+    fail error.with_field(error.bad_request(flawed.flaw.advice), flawed.field)
+  }
+
+  database.write(request, keeper, (state, _) => {
+    if state.species.has(new.name) {
+      fail error.conflict("That species is already defined.", code: "already_defined")
+    }
+
+    state.species.insert(new.name, new)
+    Created(new).respond()
+  })
+}

@@ -1,0 +1,39 @@
+// These tests run the real server on a simulated network, disk and clock.
+import server/scenarios { TestClient, anonymous, as_user, kill, start }
+import ./samples { emperor_json }
+
+with scenarios
+
+fn with_server(scene: fn()) {
+  scenarios.run(main, settings: ["KEEPER_NAME=keeper", "KEEPER_PASSWORD=keeper password"], scene)
+}
+
+fn sign_up(name: Str) -> TestClient {
+  as_user(name).with_login(anonymous().post("/join", "name={name}&password={name}+password", :form))
+}
+
+fn log_in(name: Str) -> TestClient {
+  as_user(name)
+    .with_login(anonymous().post("/login", "name={name}&password={name}+password", :form))
+}
+
+test "only the keeper defines a species, and only once" {
+  with_server(() => {
+    keeper = log_in("keeper")
+    expect anonymous().post("/species", emperor_json()).status() == 401
+    expect sign_up("ann").post("/species", emperor_json()).status() == 403
+    expect keeper.post("/species", emperor_json()).status() == 201
+
+    kill()
+    start([])
+    expect keeper.post("/species", emperor_json()).text_at("error") == "already_defined"
+  })
+}
+
+test "a flawed species is refused, with the field to mend" {
+  with_server(() => {
+    refused = log_in("keeper").post("/species", emperor_json().replace(`["iris"]`, `["veil"]`))
+    expect refused.status() == 400 and refused.text_at("field") == "genes[3].alleles[1].masks"
+    expect refused.text_at("message").contains("listed after")
+  })
+}
