@@ -1,0 +1,247 @@
+// Works out which pairs each moth might have at one gene, from what the moths show and who their
+// parents are. It starts with every pair that fits a moth's looks, and strikes out those that its
+// families can't explain (genotype elimination, after Lange and Goradia).
+//
+// Each claim is about `truth`, which stands for any genes that the moths could really have. If it
+// fits what's been seen, it's never struck out.
+import ./genetics { Pair, Rank }
+import ./meiosis { inherits }
+import ./pair_sets { PairSet }
+import ./pedigree { Family, Pedigree }
+import ./species { max_alleles }
+
+pub type AlleleCount = Int where 0 <= it <= max_alleles
+
+// Whether a moth with this pair could look like that. `shown` is none if the gene is masked.
+pub spec fn could_show(pair: Pair, shown: Rank?, allele_count: Int) -> Bool {
+  pair.maternal < allele_count
+    and pair.paternal < allele_count
+    and if shown is some(allele) { allele == min(pair.maternal, pair.paternal) } else { true }
+}
+
+pub spec fn explains(truth: [Pair], family: Family) -> Bool {
+  family.parents.mother < truth.size
+    and family.parents.father < truth.size
+    and every child in family.children {
+      child < truth.size
+        and inherits(truth[child], truth[family.parents.mother], truth[family.parents.father])
+    }
+}
+
+pub spec fn explains_all(truth: [Pair], tree: Pedigree) -> Bool {
+  every family in tree.families { explains(truth, family) }
+}
+
+pub spec fn allows(possible: [PairSet], truth: [Pair]) -> Bool {
+  possible.size == truth.size and every moth, pair in truth { possible[moth].has(pair) }
+}
+
+pub spec fn fits(truth: [Pair], shown: [Rank?], allele_count: Int) -> Bool {
+  truth.size == shown.size
+    and every moth, pair in truth { could_show(pair, shown[moth], allele_count) }
+}
+
+// Returns each moth's possible pairs, or none if no genes could explain what's been seen.
+pub fn possible_pairs(shown: [Rank?], allele_count: AlleleCount, tree: Pedigree) -> List<PairSet>? {
+  claim every truth: List<Pair> {
+    if fits(truth, shown, allele_count) and explains_all(truth, tree) {
+      result is some(found) and allows(found, truth)
+    }
+  }
+
+  var possible = shown.map(allele => pairs_that_show(allele, allele_count))
+  if settle(edit possible, tree, List.filled_by(tree.families.size, at => at)) {
+    possible
+  } else {
+    none
+  }
+}
+
+fn pairs_that_show(shown: Rank?, allele_count: AlleleCount) -> PairSet {
+  claim every pair: Pair {
+    if could_show(pair, shown, allele_count) { result.has(pair) }
+  }
+
+  var pairs = PairSet.empty()
+  for dominant in 0..allele_count {
+    invariant every pair: Pair {
+      if could_show(pair, shown, allele_count) and pair.dominant() < dominant { pairs.has(pair) }
+    }
+
+    if shown is some(allele) and allele != dominant { continue }
+
+    for other in dominant..allele_count {
+      invariant every pair: Pair {
+        if could_show(pair, shown, allele_count) and comes_before(pair, dominant, other) {
+          pairs.has(pair)
+        }
+      }
+
+      pairs = pairs.union(PairSet.of(dominant, other))
+    }
+  }
+
+  pairs
+}
+
+// Goes through the `unsettled` families, and then those of each moth that loses a pair, until
+// nothing more can be struck out. Returns false if it comes to a family that's impossible.
+fn settle(edit possible: List<PairSet>, tree: Pedigree, unsettled: [Size]) -> Bool {
+  claim every truth: List<Pair> {
+    if allows(old possible, truth) and explains_all(truth, tree) {
+      result and allows(possible, truth)
+    }
+  }
+
+  var agenda = Agenda(tree)
+  agenda.add(unsettled)
+  while agenda.take_next() is some(next) {
+    invariant every truth: List<Pair> {
+      if allows(old possible, truth) and explains_all(truth, tree) { allows(possible, truth) }
+    }
+
+    family = tree.families[next]
+    kept = narrow(possible, family)
+    if kept.mother.is_empty() { return false }
+
+    restrict(edit possible, family.parents.mother, kept.mother, tree, edit agenda)
+    restrict(edit possible, family.parents.father, kept.father, tree, edit agenda)
+    for child in family.children {
+      invariant every truth: List<Pair> {
+        if allows(old possible, truth) and explains_all(truth, tree) { allows(possible, truth) }
+      }
+
+      restrict(edit possible, child, kept.child, tree, edit agenda)
+    }
+  }
+
+  true
+}
+
+// Strikes out the moth's pairs that aren't in `kept`.
+fn restrict(
+  edit possible: List<PairSet>,
+  moth: Size,
+  kept: PairSet,
+  tree: Pedigree,
+  edit agenda: Agenda,
+) {
+  claim every truth: List<Pair> {
+    if allows(old possible, truth) and moth < truth.size and kept.has(truth[moth]) {
+      allows(possible, truth)
+    }
+  }
+
+  left = possible[moth].intersection(kept)
+  if left != possible[moth] {
+    possible[moth] = left
+    agenda.add(tree.families_with(moth))
+  }
+}
+
+// The pairs that a family leaves open for each parent, and for any one of their children.
+data Kept { mother: PairSet, father: PairSet, child: PairSet }
+
+spec fn Kept.covers(self, mother: Pair, father: Pair) -> Bool {
+  @mother.has(mother) and @father.has(father) and every child: Pair {
+    if inherits(child, mother, father) { @child.has(child) }
+  }
+}
+
+// Keeps the couples of pairs that could have had every one of the children.
+fn narrow(possible: [PairSet], family: Family) -> Kept {
+  claim every truth: List<Pair> {
+    if allows(possible, truth) and explains(truth, family) {
+      result.covers(truth[family.parents.mother], truth[family.parents.father])
+    }
+  }
+
+  var kept = Kept { mother: PairSet.empty(), father: PairSet.empty(), child: PairSet.empty() }
+  for one in 0..max_alleles {
+    invariant every truth: List<Pair> {
+      if allows(possible, truth)
+          and explains(truth, family)
+          and comes_before(truth[family.parents.mother], one, one) {
+        kept.covers(truth[family.parents.mother], truth[family.parents.father])
+      }
+    }
+
+    for other in one..max_alleles {
+      invariant every truth: List<Pair> {
+        if allows(possible, truth)
+            and explains(truth, family)
+            and comes_before(truth[family.parents.mother], one, other) {
+          kept.covers(truth[family.parents.mother], truth[family.parents.father])
+        }
+      }
+
+      mothers = PairSet.of(one, other)
+      if possible[family.parents.mother].intersection(mothers).is_empty() { continue }
+      fathers = fathers_for(one, other, possible, family)
+      if fathers.is_empty() { continue }
+
+      kept = Kept {
+        mother: kept.mother.union(mothers),
+        father: kept.father.union(fathers),
+        child: kept.child.union(fathers.alleles().paired_with(one, other)),
+      }
+    }
+  }
+
+  kept
+}
+
+// Whether the loops over two alleles have already been through this pair.
+spec fn comes_before(pair: Pair, one: Int, other: Int) -> Bool {
+  pair.dominant() < one or (pair.dominant() == one and max(pair.maternal, pair.paternal) < other)
+}
+
+// The father's pairs that explain all of the children, if the mother has these two alleles.
+fn fathers_for(one: Rank, other: Rank, possible: [PairSet], family: Family) -> PairSet {
+  claim every truth: List<Pair> {
+    if allows(possible, truth)
+        and explains(truth, family)
+        and is_pair_of(truth[family.parents.mother], one, other) {
+      result.has(truth[family.parents.father])
+    }
+  }
+
+  var fathers = possible[family.parents.father]
+  for child in family.children {
+    invariant every truth: List<Pair> {
+      if allows(possible, truth)
+          and explains(truth, family)
+          and is_pair_of(truth[family.parents.mother], one, other) {
+        fathers.has(truth[family.parents.father])
+      }
+    }
+
+    fathers = fathers.intersection(possible[child].partners_of(one, other).carriers())
+  }
+
+  fathers
+}
+
+spec fn is_pair_of(pair: Pair, one: Int, other: Int) -> Bool {
+  (pair.maternal == one and pair.paternal == other)
+    or (pair.maternal == other and pair.paternal == one)
+}
+
+// The families that are waiting to be looked at, each of them once.
+type Agenda { queue: Deque<Size>, is_waiting: List<Bool> }
+
+fn Agenda.new(tree: Pedigree) -> Agenda {
+  Agenda { queue: Deque<Size>(), is_waiting: List.filled(tree.families.size, false) }
+}
+
+fn Agenda.add(edit self, families: [Size]) {
+  for family in families {
+    if not replace(edit @is_waiting[family], true) { @queue.push_back(family) }
+  }
+}
+
+fn Agenda.take_next(edit self) -> Size? {
+  family = try @queue.pop_front()
+  @is_waiting[family] = false
+  family
+}

@@ -1,0 +1,120 @@
+// The deductions are proved to be true. These tests are about whether they go far enough.
+import random
+import ./pedigree { Parents }
+
+// Two alleles, the dominant one first.
+type Genotype = (Rank, Rank)
+
+// What's been seen of one gene. Parents are listed before their children.
+data Seen { allele_count: AlleleCount, shown: List<Rank?> = [], parentage: List<Parents?> = [] }
+
+fn Seen.add(edit self, shown: Rank?, parents: (Size, Size)? = none) {
+  @shown.push(shown)
+  @parentage.push(parents.map(((mother, father)) => Parents { mother, father }))
+}
+
+fn Seen.genotypes(self) -> List<Genotype> {
+  var all = List<Genotype>()
+  for one in 0..@allele_count {
+    for other in one..@allele_count { all.push((one, other)) }
+  }
+
+  all
+}
+
+fn Seen.deduced(self) -> List<List<Genotype>> {
+  possible = possible_pairs(@shown, @allele_count, Pedigree(@parentage)) else panic("impossible")
+  possible.map(pairs => {
+    @genotypes().filter(((one, other)) => {
+      pairs.has(Pair { maternal: one, paternal: other })
+        or pairs.has(Pair { maternal: other, paternal: one })
+    })
+  })
+}
+
+// The model: tries every way to give the moths genes, and lists what each has in one that works.
+fn Seen.by_trying_everything(self) -> List<List<Genotype>> {
+  var found = List.filled(@shown.size, List<Genotype>()), chosen = List<Genotype>()
+  @try_the_rest(edit chosen, edit found)
+  found.map(genotypes => genotypes.sorted())
+}
+
+fn Seen.try_the_rest(self, edit chosen: List<Genotype>, edit found: List<List<Genotype>>) {
+  moth = chosen.size
+  if moth == @shown.size {
+    for at, genotype in chosen { _ = found[at].push_unique(genotype) }
+    return
+  }
+
+  for genotype in @genotypes() {
+    if @shown[moth] is some(allele) and allele != genotype.0 { continue }
+    if @parentage[moth] is some(parents)
+        and not punnett_square(chosen[parents.mother], chosen[parents.father]).has(genotype) {
+      continue
+    }
+
+    chosen.push(genotype)
+    @try_the_rest(edit chosen, edit found)
+    _ = chosen.pop()
+  }
+}
+
+fn punnett_square(mother: Genotype, father: Genotype) -> List<Genotype> {
+  [(mother.0, father.0), (mother.0, father.1), (mother.1, father.0), (mother.1, father.1)].map(
+    ((one, other)) => (min(one, other), max(one, other))
+  )
+}
+
+// Breeds a few small clutches. Each has one parent from the moths so far, and one that's newly
+// caught.
+fn random_breeding(seed: u64) -> Seen {
+  var rng = random.new(seed)
+  var seen = Seen { allele_count: 2 + rng.below(3) }, truth = List<Genotype>()
+  truth.push(rng.choice(seen.genotypes()) else panic("there are some"))
+  seen.add(truth[0].0)
+  while truth.size < 7 {
+    (mother, father) = (rng.below(truth.size), truth.size)
+    truth.push(rng.choice(seen.genotypes()) else panic("there are some"))
+    seen.add(if rng.chance(0.25) { none } else { truth[father].0 })
+
+    for _ in 0..rng.between(1, 3) {
+      child = punnett_square(truth[mother], truth[father])[rng.below(4)]
+      truth.push(child)
+      seen.add(if rng.chance(0.25) { none } else { child.0 }, (mother, father))
+    }
+  }
+
+  seen
+}
+
+fn one_clutch(allele_count: AlleleCount, mother: Rank?, father: Rank?, children: [Rank?]) -> Seen {
+  var seen = Seen { allele_count }
+  seen.add(mother)
+  seen.add(father)
+  for child in children { seen.add(child, (0, 1)) }
+  seen
+}
+
+test "a recessive child proves that both parents are carriers" {
+  expect one_clutch(2, 0, 0, [0, 1]).deduced() == [[(0, 1)], [(0, 1)], [(0, 0), (0, 1)], [(1, 1)]]
+}
+
+test "any number of dominant children doesn't prove that a parent is pure" {
+  expect one_clutch(2, 0, 1, List.filled(500, some(0))).deduced()[..3]
+    == [[(0, 0), (0, 1)], [(1, 1)], [(0, 1)]]
+}
+
+test "a masked parent's genes can be read from its children" {
+  expect one_clutch(6, none, 5, [2, 4]).deduced()[0] == [(2, 4)]
+}
+
+test "sightings that no genes could explain have no answer" {
+  seen = one_clutch(2, 1, 1, [0])
+  expect possible_pairs(seen.shown, 2, Pedigree(seen.parentage)) is none
+}
+
+test "without inbreeding, it strikes out all that trying everything does" (seed: u64) {
+  set_time_limit(120s)
+  seen = random_breeding(seed)
+  expect seen.deduced() == seen.by_trying_everything()
+}
