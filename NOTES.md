@@ -8,6 +8,7 @@ SPEC.md is a short brief. These are the choices that its owner is most likely to
 - **What has a borrower seen?** Only the moth's sex and wings. They don't see its parents or its owner's notebook, and its owner doesn't see their hatchlings.
 - **May the keeper change a species?** No, since that could make old notebook entries false. The keeper adds a new species instead.
 - **Does the notebook give odds?** No. Twelve dark hatchlings make a hidden pale allele unlikely, but prove nothing, so the notebook still says "might".
+- **Must the notebook find every proof?** Settling every question about an inbred family can take exponential time. The notebook supposes each pair for a moth in turn, and follows that through every family. What only a longer argument would settle stays "might". That left something open in about 2 of 100 small, heavily inbred test families, and in none without inbreeding.
 
 ## Rules that must always hold
 1. Every hatchling gets exactly one copy of each gene from each parent.

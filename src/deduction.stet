@@ -57,6 +57,48 @@ pub fn possible_pairs(shown: [Rank?], allele_count: AlleleCount, tree: Pedigree)
   }
 }
 
+// Returns those of a moth's possible pairs that lead to no contradiction when each is supposed in
+// turn. Inbreeding needs this: two families can each be explained, and still not both at once.
+pub fn by_supposing(possible: [PairSet], tree: Pedigree, moth: Size) -> PairSet {
+  claim every truth: List<Pair> {
+    if allows(possible, truth) and explains_all(truth, tree) and moth < truth.size {
+      result.has(truth[moth])
+    }
+  }
+
+  var kept = PairSet.empty()
+  for one in 0..max_alleles {
+    invariant every truth: List<Pair> {
+      if allows(possible, truth)
+          and explains_all(truth, tree)
+          and moth < truth.size
+          and comes_before(truth[moth], one, one) {
+        kept.has(truth[moth])
+      }
+    }
+
+    for other in one..max_alleles {
+      invariant every truth: List<Pair> {
+        if allows(possible, truth)
+            and explains_all(truth, tree)
+            and moth < truth.size
+            and comes_before(truth[moth], one, other) {
+          kept.has(truth[moth])
+        }
+      }
+
+      supposed = possible[moth].intersection(PairSet.of(one, other))
+      if supposed.is_empty() { continue }
+
+      var outcome = copy possible
+      outcome[moth] = supposed
+      if settle(edit outcome, tree, tree.families_with(moth)) { kept = kept.union(supposed) }
+    }
+  }
+
+  kept
+}
+
 fn pairs_that_show(shown: Rank?, allele_count: AlleleCount) -> PairSet {
   claim every pair: Pair {
     if could_show(pair, shown, allele_count) { result.has(pair) }

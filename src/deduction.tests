@@ -23,8 +23,10 @@ fn Seen.genotypes(self) -> List<Genotype> {
 }
 
 fn Seen.deduced(self) -> List<List<Genotype>> {
-  possible = possible_pairs(@shown, @allele_count, Pedigree(@parentage)) else panic("impossible")
-  possible.map(pairs => {
+  tree = Pedigree(@parentage)
+  possible = possible_pairs(@shown, @allele_count, tree) else panic("impossible")
+  List.filled_by(possible.size, moth => {
+    pairs = by_supposing(possible, tree, moth)
     @genotypes().filter(((one, other)) => {
       pairs.has(Pair { maternal: one, paternal: other })
         or pairs.has(Pair { maternal: other, paternal: one })
@@ -87,6 +89,27 @@ fn random_breeding(seed: u64) -> Seen {
   seen
 }
 
+// Catches three moths, and then pairs any two, however closely they're related.
+fn random_inbreeding(seed: u64) -> Seen {
+  var rng = random.new(seed)
+  var seen = Seen { allele_count: 2 + rng.below(3) }, truth = List<Genotype>()
+  for moth in 0..3 {
+    truth.push(rng.choice(seen.genotypes()) else panic("there are some"))
+    seen.add(if rng.chance(0.25) { none } else { truth[moth].0 })
+  }
+
+  while truth.size < 10 {
+    couple = rng.sample(List.filled_by(truth.size, moth => moth), 2)
+    for _ in 0..rng.between(1, 2) {
+      child = punnett_square(truth[couple[0]], truth[couple[1]])[rng.below(4)]
+      truth.push(child)
+      seen.add(if rng.chance(0.25) { none } else { child.0 }, (couple[0], couple[1]))
+    }
+  }
+
+  seen
+}
+
 fn one_clutch(allele_count: AlleleCount, mother: Rank?, father: Rank?, children: [Rank?]) -> Seen {
   var seen = Seen { allele_count }
   seen.add(mother)
@@ -117,4 +140,37 @@ test "without inbreeding, it strikes out all that trying everything does" (seed:
   set_time_limit(120s)
   seen = random_breeding(seed)
   expect seen.deduced() == seen.by_trying_everything()
+}
+
+test "an allele that came down one of two lines is traced to where they meet" {
+  var seen = Seen { allele_count: 3 }
+  (mother, father, tester, daughter, son, grandchild) = (0, 1, 2, 4, 5, 6)
+  for shown in [0, 0, 2] { seen.add(shown) }
+  seen.add(1, (tester, father))  // So the father has alleles 0 and 1.
+  for _ in [daughter, son] { seen.add(0, (mother, father)) }
+  seen.add(0, (daughter, son))
+
+  // So the grandchild has allele 2, from one parent or the other.
+  seen.add(2, (tester, grandchild))
+
+  deduced = seen.deduced()
+  expect deduced[mother] == [(0, 2)]
+  expect deduced == seen.by_trying_everything()
+}
+
+test "with inbreeding, it keeps all that could be true" (seed: u64) {
+  set_time_limit(120s)
+  seen = random_inbreeding(seed)
+  deduced = seen.deduced()
+  for moth, genotypes in seen.by_trying_everything() {
+    expect genotypes.all(genotype => deduced[moth].has(genotype))
+  }
+}
+
+test "a later sighting never brings back what was struck out" (seed: u64, count: Size) {
+  later = random_inbreeding(seed)
+  kept = count % later.shown.size
+  earlier = Seen { ..later, shown: later.shown[..kept], parentage: later.parentage[..kept] }
+  (before, after) = (earlier.deduced(), later.deduced())
+  for moth, genotypes in before { expect after[moth].all(genotype => genotypes.has(genotype)) }
 }
