@@ -62,6 +62,9 @@ pub fn describe_pattern(of: Species, looks: Looks) -> Text {
 // Each copy of each gene is drawn by itself, by its share in the wild.
 pub fn wild_genome(of: Species, sex: Sex) -> Genome {
   claim result.sex == sex and result.pairs.size == of.genes.size
+  claim every at, pair in result.pairs {
+    max(pair.maternal, pair.paternal) < of.genes[at].alleles.size
+  }
 
   var pairs = List<Pair>()
   for gene in of.genes {

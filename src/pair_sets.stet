@@ -14,6 +14,12 @@ pub fn PairSet.has(self, pair: Pair) -> Bool {
   ((@bits >> (8 * pair.maternal + pair.paternal)) & 1) == 1
 }
 
+pub fn AlleleSet.of(allele: Rank) -> AlleleSet {
+  claim every other: Rank { result.has(other) == (other == allele) }
+
+  AlleleSet { bits: u8(1) << allele }
+}
+
 pub fn PairSet.empty() -> PairSet {
   claim every pair: Pair { not result.has(pair) }
 
@@ -38,6 +44,12 @@ pub fn PairSet.intersection(self, other: PairSet) -> PairSet {
   claim every pair: Pair { result.has(pair) == (@has(pair) and other.has(pair)) }
 
   PairSet { bits: @bits & other.bits }
+}
+
+pub fn PairSet.difference(self, other: PairSet) -> PairSet {
+  claim every pair: Pair { result.has(pair) == (@has(pair) and not other.has(pair)) }
+
+  PairSet { bits: @bits & ~other.bits }
 }
 
 // The pairs of these two alleles, whichever came from the mother.
