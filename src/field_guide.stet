@@ -1,14 +1,27 @@
 // The routes for species.
 import error
-import server/http { Created, Request, Response, Staff }
+import server/http { Anyone, Created, Request, Response, Staff }
 import server/verbs { Verbs }
+import ./paging { Listing, PageQuery }
 import ./species { Species }
 import ./state { database }
 
 pub fn add_routes(edit router: http.Router<Text>) {
+  router.read("GET /species", list)
+  router.read("GET /species/:species", show)
+
   // allow(mass-assignment): the keeper writes every field of a species
   router.with(http.Options { max_body: 1 << 20 }, group => group.write("POST /species", define))
 }
+
+fn list(_: Anyone, request: Request, query: PageQuery) -> Listing<Text> {
+  database.read(request, state => {
+    page = state.species.all().page(query.from, query.limit, (name, _) => some(copy name))
+    Listing { items: page.items, next: page.next }
+  })
+}
+
+fn show(_: Anyone, species: Str) -> Species { database.state().species_named(species) }
 
 fn define(keeper: Staff<Text>, request: Request, new: Species) -> Response {
   new.validate() catch flawed {

@@ -37,3 +37,19 @@ test "a flawed species is refused, with the field to mend" {
     expect refused.text_at("message").contains("listed after")
   })
 }
+
+test "anyone can read the species, a page at a time" {
+  with_server(() => {
+    keeper = log_in("keeper")
+    for name in ["emperor", "luna"] {
+      expect keeper.post("/species", emperor_json().replace("emperor", name)).status() == 201
+    }
+
+    first = anonymous().get("/species?limit=1")
+    expect first.json_at("items") == `["emperor"]`
+    expect anonymous().get("/species?from={first.text_at("next")}").body
+      == `{"items":["luna"],"next":null}`
+    expect anonymous().get("/species/luna").text_at("genes.1.alleles.0.masks.1") == "eyespots"
+    expect anonymous().get("/species/atlas").status() == 404
+  })
+}

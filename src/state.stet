@@ -1,4 +1,5 @@
 // The stored data, and the rules that every change to it has to follow.
+import error
 import server/saved_state { Tx }
 import server/store
 import ./species { Species }
@@ -9,6 +10,10 @@ pub type State { pub species: store.Table<Text, Species> = store.Table() }  // b
 pub State is store.Tables
 
 pub const database = saved_state.Database<State>.new()
+
+pub fn State.species_named(self, name: Str) -> Species {
+  @species.get(name) else fail error.new(404, "There's no such species.", code: "no_species")
+}
 
 pub State is saved_state.Stored {
   keeps_members = true
