@@ -8,14 +8,23 @@ import server/auth
 import server/config
 import server/http
 import server/members
+import server/private_rows
 import server/saved_state
+import ./access
 import ./accounts
 import ./field_guide
+import ./moths
+import ./pace { Pace }
 import ./state { database, keeper_role }
+
+// A player's rows can only be read once they've signed in, or in a change that's made for them.
+// That takes this claim and those in src/access.stet.
+claim never uses private_rows.read_as except [access.viewer_for, access.writer_for]
 
 fn add_routes(edit router: http.Router<Text>) {
   accounts.add_routes(edit router)
   field_guide.add_routes(edit router)
+  moths.add_routes(edit router)
   router.health("/healthz", () => true)
 }
 
@@ -27,11 +36,17 @@ fn main() {
   system.private_file_modes()  // so that this machine's other users can't read what it saves
   host = settings.host("HOST") else "127.0.0.1"
   port = settings.port("PORT") else 8080
-  http_config = http.Config { max_body: 65_536, staff_role: keeper_role, logged_params: ["id"] }
+  http_config = http.Config {
+    max_body: 65_536,
+    staff_role: keeper_role,
+    logged_params: ["species", "number"],
+  }
+
+  pace = Pace.from_settings()
 
   // Check the settings first, since opening the data may upgrade it, and that can't be undone.
   http_config.validate(host)
-  with saved_state.Store = database.open() {
+  with saved_state.Store = database.open(), settings.Given = settings.give(pace) {
     members.add_admin_from_env("KEEPER_NAME", "KEEPER_PASSWORD", database, keeper_role)
     cores.each(config.core_count(port), _ => {
       http.serve(

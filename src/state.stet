@@ -1,12 +1,41 @@
-// The stored data, and the rules that every change to it has to follow.
+// The stored data. rules.stet says how it may change, and access.stet who may read it.
+part rules
+
 import error
+import server/private_rows { Private }
 import server/saved_state { Tx }
 import server/store
+import ./access { Viewer }
+import ./genetics { Genome, Looks, Sex }
 import ./species { Species }
 
 pub const keeper_role = 1
 
-pub type State { pub species: store.Table<Text, Species> = store.Table() }  // by name
+// A quota on each player's moths of one species, which also bounds the work of their notebook.
+pub const max_moths = 10_000
+
+// A player's moths of each species are numbered from 1, with no gaps.
+pub type Number = Int where 1 <= it
+
+// A player's id, a species' name and a number.
+pub type RowKey = (Text, Text, Int)
+
+pub type Origin = wild
+
+// A moth as its player has seen it. These rows are all that the player's notebook is made from.
+pub data Moth { genome_id: Text, sex: Sex, looks: Looks, origin: Origin, first_seen: Moment }
+
+pub type State {
+  pub species: store.Table<Text, Species> = store.Table(),  // by name
+  pub moths: store.Table<RowKey, Private<Moth>> = store.Table(),
+
+  // When each player may next catch each species.
+  pub traps: store.Table<(Text, Text), Moment> = store.Table(),
+
+  // The hidden truth. It's private, and all that leaves this module is what `add_moth` saves.
+  genomes: store.Table<Text, Genome> = store.Table(),
+}
+
 pub State is store.Tables
 
 pub const database = saved_state.Database<State>.new()
@@ -15,20 +44,39 @@ pub fn State.species_named(self, name: Str) -> Species {
   @species.get(name) else fail error.new(404, "There's no such species.", code: "no_species")
 }
 
-pub State is saved_state.Stored {
-  keeps_members = true
+pub fn State.moth_count(self, viewer: Viewer, species: Str) -> Int {
+  @moths.count_under((viewer.id(), species))
+}
 
-  // This runs after every change, whichever route or job made it. If a rule is broken, nothing is
-  // saved.
-  fn rules(before: State, after: State, edit tx: Tx) {
-    // A new table won't compile until it's listed here.
-    State { species } = after
-
-    by_keeper = species.all_changes(before.species, (_, _, _) => tx.role >= keeper_role)
-    tx.guard_rule("only the keeper defines a species", by_keeper)
-
-    kept_species =
-      tx.keeps_rule("a species never changes", species.all_old_rows(before.species, _ => false))
-    proved require kept_species
+pub fn State.check_room(self, viewer: Viewer, species: Str) {
+  if @moth_count(viewer, species) >= max_moths {
+    fail error.conflict("Your notebook for this species is full.", code: "notebook_full")
   }
+}
+
+// Returns the new genome's id.
+pub fn State.add_wild_genome(edit self, edit tx: Tx, of: Species, sex: Sex) -> Text {
+  id = tx.new_id()
+  @genomes.insert(id, genetics.wild_genome(of, sex))
+  id
+}
+
+// Lets the change's player see the moth that has this genome, and returns its number.
+pub fn State.add_moth(
+  edit self,
+  tx: Tx,
+  of: Species,
+  genome_id: Str,
+  take origin: Origin,
+) -> Number {
+  viewer = access.writer_for(tx)
+  genome = @genome(genome_id)
+  number = @moth_count(viewer, of.name) + 1
+  moth = Moth { genome_id, sex: genome.sex, looks: genome.looks(of), origin, first_seen: tx.now }
+  @moths.insert(viewer.key(of.name, number), Private(viewer.id(), moth))
+  number
+}
+
+fn State.genome(self, id: Str) -> Genome {
+  @genomes.get(id) else panic("a genome is never removed")
 }

@@ -1,6 +1,6 @@
 // These tests break each rule in `State.rules` on purpose. The routes never do, so nothing else
 // would notice if a rule were weakened or removed.
-import ./samples { emperor }
+import ./samples { emperor, emperor_genome }
 
 // Returns the name of the rule that the edit breaks, or "" if it breaks none.
 fn broken_by(before: State, take tx: Tx, make_edit: fn(edit State)) -> Text {
@@ -31,4 +31,77 @@ test "a species never changes" {
   expect broken_by(before, as_keeper(), state => {
     _ = state.species.update("emperor", it => it.genes[1].alleles.reverse())
   }) == rule
+}
+
+// Ann has a female as moth 1 and a male as moth 2, whose genomes are "her" and "him".
+fn with_couple() -> State {
+  var state = State {}
+  add_emperor(edit state)
+  state.genomes.insert("her", emperor_genome(:female, "ground=rose/jade"))
+  state.genomes.insert("him", emperor_genome(:male, ""))
+  for id in ["her", "him"] { _ = state.add_moth(as_player("ann"), emperor(), id, :wild) }
+  state
+}
+
+// Adds a new genome, and returns a true row for it.
+fn new_moth(edit state: State) -> Moth {
+  genome = emperor_genome(:male, "")
+  state.genomes.insert("new", genome)
+  looks = genome.looks(emperor())
+  Moth { genome_id: "new", sex: :male, looks, origin: :wild, first_seen: Moment.epoch() }
+}
+
+fn broken_by_ann(before: State, make_edit: fn(edit State)) -> Text {
+  broken_by(before, as_player("ann"), make_edit)
+}
+
+// Ann saves a new wild moth under `key`, once `change` has edited it.
+fn broken_by_catch(key: RowKey, change: fn(edit Moth)) -> Text {
+  broken_by_ann(with_couple(), state => {
+    var moth = new_moth(edit state)
+    change(edit moth)
+    state.moths.insert(key, Private("ann", moth))
+  })
+}
+
+test "genomes and moths never change" {
+  expect broken_by_ann(
+    with_couple(),
+    state => state.genomes.put("her", emperor_genome(:female, "")),
+  ) == "a genome never changes"
+  expect broken_by_ann(with_couple(), state => state.moths.remove(("ann", "emperor", 2)))
+    == "a moth never changes"
+}
+
+test "a player changes only their own rows" {
+  rule = "a player changes only their own rows"
+  expect broken_by_catch(("bo", "emperor", 1), _ => {}) == rule
+  expect broken_by_ann(State {}, state => state.traps.put(("bo", "emperor"), Moment.epoch()))
+    == rule
+}
+
+test "a new moth has the next number, and its true sex and looks" {
+  next: RowKey = ("ann", "emperor", 3)
+  expect broken_by_catch(next, _ => {}) == ""
+  expect broken_by_catch(("ann", "emperor", 4), _ => {}) == "moths are numbered without gaps"
+  expect broken_by_catch(next, moth => moth.sex = :female) == "a moth looks as its genes say"
+  expect broken_by_catch(next, moth => moth.looks[1] = 3) == "a moth looks as its genes say"
+}
+
+test "someone else's moth can't be passed off as a catch" {
+  expect broken_by(with_couple(), as_player("bo"), state => {
+    _ = state.add_moth(as_player("bo"), emperor(), "her", :wild)
+  }).starts_with("a player sees only")
+}
+
+test "a notebook is full at 10,000 moths" {
+  var state = with_couple()
+  (tx, of) = (as_player("ann"), emperor())
+  viewer = access.writer_for(tx)
+  for _ in 2..9_999 { _ = state.add_moth(tx, of, "her", :wild) }
+  expect state.check_room(viewer, "emperor") succeeds
+
+  _ = state.add_moth(tx, of, "her", :wild)
+  expect state.check_room(viewer, "emperor") fails error.Error { status: 409, .. }
+  expect state.check_room(viewer, "luna") succeeds
 }

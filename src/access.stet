@@ -1,0 +1,38 @@
+// Who may read what. A player's rows can only be opened by that player's Viewer.
+import error
+import server/http
+import server/private_rows { Private, Reader }
+import server/saved_state { Tx }
+import ./state { Moth, RowKey, State }
+
+// Who is asking.
+pub check Viewer { reader: Reader }
+
+pub fn viewer_for(caller: http.SignedIn<Text>) -> Viewer {
+  claim result.reader.owner == caller.id
+
+  Viewer { reader: private_rows.read_as(caller.id) }
+}
+
+// Who a change is for, which a handler can't set.
+pub fn writer_for(tx: Tx) -> Viewer {
+  claim result.reader.owner == tx.user_id
+
+  Viewer { reader: private_rows.read_as(tx.user_id) }
+}
+
+pub fn Viewer.id(self) -> Str { @reader.owner }
+
+pub fn Viewer.key(self, species: Str, number: Int) -> RowKey { (@id(), species, number) }
+
+pub fn Viewer.open<T: Copy>(self, stored: Private<T>) -> T {
+  claim stored.owner == @reader.owner
+
+  stored.read(@reader) else panic("a row under a player's key is theirs")
+}
+
+pub fn Viewer.moth(self, state: State, species: Str, number: Int) -> Moth {
+  stored = state.moths.get(@key(species, number))
+    else fail error.new(404, "You have no such moth.", code: "no_moth")
+  @open(stored)
+}

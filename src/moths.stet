@@ -1,0 +1,110 @@
+// The routes for catching wild moths, and for looking at one's own.
+import error
+import json { Json }
+import settings
+import server/http { Created, Request, Response, SignedIn }
+import server/verbs { Verbs }
+import ./access { Viewer }
+import ./genetics { Looks, Sex }
+import ./pace { Pace }
+import ./paging { Listing, PageQuery }
+import ./species { Species }
+import ./state { Moth, State, database }
+
+const hours_between_catches = 24
+
+// There are both sexes, so that a new player can always start breeding.
+const catch_sexes: [Sex] = [:female, :male, :female, :male]
+
+pub fn add_routes(edit router: http.Router<Text>) {
+  router.write("POST /species/:species/catches", catch_moths)
+  router.read("GET /species/:species/moths", list)
+  router.read("GET /species/:species/moths/:number", show)
+}
+
+// `traits` has the allele that shows at each gene, or null if the gene is masked.
+pub data MothView {
+  number: Int,
+  sex: Sex,
+  description: Text,
+  traits: Map<Text, Text?>,
+  origin: Text,
+  first_seen: Moment,
+}
+
+pub MothView is Json
+
+pub fn view(of: Species, number: Int, moth: Moth) -> MothView {
+  MothView {
+    number,
+    sex: moth.sex,
+    description: genetics.describe(of, moth.sex, moth.looks),
+    traits: traits(of, moth.looks),
+    origin: moth.origin.name,
+    first_seen: moth.first_seen,
+  }
+}
+
+pub fn view_by_number(state: State, viewer: Viewer, of: Species, number: Int) -> MothView {
+  view(of, number, viewer.moth(state, of.name, number))
+}
+
+pub fn traits(of: Species, looks: Looks) -> Map<Text, Text?> {
+  var by_gene = Map<Text, Text?>()
+  for at, gene in of.genes {
+    by_gene[gene.name] = looks[at].map(shown => gene.alleles[shown].name)
+  }
+
+  by_gene
+}
+
+data Catch is Json { moths: List<MothView>, next_catch_at: Moment }
+
+fn catch_moths(caller: SignedIn<Text>, request: Request, species: Str) -> Response {
+  wait = settings.Given<Pace>.get().hours(hours_between_catches)
+  database.write(request, caller, (state, tx) => {
+    viewer = access.writer_for(tx)
+    of = state.species_named(species)
+    state.check_room(viewer, of.name)
+    if state.traps.get((viewer.id(), of.name)) is some(ready_at) and tx.now < ready_at {
+      empty = error.new(429, "Your light trap is still empty.", code: "trap_empty")
+      fail error.with_retry_after(empty, ready_at - tx.now)
+    }
+
+    next_catch_at = tx.now + wait
+    state.traps.put((viewer.id(), of.name), next_catch_at)
+
+    var moths = List<MothView>()
+    for sex in catch_sexes {
+      genome_id = state.add_wild_genome(edit tx, of, sex)
+      number = state.add_moth(tx, of, genome_id, :wild)
+      moths.push(view_by_number(state, viewer, of, number))
+    }
+
+    Created(Catch { moths, next_catch_at }).respond()
+  })
+}
+
+// The newest come first.
+fn list(
+  caller: SignedIn<Text>,
+  request: Request,
+  species: Str,
+  query: PageQuery,
+) -> Listing<MothView> {
+  database.read(request, state => {
+    viewer = access.viewer_for(caller)
+    of = state.species_named(species)
+    rows = state.moths.all().under((viewer.id(), of.name)).reversed()
+    page = rows.page(query.from, query.limit, ((_, _, number), stored) => {
+      some(view(of, number, viewer.open(stored)))
+    })
+
+    Listing { items: page.items, next: page.next }
+  })
+}
+
+fn show(caller: SignedIn<Text>, species: Str, number: Int) -> MothView {
+  state = database.state()
+  view_by_number(state, access.viewer_for(caller), state.species_named(species), number)
+}

@@ -1,0 +1,66 @@
+// The rules that every change has to follow, whichever route or job makes it. If one is broken,
+// nothing is saved.
+part of state
+
+pub State is saved_state.Stored {
+  keeps_members = true
+
+  fn rules(before: State, after: State, edit tx: Tx) {
+    // A new table won't compile until it's listed here.
+    State { species, moths, traps, genomes } = after
+    viewer = access.writer_for(tx)
+
+    by_keeper = species.all_changes(before.species, (_, _, _) => tx.role >= keeper_role)
+    tx.guard_rule("only the keeper defines a species", by_keeper)
+
+    kept_species =
+      tx.keeps_rule("a species never changes", species.all_old_rows(before.species, _ => false))
+    proved require kept_species
+
+    kept_genomes =
+      tx.keeps_rule("a genome never changes", genomes.all_old_rows(before.genomes, _ => false))
+    proved require kept_genomes
+
+    kept_moths = tx.keeps_rule("a moth never changes", moths.all_old_rows(before.moths, _ => false))
+    proved require kept_moths
+
+    only_own_rows = traps.all_changes(before.traps, ((player, _), _, _) => player == tx.user_id)
+      and moths.all_changes(before.moths, ((player, _, _), _, row) => {
+        player == tx.user_id and row?.owner == player
+      })
+
+    kept_own_rows = tx.keeps_rule("a player changes only their own rows", only_own_rows)
+    proved require kept_own_rows
+
+    // The notebook finds a parent by its number.
+    has_no_gaps = moths.all_changes(before.moths, ((player, name, number), _, _) => {
+      number == 1 or moths.has((player, name, number - 1))
+    })
+
+    tx.guard_rule("moths are numbered without gaps", has_no_gaps)
+
+    looks_are_true = moths.all_changes(before.moths, ((_, name, _), _, row) => {
+      row is some(stored) and after.has_true_looks(name, viewer.open(stored))
+    })
+
+    tx.guard_rule("a moth looks as its genes say", looks_are_true)
+
+    was_seen = moths.all_changes(before.moths, (_, _, row) => {
+      row is some(stored) and before.lets_be_seen(viewer.open(stored))
+    })
+
+    tx.guard_rule("a player sees only what they've caught", was_seen)
+  }
+}
+
+fn State.has_true_looks(self, species_name: Str, moth: Moth) -> Bool {
+  of = @species.get(species_name) else return false
+  genome = @genomes.get(moth.genome_id) else return false
+  moth.sex == genome.sex and moth.looks == genome.looks(of)
+}
+
+fn State.lets_be_seen(self, moth: Moth) -> Bool {
+  match moth.origin {
+    :wild => not @genomes.has(moth.genome_id)
+  }
+}
