@@ -3,7 +3,7 @@ import error
 import server/http
 import server/private_rows { Private, Reader }
 import server/saved_state { Tx }
-import ./state { Moth, RowKey, State }
+import ./state { Clutch, Moth, RowKey, State }
 
 // Who is asking.
 pub check Viewer { reader: Reader }
@@ -34,5 +34,11 @@ pub fn Viewer.open<T: Copy>(self, stored: Private<T>) -> T {
 pub fn Viewer.moth(self, state: State, species: Str, number: Int) -> Moth {
   stored = state.moths.get(@key(species, number))
     else fail error.new(404, "You have no such moth.", code: "no_moth")
+  @open(stored)
+}
+
+pub fn Viewer.clutch(self, state: State, species: Str, number: Int) -> Clutch {
+  stored = state.clutches.get(@key(species, number))
+    else fail error.new(404, "You have no such clutch.", code: "no_clutch")
   @open(stored)
 }

@@ -12,6 +12,7 @@ import server/private_rows
 import server/saved_state
 import ./access
 import ./accounts
+import ./clutches
 import ./field_guide
 import ./moths
 import ./pace { Pace }
@@ -25,6 +26,7 @@ fn add_routes(edit router: http.Router<Text>) {
   accounts.add_routes(edit router)
   field_guide.add_routes(edit router)
   moths.add_routes(edit router)
+  clutches.add_routes(edit router)
   router.health("/healthz", () => true)
 }
 

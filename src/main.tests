@@ -1,5 +1,7 @@
 // These tests run the real server on a simulated network, disk and clock.
-import server/scenarios { TestClient, anonymous, as_user, hour, kill, start, wait }
+import json
+import tasks
+import server/scenarios { Reply, TestClient, anonymous, as_user, hour, kill, start, wait }
 import ./samples { emperor_json }
 
 with scenarios
@@ -30,6 +32,11 @@ fn collector(name: Str) -> TestClient {
   player = sign_up(name)
   expect player.post("/species/emperor/catches", "").status() == 201
   player
+}
+
+fn pair(player: TestClient, mother: Int, father: Int) -> Reply {
+  parents = json.object().put("mother", mother).put("father", father).finish()
+  player.post("/species/emperor/clutches", parents)
 }
 
 test "only the keeper defines a species, and only once" {
@@ -96,5 +103,47 @@ test "each player has their own moths and their own trap" {
     expect bo.get("/species/emperor/moths").int_at("items.size") == 0
     expect bo.post("/species/emperor/catches", "").int_at("moths.0.number") == 1
     expect ann.post("/species/atlas/catches", "").status() == 404
+  })
+}
+
+test "a pairing lays a clutch that shows nothing of its eggs" {
+  with_emperor(() => {
+    ann = collector("ann")
+    laid = pair(ann, 3, 2)
+    expect laid.status() == 201 and laid.is_time_near("hatches_at", 6h)
+    expect laid.body
+      == `{"number":1,"mother":3,"father":2,"eggs":12,`
+        + `"laid_at":`
+        + laid.json_at("laid_at")
+        + `,"hatches_at":`
+        + laid.json_at("hatches_at")
+        + "}"
+    expect ann.get("/species/emperor/clutches/1").body == laid.body
+    expect ann.get("/species/emperor/clutches").json_at("items.0") == laid.body
+    expect ann.get("/species/emperor/moths/5").status() == 404
+    expect sign_up("bo").get("/species/emperor/clutches/1").status() == 404
+  })
+}
+
+test "a pairing takes a female and a male that the player has" {
+  with_emperor(() => {
+    ann = collector("ann")
+    expect pair(ann, 2, 4).text_at("field") == "mother"
+    expect pair(ann, 1, 1).text_at("field") == "father"
+    expect pair(ann, 1, 5).text_at("error") == "no_moth"
+    expect pair(ann, 0, 2).status() == 400
+    expect pair(sign_up("bo"), 1, 2).text_at("error") == "no_moth"
+  })
+}
+
+test "requests at the same time share one trap and three cages" {
+  with_emperor(() => {
+    ann = sign_up("ann")
+    (catches, pairings) = simulate(only: [], () => {
+      caught = tasks.map_index(2, _ => ann.post("/species/emperor/catches", "").status())
+      (caught, tasks.map_index(4, _ => pair(ann, 1, 2).status()))
+    })
+
+    expect catches.sorted() == [201, 429] and pairings.sorted() == [201, 201, 201, 409]
   })
 }

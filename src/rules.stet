@@ -7,7 +7,7 @@ pub State is saved_state.Stored {
 
   fn rules(before: State, after: State, edit tx: Tx) {
     // A new table won't compile until it's listed here.
-    State { species, moths, traps, genomes } = after
+    State { species, moths, clutches, traps, genomes } = after
     viewer = access.writer_for(tx)
 
     by_keeper = species.all_changes(before.species, (_, _, _) => tx.role >= keeper_role)
@@ -26,6 +26,9 @@ pub State is saved_state.Stored {
 
     only_own_rows = traps.all_changes(before.traps, ((player, _), _, _) => player == tx.user_id)
       and moths.all_changes(before.moths, ((player, _, _), _, row) => {
+        player == tx.user_id and row?.owner == player
+      })
+      and clutches.all_changes(before.clutches, ((player, _, _), _, row) => {
         player == tx.user_id and row?.owner == player
       })
 
@@ -50,6 +53,17 @@ pub State is saved_state.Stored {
     })
 
     tx.guard_rule("a player sees only what they've caught", was_seen)
+
+    kept_eggs =
+      tx.keeps_rule("a clutch never changes", clutches.all_old_rows(before.clutches, _ => false))
+    proved require kept_eggs
+
+    eggs_inherit = clutches.all_changes(before.clutches, ((_, name, _), old_row, row) => {
+      old_row is not none
+        or (row is some(stored) and after.is_bred_true(viewer, name, viewer.open(stored)))
+    })
+
+    tx.guard_rule("an egg has one copy of each gene from each parent", eggs_inherit)
   }
 }
 
@@ -63,4 +77,15 @@ fn State.lets_be_seen(self, moth: Moth) -> Bool {
   match moth.origin {
     :wild => not @genomes.has(moth.genome_id)
   }
+}
+
+fn State.is_bred_true(self, viewer: Viewer, species_name: Str, clutch: Clutch) -> Bool {
+  mother = @genome_of(viewer, species_name, clutch.mother) else return false
+  father = @genome_of(viewer, species_name, clutch.father) else return false
+  clutch.eggs.all(id => @genomes.get(id) is some(egg) and meiosis.is_child_of(egg, mother, father))
+}
+
+fn State.genome_of(self, viewer: Viewer, species_name: Str, number: Int) -> Genome? {
+  stored = try @moths.get(viewer.key(species_name, number))
+  @genomes.get(viewer.open(stored).genome_id)
 }

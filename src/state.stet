@@ -7,6 +7,7 @@ import server/saved_state { Tx }
 import server/store
 import ./access { Viewer }
 import ./genetics { Genome, Looks, Sex }
+import ./meiosis
 import ./species { Species }
 
 pub const keeper_role = 1
@@ -14,7 +15,7 @@ pub const keeper_role = 1
 // A quota on each player's moths of one species, which also bounds the work of their notebook.
 pub const max_moths = 10_000
 
-// A player's moths of each species are numbered from 1, with no gaps.
+// A player's moths and clutches of each species are numbered from 1, with no gaps.
 pub type Number = Int where 1 <= it
 
 // A player's id, a species' name and a number.
@@ -25,9 +26,25 @@ pub type Origin = wild
 // A moth as its player has seen it. These rows are all that the player's notebook is made from.
 pub data Moth { genome_id: Text, sex: Sex, looks: Looks, origin: Origin, first_seen: Moment }
 
+// The eggs of one pairing. `eggs` has the ids of their genomes, which are drawn as they're laid.
+pub data Clutch {
+  mother: Number,
+  father: Number,
+  eggs: List<Text>,
+  laid_at: Moment,
+  hatches_at: Moment,
+}
+
+pub data ClutchIndexes { unhatched: store.Index<(Text, Text)> }
+
+pub ClutchIndexes is store.Indexes<RowKey, Private<Clutch>> {
+  fn add_keys(edit self, key: RowKey, _stored: Private<Clutch>) { @unhatched.add((key.0, key.1)) }
+}
+
 pub type State {
   pub species: store.Table<Text, Species> = store.Table(),  // by name
   pub moths: store.Table<RowKey, Private<Moth>> = store.Table(),
+  pub clutches: store.Table<RowKey, Private<Clutch>, store.InMemory, ClutchIndexes> = store.Table(),
 
   // When each player may next catch each species.
   pub traps: store.Table<(Text, Text), Moment> = store.Table(),
@@ -58,6 +75,13 @@ pub fn State.check_room(self, viewer: Viewer, species: Str) {
 pub fn State.add_wild_genome(edit self, edit tx: Tx, of: Species, sex: Sex) -> Text {
   id = tx.new_id()
   @genomes.insert(id, genetics.wild_genome(of, sex))
+  id
+}
+
+// Returns the new genome's id.
+pub fn State.add_egg(edit self, edit tx: Tx, of: Species, mother: Moth, father: Moth) -> Text {
+  id = tx.new_id()
+  @genomes.insert(id, meiosis.conceive(of, @genome(mother.genome_id), @genome(father.genome_id)))
   id
 }
 

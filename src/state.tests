@@ -105,3 +105,42 @@ test "a notebook is full at 10,000 moths" {
   expect state.check_room(viewer, "emperor") fails error.Error { status: 409, .. }
   expect state.check_room(viewer, "luna") succeeds
 }
+
+const first_clutch: RowKey = ("ann", "emperor", 1)
+
+// Ann's couple lay one egg, which is due an hour after the epoch.
+fn lay(edit state: State, words: Str) {
+  state.genomes.insert("egg", emperor_genome(:male, words))
+  laid_at = Moment.epoch()
+  clutch = Clutch { mother: 1, father: 2, eggs: ["egg"], laid_at, hatches_at: laid_at + 1h }
+  state.clutches.insert(first_clutch, Private("ann", clutch))
+}
+
+fn with_egg() -> State {
+  var state = with_couple()
+  lay(edit state, "ground=jade/russet")
+  state
+}
+
+fn change_clutch(edit state: State, change: fn(edit Clutch)) {
+  stored = state.clutches.get(first_clutch) else panic("it was laid")
+  var clutch = access.writer_for(as_player("ann")).open(stored)
+  change(edit clutch)
+  state.clutches.put(first_clutch, Private("ann", clutch))
+}
+
+test "an egg has one copy of each gene from each parent" {
+  expect broken_by_ann(with_couple(), state => lay(edit state, "ground=jade/russet")) == ""
+  expect broken_by_ann(with_couple(), state => lay(edit state, "ground=jade/rose"))
+    == "an egg has one copy of each gene from each parent"
+}
+
+test "a clutch's eggs, parents and time never change" {
+  rule = "a clutch never changes"
+  expect broken_by_ann(with_egg(), state => change_clutch(edit state, it => it.eggs = ["him"]))
+    == rule
+  expect broken_by_ann(with_egg(), state => change_clutch(edit state, it => it.father = 1)) == rule
+  expect broken_by_ann(with_egg(), state => change_clutch(edit state, it => it.hatches_at -= 1s))
+    == rule
+  expect broken_by_ann(with_egg(), state => state.clutches.remove(first_clutch)) != ""
+}

@@ -1,0 +1,108 @@
+// The routes for pairing moths, and for looking at the clutches that they lay.
+import error
+import json { Json }
+import settings
+import server/http { Created, Request, Response, SignedIn }
+import server/private_rows { Private }
+import server/saved_state { Tx }
+import server/verbs { Verbs }
+import ./access
+import ./pace { Pace }
+import ./paging { Listing, PageQuery }
+import ./species { Species }
+import ./state { Clutch, Number, State, database }
+
+const eggs_per_clutch = 12
+
+// How many clutches of one species a player can have waiting to hatch.
+const cages = 3
+
+pub fn add_routes(edit router: http.Router<Text>) {
+  router.write("POST /species/:species/clutches", pair)
+  router.read("GET /species/:species/clutches", list)
+  router.read("GET /species/:species/clutches/:number", show)
+}
+
+data ClutchView {
+  number: Int,
+  mother: Int,
+  father: Int,
+  eggs: Int,
+  laid_at: Moment,
+  hatches_at: Moment,
+}
+
+ClutchView is Json
+
+fn view(number: Int, clutch: Clutch) -> ClutchView {
+  Clutch { mother, father, eggs, laid_at, hatches_at } = clutch
+  ClutchView { number, mother, father, eggs: eggs.size, laid_at, hatches_at }
+}
+
+data Couple is Json { mother: Number, father: Number }
+
+fn pair(caller: SignedIn<Text>, request: Request, species: Str, couple: Couple) -> Response {
+  speed = settings.Given<Pace>.get()
+  database.write(request, caller, (state, tx) => {
+    viewer = access.writer_for(tx)
+    of = state.species_named(species)
+    clutch = lay(edit state, edit tx, of, couple, speed.hours(of.hatch_hours))
+    number = state.clutches.count_under((viewer.id(), of.name)) + 1
+    state.clutches.insert(viewer.key(of.name, number), Private(viewer.id(), clutch))
+    Created(view(number, clutch)).respond()
+  })
+}
+
+// Every egg's genes are drawn and saved here, so nothing that's done later can change them.
+fn lay(edit state: State, edit tx: Tx, of: Species, couple: Couple, wait: Duration) -> Clutch {
+  viewer = access.writer_for(tx)
+  mother = viewer.moth(state, of.name, couple.mother)
+  father = viewer.moth(state, of.name, couple.father)
+  if mother.sex != :female { fail wrong_sex("mother") }
+  if father.sex != :male { fail wrong_sex("father") }
+
+  state.check_room(viewer, of.name)
+  if state.clutches.count_by(it => it.unhatched, (viewer.id(), of.name)) >= cages {
+    fail error.conflict("All of your cages have eggs in them.", code: "cages_full")
+  }
+
+  var eggs = List<Text>()
+  for _ in 0..eggs_per_clutch { eggs.push(state.add_egg(edit tx, of, mother, father)) }
+  Clutch {
+    mother: couple.mother,
+    father: couple.father,
+    eggs,
+    laid_at: tx.now,
+    hatches_at: tx.now + wait,
+  }
+}
+
+fn wrong_sex(field: Str) -> error.Error {
+  refusal = error.conflict("The mother has to be female, and the father male.", code: "wrong_sex")
+  error.with_field(refusal, field)
+}
+
+// The newest come first.
+fn list(
+  caller: SignedIn<Text>,
+  request: Request,
+  species: Str,
+  query: PageQuery,
+) -> Listing<ClutchView> {
+  database.read(request, state => {
+    viewer = access.viewer_for(caller)
+    of = state.species_named(species)
+    rows = state.clutches.all().under((viewer.id(), of.name)).reversed()
+    page = rows.page(query.from, query.limit, ((_, _, number), stored) => {
+      some(view(number, viewer.open(stored)))
+    })
+
+    Listing { items: page.items, next: page.next }
+  })
+}
+
+fn show(caller: SignedIn<Text>, species: Str, number: Int) -> ClutchView {
+  state = database.state()
+  of = state.species_named(species)
+  view(number, access.viewer_for(caller).clutch(state, of.name, number))
+}
