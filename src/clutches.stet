@@ -6,7 +6,8 @@ import server/http { Created, Request, Response, SignedIn }
 import server/private_rows { Private }
 import server/saved_state { Tx }
 import server/verbs { Verbs }
-import ./access
+import ./access { Viewer }
+import ./moths { MothView }
 import ./pace { Pace }
 import ./paging { Listing, PageQuery }
 import ./species { Species }
@@ -23,6 +24,7 @@ pub fn add_routes(edit router: http.Router<Text>) {
   router.read("GET /species/:species/clutches/:number", show)
 }
 
+// `hatchlings` is left out until they hatch.
 data ClutchView {
   number: Int,
   mother: Int,
@@ -30,13 +32,23 @@ data ClutchView {
   eggs: Int,
   laid_at: Moment,
   hatches_at: Moment,
+  hatchlings: List<MothView>?,
 }
 
 ClutchView is Json
 
-fn view(number: Int, clutch: Clutch) -> ClutchView {
-  Clutch { mother, father, eggs, laid_at, hatches_at } = clutch
-  ClutchView { number, mother, father, eggs: eggs.size, laid_at, hatches_at }
+fn view(state: State, viewer: Viewer, of: Species, number: Int, clutch: Clutch) -> ClutchView {
+  ClutchView {
+    number,
+    mother: clutch.mother,
+    father: clutch.father,
+    eggs: clutch.eggs.size,
+    laid_at: clutch.laid_at,
+    hatches_at: clutch.hatches_at,
+    hatchlings: clutch.hatchlings.map(numbers => {
+      numbers.map(hatchling => moths.view_by_number(state, viewer, of, hatchling))
+    }),
+  }
 }
 
 data Couple is Json { mother: Number, father: Number }
@@ -49,7 +61,7 @@ fn pair(caller: SignedIn<Text>, request: Request, species: Str, couple: Couple) 
     clutch = lay(edit state, edit tx, of, couple, speed.hours(of.hatch_hours))
     number = state.clutches.count_under((viewer.id(), of.name)) + 1
     state.clutches.insert(viewer.key(of.name, number), Private(viewer.id(), clutch))
-    Created(view(number, clutch)).respond()
+    Created(view(state, viewer, of, number, clutch)).respond()
   })
 }
 
@@ -94,7 +106,7 @@ fn list(
     of = state.species_named(species)
     rows = state.clutches.all().under((viewer.id(), of.name)).reversed()
     page = rows.page(query.from, query.limit, ((_, _, number), stored) => {
-      some(view(number, viewer.open(stored)))
+      some(view(state, viewer, of, number, viewer.open(stored)))
     })
 
     Listing { items: page.items, next: page.next }
@@ -104,5 +116,6 @@ fn list(
 fn show(caller: SignedIn<Text>, species: Str, number: Int) -> ClutchView {
   state = database.state()
   of = state.species_named(species)
-  view(number, access.viewer_for(caller).clutch(state, of.name, number))
+  viewer = access.viewer_for(caller)
+  view(state, viewer, of, number, viewer.clutch(state, of.name, number))
 }

@@ -14,6 +14,7 @@ import ./access
 import ./accounts
 import ./clutches
 import ./field_guide
+import ./hatching
 import ./moths
 import ./pace { Pace }
 import ./state { database, keeper_role }
@@ -27,6 +28,7 @@ fn add_routes(edit router: http.Router<Text>) {
   field_guide.add_routes(edit router)
   moths.add_routes(edit router)
   clutches.add_routes(edit router)
+  hatching.add_job(edit router)
   router.health("/healthz", () => true)
 }
 

@@ -1,7 +1,9 @@
 // These tests run the real server on a simulated network, disk and clock.
 import json
 import tasks
-import server/scenarios { Reply, TestClient, anonymous, as_user, hour, kill, start, wait }
+import server/scenarios {
+  Reply, TestClient, anonymous, as_user, hour, kill, move_clock, power_loss, start, wait,
+}
 import ./samples { emperor_json }
 
 with scenarios
@@ -145,5 +147,73 @@ test "requests at the same time share one trap and three cages" {
     })
 
     expect catches.sorted() == [201, 429] and pairings.sorted() == [201, 201, 201, 409]
+  })
+}
+
+test "eggs hatch after their hours and not before, and free their cage" {
+  with_emperor(() => {
+    ann = collector("ann")
+    for _ in 0..3 { expect pair(ann, 3, 2).status() == 201 }
+
+    wait(hour * 6 - 5s)
+    expect not ann.get("/species/emperor/clutches/1").contains("hatchlings")
+    expect pair(ann, 1, 2).text_at("error") == "cages_full"
+
+    wait(10s)
+    hatched = ann.get("/species/emperor/clutches/1")
+    expect hatched.int_at("hatchlings.size") == 12
+    expect hatched.json_at("hatchlings.0.origin")
+      == `{"kind":"bred","clutch":1,"mother":3,"father":2}`
+    expect ann.get("/species/emperor/moths/5").body == hatched.json_at("hatchlings.0")
+    expect ann.get("/species/emperor/moths").int_at("items.size") == 4 + 3 * 12
+    expect pair(ann, 1, 2).status() == 201
+  })
+}
+
+test "asking again changes nothing, even after a power failure or with the clock set back" {
+  with_emperor(() => {
+    ann = collector("ann")
+    _ = pair(ann, 1, 2)
+    laid = scenarios.stored_rows("genomes")
+    expect laid.size == 4 + 12
+
+    for _ in 0..3 {
+      expect ann.get("/species/emperor/clutches/1").status() == 200
+    }
+
+    power_loss()
+    wait(hour * 7)
+    start([])
+    wait(5s)
+    hatched = ann.get("/species/emperor/clutches/1")
+    expect hatched.int_at("hatchlings.size") == 12
+
+    move_clock(hour * -3)
+    expect ann.get("/species/emperor/clutches/1").body == hatched.body
+    wait(hour * 4)
+    expect ann.get("/species/emperor/clutches/1").body == hatched.body
+    expect scenarios.stored_rows("genomes") == laid
+  })
+}
+
+// This runs many times, each with a different fault: a crash, a power loss, a full disk or a failed
+// sync, at each write and sync in turn.
+test "whatever fails, a repeated pairing lays one clutch, and it hatches once" {
+  set_time_limit(5m)
+  with_emperor(() => {
+    ann = collector("ann")
+    retrying = ann.with_header("idempotency-key", "first pairing")
+    first = simulate(() => pair(retrying, 1, 2))
+    again = pair(retrying, 1, 2)
+    expect again.status() == 201 and again.int_at("number") == 1
+    if first.end is :status(201) { expect first.body == again.body }
+
+    laid = scenarios.stored_rows("genomes")
+    wait(hour * 6 - 600s)
+    simulate(() => wait(900s))
+    wait(120s)
+    expect ann.get("/species/emperor/clutches").int_at("items.size") == 1
+    expect ann.get("/species/emperor/moths").int_at("items.size") == 4 + 12
+    expect scenarios.stored_rows("genomes") == laid
   })
 }

@@ -9,7 +9,7 @@ import ./genetics { Looks, Sex }
 import ./pace { Pace }
 import ./paging { Listing, PageQuery }
 import ./species { Species }
-import ./state { Moth, State, database }
+import ./state { Birth, Moth, State, database }
 
 const hours_between_catches = 24
 
@@ -28,11 +28,16 @@ pub data MothView {
   sex: Sex,
   description: Text,
   traits: Map<Text, Text?>,
-  origin: Text,
+  origin: OriginView,
   first_seen: Moment,
 }
 
 pub MothView is Json
+
+pub type OriginView = wild | bred(BirthView)
+pub OriginView is Json { tag = :member("kind") }
+
+pub data BirthView { clutch: Int, mother: Int, father: Int }
 
 pub fn view(of: Species, number: Int, moth: Moth) -> MothView {
   MothView {
@@ -40,7 +45,10 @@ pub fn view(of: Species, number: Int, moth: Moth) -> MothView {
     sex: moth.sex,
     description: genetics.describe(of, moth.sex, moth.looks),
     traits: traits(of, moth.looks),
-    origin: moth.origin.name,
+    origin: match moth.origin {
+      :wild => :wild
+      :bred(Birth { clutch, mother, father }) => :bred(BirthView { clutch, mother, father })
+    },
     first_seen: moth.first_seen,
   }
 }

@@ -48,14 +48,19 @@ pub State is saved_state.Stored {
 
     tx.guard_rule("a moth looks as its genes say", looks_are_true)
 
-    was_seen = moths.all_changes(before.moths, (_, _, row) => {
-      row is some(stored) and before.lets_be_seen(viewer.open(stored))
+    was_seen = moths.all_changes(before.moths, ((_, name, _), _, row) => {
+      row is some(stored) and before.lets_be_seen(viewer, name, viewer.open(stored), tx.now)
     })
 
-    tx.guard_rule("a player sees only what they've caught", was_seen)
+    tx.guard_rule("a player sees only what they've caught, or has hatched in its time", was_seen)
 
-    kept_eggs =
-      tx.keeps_rule("a clutch never changes", clutches.all_old_rows(before.clutches, _ => false))
+    only_hatches = clutches.all_changes(before.clutches, (_, old_row, row) => {
+      laid = old_row else return true
+      row is some(stored)
+        and Clutch { ..viewer.open(stored), hatchlings: none } == viewer.open(laid)
+    })
+
+    kept_eggs = tx.keeps_rule("a clutch changes only by hatching, once", only_hatches)
     proved require kept_eggs
 
     eggs_inherit = clutches.all_changes(before.clutches, ((_, name, _), old_row, row) => {
@@ -73,9 +78,16 @@ fn State.has_true_looks(self, species_name: Str, moth: Moth) -> Bool {
   moth.sex == genome.sex and moth.looks == genome.looks(of)
 }
 
-fn State.lets_be_seen(self, moth: Moth) -> Bool {
+fn State.lets_be_seen(self, viewer: Viewer, species_name: Str, moth: Moth, now: Moment) -> Bool {
   match moth.origin {
     :wild => not @genomes.has(moth.genome_id)
+    :bred(birth) => {
+      clutch = viewer.open(@clutches.get(viewer.key(species_name, birth.clutch)) else return false)
+      clutch.hatchlings is none
+        and now >= clutch.hatches_at
+        and clutch.eggs.has(moth.genome_id)
+        and (birth.mother, birth.father) == (clutch.mother, clutch.father)
+    }
   }
 }
 

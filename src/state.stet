@@ -21,7 +21,9 @@ pub type Number = Int where 1 <= it
 // A player's id, a species' name and a number.
 pub type RowKey = (Text, Text, Int)
 
-pub type Origin = wild
+pub type Origin = wild | bred(Birth)
+
+pub data Birth { clutch: Number, mother: Number, father: Number }
 
 // A moth as its player has seen it. These rows are all that the player's notebook is made from.
 pub data Moth { genome_id: Text, sex: Sex, looks: Looks, origin: Origin, first_seen: Moment }
@@ -33,12 +35,19 @@ pub data Clutch {
   eggs: List<Text>,
   laid_at: Moment,
   hatches_at: Moment,
+  hatchlings: List<Number>? = none,  // none until they hatch
 }
 
-pub data ClutchIndexes { unhatched: store.Index<(Text, Text)> }
+pub data ClutchIndexes { unhatched: store.Index<(Text, Text)>, hatching: store.Due }
 
 pub ClutchIndexes is store.Indexes<RowKey, Private<Clutch>> {
-  fn add_keys(edit self, key: RowKey, _stored: Private<Clutch>) { @unhatched.add((key.0, key.1)) }
+  fn add_keys(edit self, key: RowKey, stored: Private<Clutch>) {
+    clutch = stored.read_for_index(@hatching)
+    if clutch.hatchlings is none {
+      @unhatched.add((key.0, key.1))
+      @hatching.add(clutch.hatches_at)
+    }
+  }
 }
 
 pub type State {

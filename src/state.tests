@@ -136,11 +136,35 @@ test "an egg has one copy of each gene from each parent" {
 }
 
 test "a clutch's eggs, parents and time never change" {
-  rule = "a clutch never changes"
+  rule = "a clutch changes only by hatching, once"
   expect broken_by_ann(with_egg(), state => change_clutch(edit state, it => it.eggs = ["him"]))
     == rule
   expect broken_by_ann(with_egg(), state => change_clutch(edit state, it => it.father = 1)) == rule
   expect broken_by_ann(with_egg(), state => change_clutch(edit state, it => it.hatches_at -= 1s))
     == rule
   expect broken_by_ann(with_egg(), state => state.clutches.remove(first_clutch)) != ""
+}
+
+test "a clutch hatches once" {
+  var hatched = with_egg()
+  expect broken_by_ann(hatched, state => change_clutch(edit state, it => it.hatchlings = [3])) == ""
+
+  change_clutch(edit hatched, it => it.hatchlings = [3])
+  expect broken_by_ann(hatched, state => change_clutch(edit state, it => it.hatchlings = none))
+    == "a clutch changes only by hatching, once"
+}
+
+test "a hatchling comes from its clutch's egg and parents, and not early" {
+  (due, birth) = (Moment.epoch() + 1h, Birth { clutch: 1, mother: 1, father: 2 })
+  expect may_hatch(due, "egg", birth)
+  expect not may_hatch(due - 1ms, "egg", birth)
+  expect not may_hatch(due, "him", birth)
+  expect not may_hatch(due, "egg", Birth { ..birth, mother: 2, father: 1 })
+  expect not may_hatch(due, "egg", Birth { ..birth, clutch: 2 })
+}
+
+fn may_hatch(now: Moment, genome_id: Str, birth: Birth) -> Bool {
+  broken_by(with_egg(), saved_state.fake_tx("ann", now), state => {
+    _ = state.add_moth(as_player("ann"), emperor(), genome_id, :bred(birth))
+  }) == ""
 }

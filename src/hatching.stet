@@ -1,0 +1,37 @@
+// The job that hatches each clutch when its time comes.
+import server/http
+import server/jobs
+import server/private_rows { Private }
+import server/saved_state { Tx }
+import ./access
+import ./state { Birth, Number, State, database }
+
+pub fn add_job(edit router: http.Router<Text>) {
+  database.background(edit router, operator => {
+    jobs.when_due(
+      database,
+      state => state.clutches.times(it => it.hatching),
+      (state, tx, key) => {
+        (player, species, number) = key
+        tx.act_for(operator, player)
+        hatch(edit state, tx, species, number)
+      },
+    )
+  })
+}
+
+// Nothing is drawn here. The player just gets to see what has been in the eggs all along.
+fn hatch(edit state: State, tx: Tx, species: Str, number: Number) {
+  viewer = access.writer_for(tx)
+  of = state.species_named(species)
+  var clutch = viewer.clutch(state, species, number)
+
+  // The machine's clock may have been set back since the job saw that this was due.
+  if clutch.hatchlings is not none or tx.now < clutch.hatches_at { return }
+
+  birth = Birth { clutch: number, mother: clutch.mother, father: clutch.father }
+  var hatchlings = List<Number>()
+  for egg in clutch.eggs { hatchlings.push(state.add_moth(tx, of, egg, :bred(birth))) }
+  clutch.hatchlings = hatchlings
+  state.clutches.put(viewer.key(species, number), Private(viewer.id(), clutch))
+}
