@@ -16,6 +16,7 @@ import ./clutches
 import ./field_guide
 import ./hatching
 import ./moths
+import ./notebook_pages
 import ./pace { Pace }
 import ./state { database, keeper_role }
 
@@ -28,6 +29,7 @@ fn add_routes(edit router: http.Router<Text>) {
   field_guide.add_routes(edit router)
   moths.add_routes(edit router)
   clutches.add_routes(edit router)
+  notebook_pages.add_routes(edit router)
   hatching.add_job(edit router)
   router.health("/healthz", () => true)
 }

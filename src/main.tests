@@ -4,7 +4,7 @@ import tasks
 import server/scenarios {
   Reply, TestClient, anonymous, as_user, hour, kill, move_clock, power_loss, start, wait,
 }
-import ./samples { emperor_json }
+import ./samples { emperor, emperor_json }
 
 with scenarios
 
@@ -215,5 +215,109 @@ test "whatever fails, a repeated pairing lays one clutch, and it hatches once" {
     expect ann.get("/species/emperor/clutches").int_at("items.size") == 1
     expect ann.get("/species/emperor/moths").int_at("items.size") == 4 + 12
     expect scenarios.stored_rows("genomes") == laid
+  })
+}
+
+// The true pairs of each moth of the scene's only player, by name, read from the server's disk.
+fn true_pairs() -> List<List<(Text, Text)>> {
+  genes = emperor().genes
+  genomes = Map.of(scenarios.stored_rows("genomes"), row => (row.key, row.value))
+  scenarios.stored_rows("moths").map(moth => {
+    genome_id = json.parse(moth.value).at("row").at("genome_id").text()
+    genome = json.parse(genomes.get(genome_id) else panic("a moth has a genome"))
+    List.filled_by(genes.size, at => {
+      (alleles, ranks) = (genes[at].alleles, genome.at("pairs").item(at))
+      (copy alleles[ranks.at("maternal").int()].name, copy alleles[ranks.at("paternal").int()].name)
+    })
+  })
+}
+
+// The number of one of the player's newest 100 moths that has this sex.
+fn pick_moth(player: TestClient, sex: Str, choice: u8) -> Int {
+  var numbers = List<Int>()
+  listed = json.parse(player.get("/species/emperor/moths?limit=100").body)
+  for moth in listed.at("items").items() {
+    if moth.at("sex").text() == sex { numbers.push(moth.at("number").int()) }
+  }
+
+  numbers[Int(choice) % numbers.size]
+}
+
+test "after generations of breeding, the notebook is true to the genes on disk" (choices: [u8; 6]) {
+  set_time_limit(5m)
+  with_emperor(() => {
+    ann = collector("ann")
+    for generation in 0..3 {
+      mother = pick_moth(ann, "female", choices[2 * generation])
+      father = pick_moth(ann, "male", choices[2 * generation + 1])
+      expect pair(ann, mother, father).status() == 201
+      wait(hour * 7)
+    }
+
+    truth = true_pairs()
+    expect truth.size == 4 + 3 * 12
+    for moth, pairs in truth {
+      page = ann.get("/species/emperor/notebook/{moth + 1}")
+      for gene, (one, other) in pairs {
+        must = json.decode<List<Text>>(page.json_at("genes.{gene}.must_carry"))
+        cannot = json.decode<List<Text>>(page.json_at("genes.{gene}.cannot_carry"))
+        possible = json.decode<List<Text>>(page.json_at("genes.{gene}.possible_pairs"))
+        expect must.all(allele => allele == one or allele == other)
+        expect not cannot.has(one) and not cannot.has(other)
+        expect possible.has("{one}/{other}") or possible.has("{other}/{one}")
+      }
+    }
+  })
+}
+
+// The keeper's "plain" has one gene, whose alleles are equally common.
+const plain_json = `{"name":"plain","hatch_hours":1,"chromosomes":[{"name":"one","length":0}],`
+  + `"genes":[{"name":"ground","chromosome":"one","position":0,"alleles":[`
+  + `{"name":"dark","look":"dark wings","wild_share":1},`
+  + `{"name":"pale","look":"pale wings","wild_share":1}]}]}`
+
+test "a pale hatchling changes its dark parents' pages, but not while it's an egg" {
+  with_server(() => {
+    expect log_in("keeper").post("/species", plain_json).status() == 201
+    ann = sign_up("ann")
+
+    // Each day's pairing has about one chance in four of being two dark carriers.
+    for day in 0..60 {
+      (mother, father) = (16 * day + 1, 16 * day + 2)
+      caught = ann.post("/species/plain/catches", "")
+      couple = json.object().put("mother", mother).put("father", father).finish()
+      expect ann.post("/species/plain/clutches", couple).status() == 201
+      before = [mother, father].map(parent => ann.get("/species/plain/notebook/{parent}"))
+      wait(hour * 24)
+
+      are_dark = [0, 1].all(at => caught.text_at("moths.{at}.traits.ground") == "dark")
+      if are_dark and ann.get("/species/plain/clutches/{day + 1}").contains("pale") {
+        expect before.all(page => page.json_at("genes.0.might_carry") == `["pale"]`)
+        for parent in [mother, father] {
+          page = ann.get("/species/plain/notebook/{parent}")
+          expect page.json_at("genes.0.must_carry") == `["dark","pale"]`
+        }
+
+        return
+      }
+    }
+
+    expect false
+  })
+}
+
+test "the notebook comes in pages, newest first" {
+  with_emperor(() => {
+    ann = collector("ann")
+    first = ann.get("/species/emperor/notebook?limit=3")
+    expect first.json_at("items.0") == ann.get("/species/emperor/notebook/4").body
+    rest = ann.get("/species/emperor/notebook?from={first.text_at("next")}")
+    expect rest.int_at("items.size") == 1 and rest.int_at("items.0.moth.number") == 1
+
+    for number in [-1, 0, 5] {
+      expect ann.get("/species/emperor/notebook/{number}").status() == 404
+    }
+
+    expect sign_up("bo").get("/species/emperor/notebook").body == `{"items":[],"next":null}`
   })
 }
