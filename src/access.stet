@@ -21,6 +21,11 @@ pub fn writer_for(tx: Tx) -> Viewer {
   Viewer { reader: private_rows.read_as(tx.user_id) }
 }
 
+// The name that others know a change's player by.
+pub fn player_name(tx: Tx) -> Text {
+  tx.members.get(tx.user_id)?.name else panic("an account is never removed")
+}
+
 pub fn Viewer.id(self) -> Str { @reader.owner }
 
 pub fn Viewer.key(self, species: Str, number: Int) -> RowKey { (@id(), species, number) }
@@ -35,6 +40,26 @@ pub fn Viewer.moth(self, state: State, species: Str, number: Int) -> Moth {
   stored = state.moths.get(@key(species, number))
     else fail error.new(404, "You have no such moth.", code: "no_moth")
   @open(stored)
+}
+
+// A moth that the viewer may breed from: their own, or a borrowed one that's still being lent.
+pub fn Viewer.parent(self, state: State, species: Str, number: Int) -> Moth {
+  moth = @moth(state, species, number)
+  if moth.origin is :borrowed(_) and not state.loans.has((species, moth.genome_id)) {
+    fail error.conflict("That moth's owner has taken it back.", code: "taken_back")
+  }
+
+  moth
+}
+
+// A moth that the viewer caught or bred.
+pub fn Viewer.own_moth(self, state: State, species: Str, number: Int) -> Moth {
+  moth = @moth(state, species, number)
+  if moth.origin is :borrowed(_) {
+    fail error.forbidden("That moth is someone else's.", code: "not_yours")
+  }
+
+  moth
 }
 
 pub fn Viewer.clutch(self, state: State, species: Str, number: Int) -> Clutch {

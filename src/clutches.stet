@@ -58,7 +58,7 @@ fn pair(caller: SignedIn<Text>, request: Request, species: Str, couple: Couple) 
   database.write(request, caller, (state, tx) => {
     viewer = access.writer_for(tx)
     of = state.species_named(species)
-    clutch = lay(edit state, edit tx, of, couple, speed.hours(of.hatch_hours))
+    clutch = lay(edit state, tx, of, couple, speed.hours(of.hatch_hours))
     number = state.clutches.count_under((viewer.id(), of.name)) + 1
     state.clutches.insert(viewer.key(of.name, number), Private(viewer.id(), clutch))
     Created(view(state, viewer, of, number, clutch)).respond()
@@ -66,10 +66,10 @@ fn pair(caller: SignedIn<Text>, request: Request, species: Str, couple: Couple) 
 }
 
 // Every egg's genes are drawn and saved here, so nothing that's done later can change them.
-fn lay(edit state: State, edit tx: Tx, of: Species, couple: Couple, wait: Duration) -> Clutch {
+fn lay(edit state: State, tx: Tx, of: Species, couple: Couple, wait: Duration) -> Clutch {
   viewer = access.writer_for(tx)
-  mother = viewer.moth(state, of.name, couple.mother)
-  father = viewer.moth(state, of.name, couple.father)
+  mother = viewer.parent(state, of.name, couple.mother)
+  father = viewer.parent(state, of.name, couple.father)
   if mother.sex != :female { fail wrong_sex("mother") }
   if father.sex != :male { fail wrong_sex("father") }
 
@@ -79,7 +79,7 @@ fn lay(edit state: State, edit tx: Tx, of: Species, couple: Couple, wait: Durati
   }
 
   var eggs = List<Text>()
-  for _ in 0..eggs_per_clutch { eggs.push(state.add_egg(edit tx, of, mother, father)) }
+  for _ in 0..eggs_per_clutch { eggs.push(state.add_egg(of, mother, father)) }
   Clutch {
     mother: couple.mother,
     father: couple.father,

@@ -15,6 +15,7 @@ import ./accounts
 import ./clutches
 import ./field_guide
 import ./hatching
+import ./lending
 import ./moths
 import ./notebook_pages
 import ./pace { Pace }
@@ -29,6 +30,7 @@ fn add_routes(edit router: http.Router<Text>) {
   field_guide.add_routes(edit router)
   moths.add_routes(edit router)
   clutches.add_routes(edit router)
+  lending.add_routes(edit router)
   notebook_pages.add_routes(edit router)
   hatching.add_job(edit router)
   router.health("/healthz", () => true)

@@ -29,17 +29,19 @@ pub data MothView {
   description: Text,
   traits: Map<Text, Text?>,
   origin: OriginView,
+  is_on_loan: Bool,
   first_seen: Moment,
 }
 
 pub MothView is Json
 
-pub type OriginView = wild | bred(BirthView)
+pub type OriginView = wild | bred(BirthView) | borrowed(LenderView)
 pub OriginView is Json { tag = :member("kind") }
 
 pub data BirthView { clutch: Int, mother: Int, father: Int }
+pub data LenderView { lender: Text }
 
-pub fn view(of: Species, number: Int, moth: Moth) -> MothView {
+fn view(state: State, of: Species, number: Int, moth: Moth) -> MothView {
   MothView {
     number,
     sex: moth.sex,
@@ -48,13 +50,15 @@ pub fn view(of: Species, number: Int, moth: Moth) -> MothView {
     origin: match moth.origin {
       :wild => :wild
       :bred(Birth { clutch, mother, father }) => :bred(BirthView { clutch, mother, father })
+      :borrowed(lender) => :borrowed(LenderView { lender })
     },
+    is_on_loan: state.loans.has((of.name, moth.genome_id)),
     first_seen: moth.first_seen,
   }
 }
 
 pub fn view_by_number(state: State, viewer: Viewer, of: Species, number: Int) -> MothView {
-  view(of, number, viewer.moth(state, of.name, number))
+  view(state, of, number, viewer.moth(state, of.name, number))
 }
 
 pub fn traits(of: Species, looks: Looks) -> Map<Text, Text?> {
@@ -84,7 +88,7 @@ fn catch_moths(caller: SignedIn<Text>, request: Request, species: Str) -> Respon
 
     var moths = List<MothView>()
     for sex in catch_sexes {
-      genome_id = state.add_wild_genome(edit tx, of, sex)
+      genome_id = state.add_wild_genome(of, sex)
       number = state.add_moth(tx, of, genome_id, :wild)
       moths.push(view_by_number(state, viewer, of, number))
     }
@@ -105,7 +109,7 @@ fn list(
     of = state.species_named(species)
     rows = state.moths.all().under((viewer.id(), of.name)).reversed()
     page = rows.page(query.from, query.limit, ((_, _, number), stored) => {
-      some(view(of, number, viewer.open(stored)))
+      some(view(state, of, number, viewer.open(stored)))
     })
 
     Listing { items: page.items, next: page.next }

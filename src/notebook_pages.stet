@@ -78,7 +78,7 @@ fn pages(state: State, viewer: Viewer, of: Species, numbers: [Int]) -> List<Page
 fn sighting_of(moth: Moth) -> Sighting {
   parents: Parents? = match moth.origin {
     :bred(birth) => Parents { mother: birth.mother - 1, father: birth.father - 1 }
-    :wild => none
+    :wild | :borrowed(_) => none
   }
 
   Sighting { looks: moth.looks, parents }

@@ -7,7 +7,7 @@ pub State is saved_state.Stored {
 
   fn rules(before: State, after: State, edit tx: Tx) {
     // A new table won't compile until it's listed here.
-    State { species, moths, clutches, traps, genomes } = after
+    State { species, moths, clutches, loans, traps, genomes } = after
     viewer = access.writer_for(tx)
 
     by_keeper = species.all_changes(before.species, (_, _, _) => tx.role >= keeper_role)
@@ -52,7 +52,7 @@ pub State is saved_state.Stored {
       row is some(stored) and before.lets_be_seen(viewer, name, viewer.open(stored), tx.now)
     })
 
-    tx.guard_rule("a player sees only what they've caught, or has hatched in its time", was_seen)
+    tx.guard_rule("a player sees only what is caught, lent or hatched in its time", was_seen)
 
     only_hatches = clutches.all_changes(before.clutches, (_, old_row, row) => {
       laid = old_row else return true
@@ -69,6 +69,24 @@ pub State is saved_state.Stored {
     })
 
     tx.guard_rule("an egg has one copy of each gene from each parent", eggs_inherit)
+
+    lent_by_owner = loans.all_changes(before.loans, ((name, genome_id), old_loan, loan) => {
+      (old_loan is none or old_loan?.lender_id == tx.user_id)
+        and (loan is none
+          or (loan?.lender_id == tx.user_id and before.is_own(viewer, name, genome_id)))
+    })
+
+    tx.guard_rule("only its owner lends a moth or takes it back", lent_by_owner)
+
+    has_consent = clutches.all_changes(before.clutches, ((_, name, _), old_row, row) => {
+      if old_row is not none { return true }
+      clutch = viewer.open(row else return true)
+      before.is_own_or_lent(viewer, name, clutch.mother)
+        and before.is_own_or_lent(viewer, name, clutch.father)
+    })
+
+    kept_consent = tx.keeps_rule("a borrowed moth breeds only while it's lent", has_consent)
+    proved require kept_consent
   }
 }
 
@@ -81,6 +99,7 @@ fn State.has_true_looks(self, species_name: Str, moth: Moth) -> Bool {
 fn State.lets_be_seen(self, viewer: Viewer, species_name: Str, moth: Moth, now: Moment) -> Bool {
   match moth.origin {
     :wild => not @genomes.has(moth.genome_id)
+    :borrowed(_) => @loans.has((species_name, moth.genome_id))
     :bred(birth) => {
       clutch = viewer.open(@clutches.get(viewer.key(species_name, birth.clutch)) else return false)
       clutch.hatchlings is none
@@ -100,4 +119,14 @@ fn State.is_bred_true(self, viewer: Viewer, species_name: Str, clutch: Clutch) -
 fn State.genome_of(self, viewer: Viewer, species_name: Str, number: Int) -> Genome? {
   stored = try @moths.get(viewer.key(species_name, number))
   @genomes.get(viewer.open(stored).genome_id)
+}
+
+fn State.is_own(self, viewer: Viewer, species_name: Str, genome_id: Str) -> Bool {
+  (key, stored) = @moths.find(it => it.genome, (viewer.id(), genome_id)) else return false
+  key.1 == species_name and viewer.open(stored).origin is not :borrowed(_)
+}
+
+fn State.is_own_or_lent(self, viewer: Viewer, species_name: Str, number: Int) -> Bool {
+  moth = viewer.open(@moths.get(viewer.key(species_name, number)) else return false)
+  moth.origin is not :borrowed(_) or @loans.has((species_name, moth.genome_id))
 }

@@ -1,6 +1,7 @@
 // The stored data. rules.stet says how it may change, and access.stet who may read it.
 part rules
 
+import codec
 import error
 import server/private_rows { Private }
 import server/saved_state { Tx }
@@ -21,12 +22,21 @@ pub type Number = Int where 1 <= it
 // A player's id, a species' name and a number.
 pub type RowKey = (Text, Text, Int)
 
-pub type Origin = wild | bred(Birth)
+pub type Origin = wild | bred(Birth) | borrowed(lender_name: Text)
 
 pub data Birth { clutch: Number, mother: Number, father: Number }
 
 // A moth as its player has seen it. These rows are all that the player's notebook is made from.
 pub data Moth { genome_id: Text, sex: Sex, looks: Looks, origin: Origin, first_seen: Moment }
+
+pub data MothIndexes { genome: store.Index<(Text, Text)> }
+
+// A player has one row for each moth, however often they've borrowed it.
+pub MothIndexes is store.Indexes<RowKey, Private<Moth>> {
+  fn add_keys(edit self, key: RowKey, stored: Private<Moth>) {
+    @genome.add_unique((key.0, stored.read_for_index(@genome).genome_id))
+  }
+}
 
 // The eggs of one pairing. `eggs` has the ids of their genomes, which are drawn as they're laid.
 pub data Clutch {
@@ -50,10 +60,25 @@ pub ClutchIndexes is store.Indexes<RowKey, Private<Clutch>> {
   }
 }
 
+// A moth on the lending board, which every player can see. It has nothing of the moth's family.
+pub data Loan { lender_id: Text, lender_name: Text, sex: Sex, looks: Looks, since: Moment }
+
+pub data LoanIndexes { lender: store.Index<(Text, Text)>, newest: store.Index<(Text, Moment)> }
+
+pub LoanIndexes is store.Indexes<(Text, Text), Loan> {
+  fn add_keys(edit self, key: (Text, Text), loan: Loan) {
+    @lender.add((loan.lender_id, key.0))
+    @newest.add((key.0, loan.since))
+  }
+}
+
 pub type State {
   pub species: store.Table<Text, Species> = store.Table(),  // by name
-  pub moths: store.Table<RowKey, Private<Moth>> = store.Table(),
+  pub moths: store.Table<RowKey, Private<Moth>, store.InMemory, MothIndexes> = store.Table(),
   pub clutches: store.Table<RowKey, Private<Clutch>, store.InMemory, ClutchIndexes> = store.Table(),
+
+  // By species and the id of the moth's genome.
+  pub loans: store.Table<(Text, Text), Loan, store.InMemory, LoanIndexes> = store.Table(),
 
   // When each player may next catch each species.
   pub traps: store.Table<(Text, Text), Moment> = store.Table(),
@@ -81,15 +106,15 @@ pub fn State.check_room(self, viewer: Viewer, species: Str) {
 }
 
 // Returns the new genome's id.
-pub fn State.add_wild_genome(edit self, edit tx: Tx, of: Species, sex: Sex) -> Text {
-  id = tx.new_id()
+pub fn State.add_wild_genome(edit self, of: Species, sex: Sex) -> Text {
+  id = new_genome_id()
   @genomes.insert(id, genetics.wild_genome(of, sex))
   id
 }
 
 // Returns the new genome's id.
-pub fn State.add_egg(edit self, edit tx: Tx, of: Species, mother: Moth, father: Moth) -> Text {
-  id = tx.new_id()
+pub fn State.add_egg(edit self, of: Species, mother: Moth, father: Moth) -> Text {
+  id = new_genome_id()
   @genomes.insert(id, meiosis.conceive(of, @genome(mother.genome_id), @genome(father.genome_id)))
   id
 }
@@ -109,6 +134,9 @@ pub fn State.add_moth(
   @moths.insert(viewer.key(of.name, number), Private(viewer.id(), moth))
   number
 }
+
+// The lending board shows this id. It's random, since ids in sequence would give siblings away.
+fn new_genome_id() -> Text { codec.hex(Random.bytes(16)) }
 
 fn State.genome(self, id: Str) -> Genome {
   @genomes.get(id) else panic("a genome is never removed")

@@ -108,12 +108,12 @@ test "a notebook is full at 10,000 moths" {
 
 const first_clutch: RowKey = ("ann", "emperor", 1)
 
-// Ann's couple lay one egg, which is due an hour after the epoch.
-fn lay(edit state: State, words: Str) {
+// The player's moths 1 and 2 lay one egg, which is due an hour after the epoch.
+fn lay(edit state: State, words: Str, player: Str = "ann") {
   state.genomes.insert("egg", emperor_genome(:male, words))
   laid_at = Moment.epoch()
   clutch = Clutch { mother: 1, father: 2, eggs: ["egg"], laid_at, hatches_at: laid_at + 1h }
-  state.clutches.insert(first_clutch, Private("ann", clutch))
+  state.clutches.insert((player, "emperor", 1), Private(player, clutch))
 }
 
 fn with_egg() -> State {
@@ -167,4 +167,47 @@ fn may_hatch(now: Moment, genome_id: Str, birth: Birth) -> Bool {
   broken_by(with_egg(), saved_state.fake_tx("ann", now), state => {
     _ = state.add_moth(as_player("ann"), emperor(), genome_id, :bred(birth))
   }) == ""
+}
+
+fn lend(edit state: State, lender_id: Str, genome_id: Str) {
+  loan = Loan { lender_id, lender_name: lender_id, sex: :male, looks: [], since: Moment.epoch() }
+  state.loans.put(("emperor", genome_id), loan)
+}
+
+// Bo borrows Ann's female and male, as his moths 1 and 2.
+fn borrow_couple(edit state: State) {
+  for id in ["her", "him"] {
+    _ = state.add_moth(as_player("bo"), emperor(), id, :borrowed("ann"))
+  }
+}
+
+fn with_loans() -> State {
+  var state = with_couple()
+  for id in ["her", "him"] { lend(edit state, "ann", id) }
+  state
+}
+
+test "only its owner lends a moth or takes it back" {
+  rule = "only its owner lends a moth or takes it back"
+  expect broken_by_ann(with_couple(), state => lend(edit state, "ann", "him")) == ""
+  expect broken_by_ann(with_egg(), state => lend(edit state, "ann", "egg")) == rule
+  expect broken_by(with_loans(), as_player("bo"), state => state.loans.remove(("emperor", "him")))
+    == rule
+
+  var returned = with_loans()
+  borrow_couple(edit returned)
+  returned.loans.remove(("emperor", "him"))
+  expect broken_by(returned, as_player("bo"), state => lend(edit state, "bo", "him")) == rule
+}
+
+test "a moth is borrowed and bred from only while it's lent" {
+  expect broken_by(with_loans(), as_player("bo"), borrow_couple) == ""
+  expect broken_by(with_couple(), as_player("bo"), borrow_couple).starts_with("a player sees only")
+
+  var before = with_loans()
+  borrow_couple(edit before)
+  taken_back = each("", "her", "him")
+  before.loans.remove(("emperor", taken_back))
+  broken = broken_by(before, as_player("bo"), state => lay(edit state, "ground=jade/russet", "bo"))
+  expect broken == if taken_back == "" { "" } else { "a borrowed moth breeds only while it's lent" }
 }
