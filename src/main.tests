@@ -404,3 +404,16 @@ test "a pairing that races a loan's end either lays a whole clutch or none" {
     expect scenarios.stored_rows("genomes").size == if statuses[0] == 201 { 8 + 12 } else { 8 }
   })
 }
+
+test "a moth's points are those of its traits, which anyone can look up" {
+  with_emperor(() => {
+    points = anonymous().get("/species/emperor/points")
+    expect points.json_at("fringe") == `{"plain":1,"gilt":40}`
+
+    moth = json.parse(collector("ann").get("/species/emperor/moths/1").body)
+    expect moth.at("points").int() == emperor().genes.sum(gene => {
+      moth.at("traits").at(gene.name).opt_text().map(shown => points.int_at("{gene.name}.{shown}"))
+        else 0
+    })
+  })
+}

@@ -8,6 +8,7 @@ import ./access { Viewer }
 import ./genetics { Looks, Sex }
 import ./pace { Pace }
 import ./paging { Listing, PageQuery }
+import ./rarity
 import ./species { Species }
 import ./state { Birth, Moth, State, database }
 
@@ -28,6 +29,7 @@ pub data MothView {
   sex: Sex,
   description: Text,
   traits: Map<Text, Text?>,
+  points: Int,
   origin: OriginView,
   is_on_loan: Bool,
   first_seen: Moment,
@@ -47,6 +49,7 @@ fn view(state: State, of: Species, number: Int, moth: Moth) -> MothView {
     sex: moth.sex,
     description: genetics.describe(of, moth.sex, moth.looks),
     traits: traits(of, moth.looks),
+    points: rarity.points(of, moth.looks),
     origin: match moth.origin {
       :wild => :wild
       :bred(Birth { clutch, mother, father }) => :bred(BirthView { clutch, mother, father })
