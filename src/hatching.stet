@@ -4,6 +4,8 @@ import server/jobs
 import server/private_rows { Private }
 import server/saved_state { Tx }
 import ./access
+import ./rarity { Cabinet, Specimen }
+import ./species { Species }
 import ./state { Birth, Number, State, database }
 
 pub fn add_job(edit router: http.Router<Text>) {
@@ -32,6 +34,19 @@ fn hatch(edit state: State, tx: Tx, species: Str, number: Number) {
   birth = Birth { clutch: number, mother: clutch.mother, father: clutch.father }
   var hatchlings = List<Number>()
   for egg in clutch.eggs { hatchlings.push(state.add_moth(tx, of, egg, :bred(birth))) }
+  add_to_cabinet(edit state, tx, of, hatchlings)
   clutch.hatchlings = hatchlings
   state.clutches.put(viewer.key(species, number), Private(viewer.id(), clutch))
+}
+
+fn add_to_cabinet(edit state: State, tx: Tx, of: Species, hatchlings: [Number]) {
+  viewer = access.writer_for(tx)
+  var cabinet = state.cabinets.get((viewer.id(), of.name))
+    else Cabinet { player_name: access.player_name(tx), since: tx.now }
+  for moth in hatchlings {
+    looks = viewer.moth(state, of.name, moth).looks
+    cabinet.offer(Specimen { moth, looks, points: rarity.points(of, looks) }, tx.now)
+  }
+
+  state.cabinets.put((viewer.id(), of.name), cabinet)
 }

@@ -19,6 +19,7 @@ import ./lending
 import ./moths
 import ./notebook_pages
 import ./pace { Pace }
+import ./standings
 import ./state { database, keeper_role }
 
 // A player's rows can only be read once they've signed in, or in a change that's made for them.
@@ -32,6 +33,7 @@ fn add_routes(edit router: http.Router<Text>) {
   clutches.add_routes(edit router)
   lending.add_routes(edit router)
   notebook_pages.add_routes(edit router)
+  standings.add_routes(edit router)
   hatching.add_job(edit router)
   router.health("/healthz", () => true)
 }

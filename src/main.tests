@@ -417,3 +417,36 @@ test "a moth's points are those of its traits, which anyone can look up" {
     })
   })
 }
+
+// The points of the ten rarest different patterns in the player's first clutch.
+fn score_of_first_clutch(player: TestClient) -> Int {
+  clutch = json.parse(player.get("/species/emperor/clutches/1").body)
+  var by_pattern = Map<Text, Int>()
+  for moth in clutch.at("hatchlings").items() {
+    by_pattern[moth.at("traits").json()] = moth.at("points").int()
+  }
+
+  by_pattern.values().sorted().last_items(10).sum()
+}
+
+test "the leaderboard ranks players by what they've hatched, and not by what they've caught" {
+  with_emperor(() => {
+    players = ["ann", "bo", "cy"].map(name => (name, collector(name)))
+    for (_, player) in players { expect pair(player, 1, 2).status() == 201 }
+    watcher = collector("di")
+    expect watcher.get("/species/emperor/leaderboard").int_at("items.size") == 0
+
+    wait(hour * 7)
+    board = watcher.get("/species/emperor/leaderboard")
+    expect board.int_at("items.size") == 3
+    for place, (name, player) in players.sorted_by(((_, it)) => -score_of_first_clutch(it)) {
+      cabinet = player.get("/species/emperor/cabinet")
+      expect cabinet.int_at("score") == score_of_first_clutch(player)
+      expect board.text_at("items.{place}.player") == name
+      expect board.int_at("items.{place}.score") == cabinet.int_at("score")
+      expect board.text_at("items.{place}.rarest_pattern") == cabinet.text_at("specimens.0.pattern")
+    }
+
+    expect watcher.get("/species/emperor/cabinet").body == `{"score":0,"specimens":[]}`
+  })
+}

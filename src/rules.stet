@@ -7,7 +7,7 @@ pub State is saved_state.Stored {
 
   fn rules(before: State, after: State, edit tx: Tx) {
     // A new table won't compile until it's listed here.
-    State { species, moths, clutches, loans, traps, genomes } = after
+    State { species, moths, clutches, loans, cabinets, traps, genomes } = after
     viewer = access.writer_for(tx)
 
     by_keeper = species.all_changes(before.species, (_, _, _) => tx.role >= keeper_role)
@@ -25,6 +25,7 @@ pub State is saved_state.Stored {
     proved require kept_moths
 
     only_own_rows = traps.all_changes(before.traps, ((player, _), _, _) => player == tx.user_id)
+      and cabinets.all_changes(before.cabinets, ((player, _), _, _) => player == tx.user_id)
       and moths.all_changes(before.moths, ((player, _, _), _, row) => {
         player == tx.user_id and row?.owner == player
       })

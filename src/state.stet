@@ -9,6 +9,7 @@ import server/store
 import ./access { Viewer }
 import ./genetics { Genome, Looks, Sex }
 import ./meiosis
+import ./rarity { Cabinet }
 import ./species { Species }
 
 pub const keeper_role = 1
@@ -72,6 +73,14 @@ pub LoanIndexes is store.Indexes<(Text, Text), Loan> {
   }
 }
 
+pub data CabinetIndexes { standing: store.Index<(Text, Int, Moment)> }
+
+pub CabinetIndexes is store.Indexes<(Text, Text), Cabinet> {
+  fn add_keys(edit self, key: (Text, Text), cabinet: Cabinet) {
+    @standing.add((key.1, -cabinet.score(), cabinet.since))
+  }
+}
+
 pub type State {
   pub species: store.Table<Text, Species> = store.Table(),  // by name
   pub moths: store.Table<RowKey, Private<Moth>, store.InMemory, MothIndexes> = store.Table(),
@@ -79,6 +88,9 @@ pub type State {
 
   // By species and the id of the moth's genome.
   pub loans: store.Table<(Text, Text), Loan, store.InMemory, LoanIndexes> = store.Table(),
+
+  // By player and species. The leaderboard shows them to every player.
+  pub cabinets: store.Table<(Text, Text), Cabinet, store.InMemory, CabinetIndexes> = store.Table(),
 
   // When each player may next catch each species.
   pub traps: store.Table<(Text, Text), Moment> = store.Table(),

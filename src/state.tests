@@ -76,6 +76,8 @@ test "genomes and moths never change" {
 test "a player changes only their own rows" {
   rule = "a player changes only their own rows"
   expect broken_by_catch(("bo", "emperor", 1), _ => {}) == rule
+  cabinet = Cabinet { player_name: "bo", since: Moment.epoch() }
+  expect broken_by_ann(State {}, state => state.cabinets.put(("bo", "emperor"), cabinet)) == rule
   expect broken_by_ann(State {}, state => state.traps.put(("bo", "emperor"), Moment.epoch()))
     == rule
 }
