@@ -1,9 +1,12 @@
 // These tests run the real server on a simulated network, disk and clock.
 import json
 import tasks
+import server/access_test { Customer }
+import server/request_search
 import server/scenarios {
   Reply, TestClient, anonymous, as_user, hour, kill, move_clock, power_loss, start, wait,
 }
+import server/two_worlds
 import ./samples { emperor, emperor_json }
 
 with scenarios
@@ -449,4 +452,104 @@ test "the leaderboard ranks players by what they've hatched, and not by what the
 
     expect watcher.get("/species/emperor/cabinet").body == `{"score":0,"specimens":[]}`
   })
+}
+
+fn genes_of(player: TestClient, number: Int) -> Text {
+  player.get("/species/emperor/notebook/{number}").json_at("genes")
+}
+
+test "lender and borrower each learn only from their own crosses" {
+  with_emperor(() => {
+    (ann, bo, cy) = (collector("ann"), collector("bo"), collector("cy"))
+    from_looks = [1, 2, 3, 4].map(number => genes_of(ann, number))
+    for number in 1..=4 {
+      id = lend(ann, number)
+      for borrower in [bo, cy] { expect borrow(borrower, id).status() == 201 }
+    }
+
+    for (mother, father) in [(5, 6), (7, 8), (5, 8)] {
+      expect pair(bo, mother, father).status() == 201
+    }
+
+    wait(hour * 7)
+    bos_pages = [5, 6, 7, 8].map(number => genes_of(bo, number))
+    expect bos_pages != from_looks
+    expect [1, 2, 3, 4].map(number => genes_of(ann, number)) == from_looks
+
+    for (mother, father) in [(1, 2), (3, 4), (3, 2)] {
+      expect pair(ann, mother, father).status() == 201
+    }
+
+    wait(hour * 7)
+    expect [1, 2, 3, 4].map(number => genes_of(ann, number)) != from_looks
+    expect [5, 6, 7, 8].map(number => genes_of(bo, number)) == bos_pages
+    expect [5, 6, 7, 8].map(number => genes_of(cy, number)) == from_looks
+  })
+}
+
+test "borrowing a whole family doesn't tell the notebook that they're related" {
+  with_emperor(() => {
+    (ann, bo) = (collector("ann"), sign_up("bo"))
+    from_looks = [1, 2].map(number => genes_of(ann, number))
+    expect pair(ann, 1, 2).status() == 201
+    wait(hour * 7)
+    expect [1, 2].map(number => genes_of(ann, number)) != from_looks
+
+    for number in 1..=16 {
+      expect borrow(bo, lend(ann, number)).int_at("number") == number
+    }
+
+    expect [1, 2].map(number => genes_of(bo, number)) == from_looks
+    expect not bo.get("/species/emperor/moths").contains("mother")
+    expect not bo.get("/species/emperor/loans").contains("mother")
+  })
+}
+
+// This runs in two worlds, and Bo pairs Ann's moth in only one. Then Ann and a guest try every
+// route, and the test fails if they're sent anything different.
+test "a lender can't tell that her moth has been paired" {
+  set_time_limit(5m)
+
+  // Trying a catch waits a day for the trap, and by then Bo is rightly on the leaderboard.
+  two_worlds.run(with_server, except: ["POST /species/:species/catches"], worlds => {
+    // Each word of the scene is tried in each input, and the real emperor has too many.
+    expect log_in("keeper").post("/species", plain_json.replace("plain", "emperor")).status() == 201
+    (ann, bo) = (collector("ann"), collector("bo"))
+    expect borrow(bo, lend(ann, 2)).status() == 201
+    _ = worlds.secretly(owner: bo, outsiders: [ann, anonymous()], () => pair(bo, 1, 5))
+  })
+}
+
+// The next two tests find each route by themselves, including any that's added later.
+fn set_up_customer(name: Str) -> Customer {
+  (player, spare) = (collector(name), log_in(name))
+  _ = pair(player, 1, 2)
+  wait(hour * 7)
+  _ = pair(player, 3, 2)
+  _ = lend(player, 2)
+  _ = borrow(player, lend(collector("friend-of-{name}"), 1))
+  Customer {
+    people: [player],
+    staff: [log_in("keeper")],
+    staff_only: ["POST /species"],
+    leavers: [(spare, spare.new_request("POST", "/logout", ""))],
+  }
+}
+
+test "each route keeps players apart" {
+  set_time_limit(10m)
+  access_test.run(with_emperor, set_up_customer, [
+    :shared_reply("GET /species/:species/loans"),
+    :shared_reply("GET /species/:species/leaderboard"),
+    :shared_input("POST /species/:species/loans/:id/borrow", "id"),
+    :shared("GET /species/:species"),  // These two need no sign-in.
+    :shared("GET /species/:species/points"),
+  ])
+}
+
+// This sends thousands of generated requests, and fails if one breaks a rule in rules.stet, causes
+// a panic or gets a 500.
+test "no sequence of requests breaks a rule" (seed: request_search.Seed) {
+  set_time_limit(10m)
+  request_search.run(with_emperor, seed, set_up_customer)
 }
