@@ -199,23 +199,33 @@ test "asking again changes nothing, even after a power failure or with the clock
   })
 }
 
-// This runs many times, each with a different fault: a crash, a power loss, a full disk or a failed
-// sync, at each write and sync in turn.
-test "whatever fails, a repeated pairing lays one clutch, and it hatches once" {
+// The next two tests run many times, each with a different fault: a crash, a power loss, a full
+// disk or a failed sync, at each write and sync in turn.
+test "whatever fails, a repeated pairing lays one clutch" {
   set_time_limit(5m)
   with_emperor(() => {
-    ann = collector("ann")
-    retrying = ann.with_header("idempotency-key", "first pairing")
-    first = simulate(() => pair(retrying, 1, 2))
-    again = pair(retrying, 1, 2)
+    ann = collector("ann").with_header("idempotency-key", "first pairing")
+    first = simulate(() => pair(ann, 1, 2))
+    again = pair(ann, 1, 2)
     expect again.status() == 201 and again.int_at("number") == 1
     if first.end is :status(201) { expect first.body == again.body }
 
-    laid = scenarios.stored_rows("genomes")
-    wait(hour * 6 - 600s)
-    simulate(() => wait(900s))
-    wait(120s)
     expect ann.get("/species/emperor/clutches").int_at("items.size") == 1
+    expect scenarios.stored_rows("genomes").size == 4 + 12
+  })
+}
+
+test "whatever fails, a clutch hatches once, with the genes that it was laid with" {
+  set_time_limit(5m)
+  with_emperor(() => {
+    ann = collector("ann")
+    expect pair(ann, 1, 2).status() == 201
+    laid = scenarios.stored_rows("genomes")
+
+    wait(hour * 6 - 1s)
+    expect not ann.get("/species/emperor/clutches/1").contains("hatchlings")
+    simulate(() => wait(2s))
+    wait(120s)
     expect ann.get("/species/emperor/moths").int_at("items.size") == 4 + 12
     expect scenarios.stored_rows("genomes") == laid
   })
