@@ -137,7 +137,7 @@ fn settle(edit possible: List<PairSet>, tree: Pedigree, unsettled: [Size]) -> Bo
 
   var agenda = Agenda(tree)
   agenda.add(unsettled)
-  while agenda.take_next() is some(next) {
+  while agenda.queue.pop_front() is some(next) {
     invariant every truth: List<Pair> {
       if allows(old possible, truth) and explains_all(truth, tree) { allows(possible, truth) }
     }
@@ -155,6 +155,9 @@ fn settle(edit possible: List<PairSet>, tree: Pedigree, unsettled: [Size]) -> Bo
 
       restrict(edit possible, child, kept.child, tree, edit agenda)
     }
+
+    // This comes last, since what a family strikes out tells that family nothing new.
+    agenda.is_waiting[next] = false
   }
 
   true
@@ -198,6 +201,16 @@ fn narrow(possible: [PairSet], family: Family) -> Kept {
     }
   }
 
+  // Siblings mostly have the same possible pairs, and a repeat says nothing more.
+  var children = List<PairSet>()
+  for child in family.children {
+    invariant every pairs in children {
+      any sibling in family.children { sibling < possible.size and possible[sibling] == pairs }
+    }
+
+    _ = children.push_unique(possible[child])
+  }
+
   var kept = Kept { mother: PairSet.empty(), father: PairSet.empty(), child: PairSet.empty() }
   for one in 0..max_alleles {
     invariant every truth: List<Pair> {
@@ -219,7 +232,7 @@ fn narrow(possible: [PairSet], family: Family) -> Kept {
 
       mothers = PairSet.of(one, other)
       if possible[family.parents.mother].intersection(mothers).is_empty() { continue }
-      fathers = fathers_for(one, other, possible, family)
+      fathers = fathers_for(one, other, possible[family.parents.father], children)
       if fathers.is_empty() { continue }
 
       kept = Kept {
@@ -238,35 +251,36 @@ spec fn comes_before(pair: Pair, one: Int, other: Int) -> Bool {
   pair.dominant() < one or (pair.dominant() == one and max(pair.maternal, pair.paternal) < other)
 }
 
-// The father's pairs that explain all of the children, if the mother has these two alleles.
-fn fathers_for(one: Rank, other: Rank, possible: [PairSet], family: Family) -> PairSet {
-  claim every truth: List<Pair> {
-    if allows(possible, truth)
-        and explains(truth, family)
-        and is_pair_of(truth[family.parents.mother], one, other) {
-      result.has(truth[family.parents.father])
+// Those of the father's pairs that explain all of the children, if the mother has these two
+// alleles.
+fn fathers_for(one: Rank, other: Rank, father: PairSet, children: [PairSet]) -> PairSet {
+  claim every pair: Pair {
+    if father.has(pair) and every child in children { could_have(one, other, pair, child) } {
+      result.has(pair)
     }
   }
 
-  var fathers = possible[family.parents.father]
-  for child in family.children {
-    invariant every truth: List<Pair> {
-      if allows(possible, truth)
-          and explains(truth, family)
-          and is_pair_of(truth[family.parents.mother], one, other) {
-        fathers.has(truth[family.parents.father])
+  var fathers = father
+  for child in children {
+    invariant every pair: Pair {
+      if father.has(pair)
+          and every each_child in children { could_have(one, other, pair, each_child) } {
+        fathers.has(pair)
       }
     }
 
-    fathers = fathers.intersection(possible[child].partners_of(one, other).carriers())
+    fathers = fathers.intersection(child.partners_of(one, other).carriers())
   }
 
   fathers
 }
 
-spec fn is_pair_of(pair: Pair, one: Int, other: Int) -> Bool {
-  (pair.maternal == one and pair.paternal == other)
-    or (pair.maternal == other and pair.paternal == one)
+// Whether this father, and a mother with these two alleles, could give a child one of its pairs.
+spec fn could_have(one: Rank, other: Rank, father: Pair, child: PairSet) -> Bool {
+  child.has(Pair { maternal: one, paternal: father.maternal })
+    or child.has(Pair { maternal: one, paternal: father.paternal })
+    or child.has(Pair { maternal: other, paternal: father.maternal })
+    or child.has(Pair { maternal: other, paternal: father.paternal })
 }
 
 // The families that are waiting to be looked at, each of them once.
@@ -280,10 +294,4 @@ fn Agenda.add(edit self, families: [Size]) {
   for family in families {
     if not replace(edit @is_waiting[family], true) { @queue.push_back(family) }
   }
-}
-
-fn Agenda.take_next(edit self) -> Size? {
-  family = try @queue.pop_front()
-  @is_waiting[family] = false
-  family
 }

@@ -49,6 +49,7 @@ fn main() {
   http_config = http.Config {
     max_body: 65_536,
     staff_role: keeper_role,
+    calls_per_tenant: 8,  // so that one player's long notebook reads can't fill the server
     logged_params: ["species", "number"],
   }
 

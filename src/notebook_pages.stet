@@ -31,7 +31,7 @@ data GeneView {
 GeneView is Json { writes_null = true }
 
 // A page takes far more work than another list's item does.
-type PageCount = Int where 1 <= it <= 20
+type PageCount = Int where 1 <= it <= 10
 data PagesQuery is http.Query { from: Text = "", limit: PageCount = 10 }
 
 // The newest come first.

@@ -1,7 +1,11 @@
 // Sets of the pairs that a moth might have at one gene. A set is a word of bits, since a notebook
 // combines millions of them.
 import ./genetics { Pair, Rank }
-import ./species { max_alleles }
+
+// These have one bit for each of the six alleles that a gene can have.
+const each_byte: u64 = 0x0101_0101_0101
+const every_seventh_bit: u64 = 0x8_1020_4081
+const all_alleles = 0b11_1111
 
 pub type AlleleSet { bits: u8 }
 
@@ -88,17 +92,10 @@ pub fn AlleleSet.carriers(self) -> PairSet {
     result.has(pair) == (@has(pair.maternal) or @has(pair.paternal))
   }
 
-  var bits = u64(@bits) * 0x0101_0101_0101
-  for maternal in 0..max_alleles {
-    invariant every pair: Pair {
-      PairSet { bits }.has(pair)
-        == ((pair.maternal < maternal and @has(pair.maternal)) or @has(pair.paternal))
-    }
-
-    if @has(maternal) { bits |= u64(0x3f) << (8 * maternal) }
-  }
-
-  PairSet { bits }
+  // One product repeats the set in every byte. The other moves its bit n to the start of byte n.
+  as_paternal = u64(@bits & all_alleles) * each_byte
+  as_maternal = ((u64(@bits & all_alleles) * every_seventh_bit) & each_byte) * all_alleles
+  PairSet { bits: as_paternal | as_maternal }
 }
 
 // The alleles that are in at least one of these pairs.
@@ -107,17 +104,11 @@ pub fn PairSet.alleles(self) -> AlleleSet {
     if @has(pair) { result.has(pair.maternal) and result.has(pair.paternal) }
   }
 
-  var bits: u8 = 0
-  for maternal in 0..max_alleles {
-    invariant every pair: Pair {
-      if pair.maternal < maternal and @has(pair) {
-        AlleleSet { bits }.has(pair.maternal) and AlleleSet { bits }.has(pair.paternal)
-      }
-    }
+  halves = @bits | (@bits >> 24)
+  as_paternal = halves | (halves >> 8) | (halves >> 16)
 
-    partners = u8.wrap(@bits >> (8 * maternal))
-    if partners != 0 { bits |= partners | (u8(1) << maternal) }
-  }
-
-  AlleleSet { bits }
+  // The sum carries into bit 6 of each byte that isn't empty, and the product gathers those bits.
+  is_used = (((@bits & (each_byte * all_alleles)) + each_byte * all_alleles) >> 6) & each_byte
+  as_maternal = ((is_used *% every_seventh_bit) >> 35) & all_alleles
+  AlleleSet { bits: u8.wrap(as_paternal | as_maternal) }
 }

@@ -1,3 +1,5 @@
+import ./species { max_alleles }
+
 fn set_of(pairs: [Pair]) -> PairSet {
   var set = PairSet.empty()
   for pair in pairs { set = set.union(PairSet.of(pair.maternal, pair.paternal)) }

@@ -1,23 +1,23 @@
-// A short check of the built server, for what a simulation can't show: real sockets and files.
-//
-// It runs in an empty folder, with the program's path in PROGRAM, a free port in PORT, and its
-// address in URL.
+// Plays a first cross on the built server, with real sockets and files and a kill in the middle.
 import exec
-import settings
-import web
+import ./served
 
-// Starts the server, and waits until it says that it's ready.
-fn start() -> exec.Child {
-  program = settings.program("PROGRAM") else panic("PROGRAM isn't set")
-  options = exec.Start { output: :pipe, error: :inherit, overrides: exec.any_environment() }
-  :started(server) = exec.start(program, options) else panic("the server didn't start")
-  if Exec.stream(server, :output)?.next() is none { panic("the server didn't start") }
-  server
-}
+const emperor: [u8] = embed "../examples/emperor.json"
 
 fn main() {
-  url = settings.url("URL") else panic("URL isn't set")
-  server = start()
-  _ = web.Client { site: web.site(url) }.request("/healthz", web.Request {})
+  var server = served.start()
+  _ = served.keeper().post("/species", :bytes("application/json", emperor))
+  ann = served.new_player("ann")
+  _ = ann.post("/species/emperor/catches", :empty)
+  clutch = served.pair(ann, "emperor", 1, 2)
+  hatchlings = served.hatchlings(ann, "emperor", clutch)
+  if hatchlings.size != 12 { panic("a clutch has twelve eggs") }
+
+  unhatched = served.pair(ann, "emperor", 3, 4)
+
+  _ = exec.stop(server, :kill, 0s)
+  server = served.start()
+  if served.hatchlings(ann, "emperor", clutch) != hatchlings { panic("the hatchlings changed") }
+  if served.hatchlings(ann, "emperor", unhatched).size != 12 { panic("the eggs were lost") }
   if exec.stop(server, :term, 10s) is not :exited(0) { panic("the server didn't stop cleanly") }
 }

@@ -1,0 +1,68 @@
+// Fills a notebook of the largest species on the built server, and reads its longest pages.
+import exec
+import json
+import web
+import /src/species { Allele, Chromosome, Gene, Name, Species, max_alleles, max_genes }
+import ./served
+
+const max_moths = 10_000
+
+// The first gene's commonest allele masks the last 16 genes, so the notebook has those wide open,
+// and the others mostly show their dominant allele, which says the least.
+fn largest_species() -> Species {
+  masked = List.filled_by(16, at => gene_name(max_genes - 1 - at))
+  Species {
+    name: "giant",
+    hatch_hours: 1,
+    chromosomes: List.filled_by(32, at => Chromosome { name: "c{at}", length: 200 }),
+    genes: List.filled_by(max_genes, at => Gene {
+      name: gene_name(at),
+      chromosome: "c{at}",
+      position: 200,
+      alleles: List.filled_by(max_alleles, rank => Allele {
+        name: "{rank}".pad_start(32, 'a'),
+        look: "{rank}".pad_start(80, 'a'),
+        wild_share: if rank == 0 { 1_000 } else if at == 0 or at % 2 == 1 { 1 } else { 400 },
+        masks: if at == 0 and rank == 0 { copy masked } else { [] },
+      }),
+    }),
+  }
+}
+
+fn gene_name(at: Int) -> Name { "{at}".pad_start(32, 'g') }
+
+// Breeds until the notebook is full. Every clutch has one father, who is paired with his daughters
+// and theirs, so whatever is supposed about one moth bears on every family.
+fn fill_notebook(player: web.Client) {
+  _ = player.post("/species/giant/catches", :empty)
+  var females: List<Int> = [1, 3], moth_count = 4
+  while moth_count < max_moths {
+    mother = females.swap_remove(Random.below(females.size))
+    for moth in served.hatchlings(player, "giant", served.pair(player, "giant", mother, 2)) {
+      if moth.sex == "female" { females.push(moth.number) }
+      moth_count += 1
+    }
+  }
+}
+
+fn timed<E>(label: Str, work: fn() fails E) {
+  start = Clock.monotonic()
+  work()
+  Console.print("{label}: {(Clock.monotonic() - start).ms()} ms")
+}
+
+fn main() {
+  server = served.start()
+  _ = served.keeper().post("/species", :json(json.encode(largest_species())))
+  ann = served.new_player("ann")
+  timed("breeding", () => fill_notebook(ann))
+  if ann.send("/species/giant/catches", web.Request { method: "POST" }).status() != some(409) {
+    panic("a full notebook took more moths")
+  }
+
+  timed("the father's page", () => _ = ann.get("/species/giant/notebook/2"))
+  timed("10 pages", () => _ = ann.get("/species/giant/notebook?limit=10"))
+  timed("100 moths", () => _ = ann.get("/species/giant/moths?limit=100"))
+  timed("100 clutches", () => _ = ann.get("/species/giant/clutches?limit=100"))
+  if exec.stop(server, :term, 10s) is not :exited(0) { panic("the server didn't stop cleanly") }
+}

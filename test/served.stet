@@ -1,0 +1,67 @@
+// Starts the built server for a script, and signs in to it.
+//
+// A script runs in an empty folder, with the program's path in PROGRAM, a free port in PORT, and
+// its address in URL.
+import exec { EnvVar }
+import json { Json }
+import settings
+import tasks
+import web
+
+data Login is Json { name: Text, password: Text }
+data Session is Json { token: Text }
+
+// Starts the server with an hour that takes a millisecond, and waits until it says that it's ready.
+pub fn start() -> exec.Child {
+  program = settings.program("PROGRAM") else panic("PROGRAM isn't set")
+  options = exec.Start {
+    output: :pipe,
+    error: :inherit,
+    overrides: exec.any_environment(),
+    settings: [
+      EnvVar { name: "GAME_HOUR", value: "1ms" },
+      EnvVar { name: "KEEPER_NAME", value: "keeper" },
+      EnvVar { name: "KEEPER_PASSWORD", value: "a long password" },
+    ],
+  }
+
+  :started(server) = exec.start(program, options) else panic("the server didn't start")
+  if Exec.stream(server, :output)?.next() is none { panic("the server didn't start") }
+  server
+}
+
+pub fn keeper() -> web.Client { signed_in("/login", "keeper") }
+
+pub fn new_player(name: Str) -> web.Client { signed_in("/join", name) }
+
+fn signed_in(path: Url, name: Str) -> web.Client {
+  url = settings.url("URL") else panic("URL isn't set")
+  var api = web.Client { site: web.site(url) }
+  token =
+    api.post_json<Session>(path, json.encode(Login { name, password: "a long password" })).token
+  api.auth = web.bearer_from_secret(copy token, url)
+  api
+}
+
+pub data Moth { number: Int, sex: Text, description: Text }
+pub Moth is Json
+
+data Couple is Json { mother: Int, father: Int }
+data Clutch is Json { number: Int, hatchlings: List<Moth>? }
+
+// Returns the clutch's number.
+pub fn pair(player: web.Client, species: Str, mother: Int, father: Int) -> Int {
+  couple = json.encode(Couple { mother, father })
+  player.post_json<Clutch>("/species/{species}/clutches", couple).number
+}
+
+// Waits for a clutch to hatch.
+pub fn hatchlings(player: web.Client, species: Str, clutch: Int) -> List<Moth> {
+  for _ in 0..10_000 {
+    seen = player.get_json<Clutch>("/species/{species}/clutches/{clutch}")
+    if seen.hatchlings is some(moths) { return moths }
+    _ = tasks.sleep(2ms)
+  }
+
+  panic("the clutch didn't hatch")
+}
