@@ -12,7 +12,7 @@
       {"name": "ghost", "look": "wings as clear as glass", "wild_share": 15, "masks": ["ground", "bands"]}
     ]},
     {"name": "ground", "chromosome": "one", "position": 20, "alleles": [
-      {"name": "soot", "look": "a soot-black ground", "wild_share": 5, "masks": ["bands", "eyespots"]},
+      {"name": "soot", "look": "a soot-black ground", "wild_share": 5, "masks": ["bands", "eyespots", "iris"]},
       {"name": "russet", "look": "a russet ground", "wild_share": 55},
       {"name": "rose", "look": "a dusky rose ground", "wild_share": 28},
       {"name": "jade", "look": "a pale jade ground", "wild_share": 12}

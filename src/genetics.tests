@@ -14,15 +14,14 @@ fn masked_in(words: Str) -> Text {
 }
 
 test masked_in {
-  ""                                      => ""
-  "ground=jade/soot"                      => "bands eyespots"
-  "eyespots=blind/blind"                  => "iris"
-  "veil=ghost/ghost"                      => "ground bands"
+  ""                                  => ""
+  "ground=jade/soot"                  => "bands eyespots iris"
+  "eyespots=blind/blind"              => "iris"
+  "veil=ghost/ghost"                  => "ground bands"
 
   // An allele masks nothing while it's recessive, or is itself masked.
-  "eyespots=blind/round"                  => ""
-  "veil=ghost/ghost ground=soot/soot"     => "ground bands"
-  "ground=soot/rose eyespots=blind/blind" => "bands eyespots"
+  "eyespots=blind/round"              => ""
+  "veil=ghost/ghost ground=soot/soot" => "ground bands"
 }
 
 test "a moth is described by what shows" {

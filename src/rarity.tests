@@ -10,8 +10,8 @@ test points_for {
   "fringe=gilt/plain"                      => 14
 
   // A masked gene earns nothing.
-  "ground=soot/jade"                       => 38
-  "ground=soot/jade bands=marbled/marbled" => 38
+  "ground=soot/jade"                       => 36
+  "ground=soot/jade bands=marbled/marbled" => 36
 }
 
 test "a trait's points follow from counting the wild pairs that show it" {
