@@ -44,6 +44,8 @@ fn pair(player: TestClient, mother: Int, father: Int) -> Reply {
   player.post("/species/emperor/clutches", parents)
 }
 
+// ## Species
+
 test "only the keeper defines a species, and only once" {
   with_server(() => {
     keeper = log_in("keeper")
@@ -81,6 +83,8 @@ test "anyone can read the species, a page at a time" {
   })
 }
 
+// ## Catching
+
 test "a trap catches two females and two males a day" {
   with_emperor(() => {
     ann = sign_up("ann")
@@ -110,6 +114,8 @@ test "each player has their own moths and their own trap" {
     expect ann.post("/species/atlas/catches", "").status() == 404
   })
 }
+
+// ## Pairing and hatching
 
 test "a pairing lays a clutch that shows nothing of its eggs" {
   with_emperor(() => {
@@ -231,6 +237,8 @@ test "whatever fails, a clutch hatches once, with the genes that it was laid wit
   })
 }
 
+// ## The notebook
+
 // The true pairs of each moth of the scene's only player, by name, read from the server's disk.
 fn true_pairs() -> List<List<(Text, Text)>> {
   genes = emperor().genes
@@ -335,6 +343,8 @@ test "the notebook comes in pages, newest first" {
   })
 }
 
+// ## Lending
+
 // Returns the loan's id.
 fn lend(owner: TestClient, number: Int) -> Text {
   owner.put("/species/emperor/moths/{number}/loan", "").text_at("id")
@@ -418,6 +428,8 @@ test "a pairing that races a loan's end either lays a whole clutch or none" {
   })
 }
 
+// ## Points and the leaderboard
+
 test "a moth's points are those of its traits, which anyone can look up" {
   with_emperor(() => {
     points = anonymous().get("/species/emperor/points")
@@ -463,6 +475,8 @@ test "the leaderboard ranks players by what they've hatched, and not by what the
     expect watcher.get("/species/emperor/cabinet").body == `{"score":0,"specimens":[]}`
   })
 }
+
+// ## What players can learn from each other
 
 fn genes_of(player: TestClient, number: Int) -> Text {
   player.get("/species/emperor/notebook/{number}").json_at("genes")
@@ -529,6 +543,8 @@ test "a lender can't tell that her moth has been paired" {
     _ = worlds.secretly(owner: bo, outsiders: [ann, anonymous()], () => pair(bo, 1, 5))
   })
 }
+
+// ## Every route
 
 // The next two tests find each route by themselves, including any that's added later.
 fn set_up_customer(name: Str) -> Customer {

@@ -1,4 +1,4 @@
-import ./samples { emperor, emperor_genome }
+import ./samples { emperor, emperor_genome, random_species }
 
 const ground = 1
 const bands = 2
@@ -33,8 +33,10 @@ test "hatchlings tell what a mask hides in their parent, one by one" {
 }
 
 // The proof supposes that real moths meet `could_be`, and this tries that on bred ones.
-test "the notebook is true of moths that were really bred" (couples: List<(u8, u8)>) {
-  kind = emperor()
+test "the notebook is true of moths that were really bred" (seed: u64, couples: List<(u8, u8)>) {
+  kind = each(emperor(), random_species(seed))
+  expect kind.validate() succeeds
+
   var truth = List.filled_by(4, _ => genetics.wild_genome(kind, :female))
   var seen = truth.map(genome => Sighting { looks: genome.looks(kind), parents: none })
   for (one, other) in couples.first_items(8) {

@@ -1,4 +1,4 @@
-import ./samples { emperor, emperor_genome }
+import ./samples { emperor, emperor_genome, random_species }
 
 fn points_for(words: Str) -> Int {
   points(emperor(), emperor_genome(:male, words).looks(emperor()))
@@ -14,8 +14,9 @@ test points_for {
   "ground=soot/jade bands=marbled/marbled" => 36
 }
 
-test "a trait's points follow from counting the wild pairs that show it" {
-  gene = each(emperor().genes)
+test "a trait's points follow from counting the wild pairs that show it" (seed: u64) {
+  gene = random_species(seed).genes[0]
+  total = gene.alleles.sum(allele => allele.wild_share)
   for shown in 0..gene.alleles.size {
     var showing = 0
     for one, maternal in gene.alleles {
@@ -24,8 +25,7 @@ test "a trait's points follow from counting the wild pairs that show it" {
       }
     }
 
-    // Each of the emperor's genes has shares that add up to 100.
-    halvings = (10_000.0 / F64(showing)).ln() / F64(2.0).ln()
+    halvings = (F64(total * total) / F64(showing)).ln() / F64(2.0).ln()
     expect (F64(trait_points(gene, shown)) - 10.0 * halvings).abs() <= 0.5
   }
 }

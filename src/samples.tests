@@ -1,7 +1,8 @@
 // The species and moths that several modules' tests share.
 import json
+import random
 import ./genetics { Genome, Pair, Rank, Sex }
-import ./species { Gene, Species }
+import ./species { Allele, Chromosome, Gene, Name, Species }
 
 const emperor_file: [u8] = embed "../examples/emperor.json"
 
@@ -29,4 +30,24 @@ pub fn emperor_genome(sex: Sex, words: Str) -> Genome {
 
 fn rank_of(gene: Gene, name: Str) -> Rank {
   gene.alleles.find_where(allele => allele.name == name) else panic("there's no such allele")
+}
+
+// A valid species of up to six genes, with any number of alleles, any shares and many masks.
+pub fn random_species(seed: u64) -> Species {
+  var rng = random.new(seed)
+  names: List<Name> = List.filled_by(rng.between(1, 6), at => "gene-{at}")
+  genes = List.filled_by(names.size, at => Gene {
+    name: names[at],
+    chromosome: if rng.chance(0.5) { "long" } else { "short" },
+    position: at,
+    alleles: List.filled_by(rng.between(2, 6), rank => Allele {
+      name: "allele-{rank}",
+      look: "look {rank}",
+      wild_share: [1, 500, 1_000][rng.below(3)],
+      masks: names[at + 1..].filter(_ => rng.chance(0.3)),
+    }),
+  })
+
+  chromosomes = [Chromosome { name: "long", length: 200 }, Chromosome { name: "short", length: 5 }]
+  Species { name: "random", hatch_hours: 1, chromosomes, genes }
 }
