@@ -18,3 +18,15 @@ SPEC.md is a short brief. These are the choices that its owner is most likely to
 5. Nobody can look inside an egg, and it doesn't hatch before its time.
 6. Nobody breeds from my moth unless I'm lending it.
 7. Only the keeper defines a species, and its genes never change afterward.
+
+## Other rules
+- A player with 10,000 moths of a species, counting borrowed ones, can't catch, borrow or pair any more of it. Eggs that are already laid still hatch.
+- A player can lend 50 moths of a species at once. A borrowed moth can't be lent on.
+- A moth can be in any number of pairings at once, for its owner and for its borrowers, and with any relative.
+- Taking a moth back stops new pairings. Eggs that are already laid still hatch, and borrowers keep its page. If it's lent again, they can pair it under the same number.
+- Moths never die or change hands, a clutch can't be canceled, and an account can't be deleted.
+- An egg's sex is a fair coin, and no gene is tied to it. Both parents' chromosomes cross over.
+- The trap and the three cages are for each player and species. Catching too soon gets 429, with Retry-After.
+- A clutch that comes due while the server is down hatches when it starts. Setting the clock back doesn't undo a hatch.
+- A pattern is the set of traits that show, whatever the moth's sex. Of two equal scores, the one that was reached first ranks higher.
+- A player can have eight requests open at once, and the next gets 429.
