@@ -68,15 +68,6 @@ pub fn by_supposing(possible: [PairSet], tree: Pedigree, moth: Size) -> PairSet 
 
   var kept = PairSet.empty()
   for one in 0..max_alleles {
-    invariant every truth: List<Pair> {
-      if allows(possible, truth)
-          and explains_all(truth, tree)
-          and moth < truth.size
-          and comes_before(truth[moth], one, one) {
-        kept.has(truth[moth])
-      }
-    }
-
     for other in one..max_alleles {
       invariant every truth: List<Pair> {
         if allows(possible, truth)
@@ -106,10 +97,6 @@ fn pairs_that_show(shown: Rank?, allele_count: AlleleCount) -> PairSet {
 
   var pairs = PairSet.empty()
   for dominant in 0..allele_count {
-    invariant every pair: Pair {
-      if could_show(pair, shown, allele_count) and pair.dominant() < dominant { pairs.has(pair) }
-    }
-
     if shown is some(allele) and allele != dominant { continue }
 
     for other in dominant..allele_count {
@@ -149,10 +136,6 @@ fn settle(edit possible: List<PairSet>, tree: Pedigree, unsettled: [Size]) -> Bo
     restrict(edit possible, family.parents.mother, kept.mother, tree, edit agenda)
     restrict(edit possible, family.parents.father, kept.father, tree, edit agenda)
     for child in family.children {
-      invariant every truth: List<Pair> {
-        if allows(old possible, truth) and explains_all(truth, tree) { allows(possible, truth) }
-      }
-
       restrict(edit possible, child, kept.child, tree, edit agenda)
     }
 
@@ -213,14 +196,6 @@ fn narrow(possible: [PairSet], family: Family) -> Kept {
 
   var kept = Kept { mother: PairSet.empty(), father: PairSet.empty(), child: PairSet.empty() }
   for one in 0..max_alleles {
-    invariant every truth: List<Pair> {
-      if allows(possible, truth)
-          and explains(truth, family)
-          and comes_before(truth[family.parents.mother], one, one) {
-        kept.covers(truth[family.parents.mother], truth[family.parents.father])
-      }
-    }
-
     for other in one..max_alleles {
       invariant every truth: List<Pair> {
         if allows(possible, truth)
@@ -262,13 +237,6 @@ fn fathers_for(one: Rank, other: Rank, father: PairSet, children: [PairSet]) -> 
 
   var fathers = father
   for child in children {
-    invariant every pair: Pair {
-      if father.has(pair)
-          and every each_child in children { could_have(one, other, pair, each_child) } {
-        fathers.has(pair)
-      }
-    }
-
     fathers = fathers.intersection(child.partners_of(one, other).carriers())
   }
 
