@@ -1,5 +1,5 @@
 // What a moth carries, and which of it shows.
-import ./species { Allele, Gene, Species, max_alleles }
+import ./species { Allele, Gene, Name, Species, max_alleles }
 
 // An allele's position in its gene's list, so a lower one is dominant.
 pub type Rank = Int where 0 <= it < max_alleles
@@ -30,8 +30,28 @@ pub fn Genome.looks(self, of: Species) -> Looks {
     }
   }
 
+  claim @has_looks(of, result)
+
+  // A gene that no allele can mask always shows.
+  claim every at, gene in of.genes {
+    result[at] is not none or any other in of.genes {
+      any allele in other.alleles { allele.masks.has(gene.name) }
+    }
+  }
+
   var looks = Looks(), masked = Set<Text>()
   for at, gene in of.genes {
+    invariant looks.size == at
+    invariant every name: Name {
+      masked.has(name) == any earlier in 0..at { hides(of.genes[earlier], looks[earlier], name) }
+    }
+
+    invariant every done in 0..at {
+      (looks[done] is none) == any earlier in 0..done {
+        hides(of.genes[earlier], looks[earlier], of.genes[done].name)
+      }
+    }
+
     if masked.has(gene.name) {
       looks.push(none)
     } else {
@@ -42,6 +62,23 @@ pub fn Genome.looks(self, of: Species) -> Looks {
   }
 
   looks
+}
+
+// What it means to look a certain way: a gene is masked just when an allele that shows at an
+// earlier gene masks it, and otherwise shows the first listed of its two alleles. This is what
+// `looks` is judged by, so keep the two from sharing any code.
+pub fn Genome.has_looks(self, of: Species, looks: Looks) -> Bool {
+  looks.size == @pairs.size == of.genes.size and every at, pair in @pairs {
+    if any earlier in 0..at { hides(of.genes[earlier], looks[earlier], of.genes[at].name) } {
+      looks[at] is none
+    } else {
+      looks[at] is some(shown) and shown == min(pair.maternal, pair.paternal)
+    }
+  }
+}
+
+fn hides(gene: Gene, shown: Rank?, other_gene: Name) -> Bool {
+  shown is some(rank) and rank < gene.alleles.size and gene.alleles[rank].masks.has(other_gene)
 }
 
 // Returns a sentence such as "A female with velvety wings, a russet ground and zigzag bands."

@@ -1,4 +1,4 @@
-import ./samples { emperor, emperor_genome }
+import ./samples { emperor, emperor_genome, random_species }
 
 fn looks_of(words: Str) -> Looks { emperor_genome(:female, words).looks(emperor()) }
 
@@ -22,6 +22,21 @@ test masked_in {
   // An allele masks nothing while it's recessive, or is itself masked.
   "eyespots=blind/round"              => ""
   "veil=ghost/ghost ground=soot/soot" => "ground bands"
+}
+
+test "no other looks pass for a moth's own" (seed: u64) {
+  kind = each(emperor(), random_species(seed))
+  genome = wild_genome(kind, :female)
+  looks = genome.looks(kind)
+  for at in 0..looks.size {
+    for shown in [none, some(0), some(1), some(2), some(3), some(4), some(5)] {
+      var other = copy looks
+      other[at] = shown
+      expect genome.has_looks(kind, other) == (other == looks)
+    }
+  }
+
+  expect not genome.has_looks(kind, looks + [none]) and not genome.has_looks(kind, [])
 }
 
 test "a moth is described by what shows" {

@@ -94,7 +94,7 @@ pub State is saved_state.Stored {
 fn State.has_true_looks(self, species_name: Str, moth: Moth) -> Bool {
   of = @species.get(species_name) else return false
   genome = @genomes.get(moth.genome_id) else return false
-  moth.sex == genome.sex and moth.looks == genome.looks(of)
+  moth.sex == genome.sex and genome.has_looks(of, moth.looks)
 }
 
 fn State.lets_be_seen(self, viewer: Viewer, species_name: Str, moth: Moth, now: Moment) -> Bool {

@@ -44,8 +44,8 @@ fn with_couple() -> State {
 }
 
 // Adds a new genome, and returns a true row for it.
-fn new_moth(edit state: State) -> Moth {
-  genome = emperor_genome(:male, "")
+fn new_moth(edit state: State, words: Str = "") -> Moth {
+  genome = emperor_genome(:male, words)
   state.genomes.insert("new", genome)
   looks = genome.looks(emperor())
   Moth { genome_id: "new", sex: :male, looks, origin: :wild, first_seen: Moment.epoch() }
@@ -88,6 +88,16 @@ test "a new moth has the next number, and its true sex and looks" {
   expect broken_by_catch(("ann", "emperor", 4), _ => {}) == "moths are numbered without gaps"
   expect broken_by_catch(next, moth => moth.sex = :female) == "a moth looks as its genes say"
   expect broken_by_catch(next, moth => moth.looks[1] = 3) == "a moth looks as its genes say"
+}
+
+test "a new moth hides its masked genes, and no others" {
+  (bands, rule) = (2, "a moth looks as its genes say")
+  expect broken_by_catch(("ann", "emperor", 3), moth => moth.looks[bands] = none) == rule
+  expect broken_by_ann(with_couple(), state => {
+    var moth = new_moth(edit state, "ground=soot/soot")
+    moth.looks[bands] = 0
+    state.moths.insert(("ann", "emperor", 3), Private("ann", moth))
+  }) == rule
 }
 
 test "someone else's moth can't be passed off as a catch" {
