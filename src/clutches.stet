@@ -11,9 +11,7 @@ import ./moths { MothView }
 import ./pace { Pace }
 import ./paging { Listing, PageQuery }
 import ./species { Species }
-import ./state { Clutch, Number, State, database }
-
-const eggs_per_clutch = 12
+import ./state { Clutch, Number, State, database, eggs_per_clutch }
 
 // How many clutches of one species a player can have waiting to hatch.
 const cages = 3
@@ -54,11 +52,10 @@ fn view(state: State, viewer: Viewer, of: Species, number: Int, clutch: Clutch) 
 data Couple is Json { mother: Number, father: Number }
 
 fn pair(caller: SignedIn<Text>, request: Request, species: Str, couple: Couple) -> Response {
-  speed = settings.Given<Pace>.get()
   database.write(request, caller, (state, tx) => {
     viewer = access.writer_for(tx)
     of = state.species_named(species)
-    clutch = lay(edit state, tx, of, couple, speed.hours(of.hatch_hours))
+    clutch = lay(edit state, tx, of, couple, settings.Given<Pace>.get().hours(of.hatch_hours))
     number = state.clutches.count_under((viewer.id(), of.name)) + 1
     state.clutches.insert(viewer.key(of.name, number), Private(viewer.id(), clutch))
     Created(view(state, viewer, of, number, clutch)).respond()
@@ -67,6 +64,10 @@ fn pair(caller: SignedIn<Text>, request: Request, species: Str, couple: Couple) 
 
 // Every egg's genes are drawn and saved here, so nothing that's done later can change them.
 fn lay(edit state: State, tx: Tx, of: Species, couple: Couple, wait: Duration) -> Clutch {
+  claim if succeeds {
+    result.eggs.size == eggs_per_clutch and (old state).are_unused(result.eggs)
+  }
+
   viewer = access.writer_for(tx)
   mother = viewer.parent(state, of.name, couple.mother)
   father = viewer.parent(state, of.name, couple.father)
@@ -79,7 +80,15 @@ fn lay(edit state: State, tx: Tx, of: Species, couple: Couple, wait: Duration) -
   }
 
   var eggs = List<Text>()
-  for _ in 0..eggs_per_clutch { eggs.push(state.add_egg(of, mother, father)) }
+  for count in 0..eggs_per_clutch {
+    invariant eggs.size == count and (old state).are_unused(eggs)
+    invariant every id: Text {
+      state.has_genome(id) == ((old state).has_genome(id) or eggs.has(id))
+    }
+
+    eggs.push(state.add_egg(of, mother, father))
+  }
+
   Clutch {
     mother: couple.mother,
     father: couple.father,

@@ -17,6 +17,10 @@ pub State is saved_state.Stored {
       tx.keeps_rule("a species never changes", species.all_old_rows(before.species, _ => false))
     proved require kept_species
 
+    is_named = species.all_changes(before.species, (name, _, of) => of?.name == name)
+    kept_names = tx.keeps_rule("a species is saved under its name", is_named)
+    proved require kept_names
+
     kept_genomes =
       tx.keeps_rule("a genome never changes", genomes.all_old_rows(before.genomes, _ => false))
     proved require kept_genomes
@@ -64,9 +68,45 @@ pub State is saved_state.Stored {
     kept_eggs = tx.keeps_rule("a clutch changes only by hatching, once", only_hatches)
     proved require kept_eggs
 
-    eggs_inherit = clutches.all_changes(before.clutches, ((_, name, _), old_row, row) => {
-      old_row is not none
-        or (row is some(stored) and after.is_bred_true(viewer, name, viewer.open(stored)))
+    has_both_sexes = after.all_laid(before, viewer, ((_, name, _), clutch) => {
+      before.seen_by(viewer, name, clutch.mother)?.sex == :female
+        and before.seen_by(viewer, name, clutch.father)?.sex == :male
+    })
+
+    kept_sexes = tx.keeps_rule("a mother is female and a father is male", has_both_sexes)
+    proved require kept_sexes
+
+    waits = after.all_laid(before, viewer, ((_, name, _), clutch) => {
+      of = species.get(name) else return false
+      clutch.hatchlings is none
+        and clutch.laid_at == tx.now
+        and clutch.hatches_at == tx.now + settings.Given<Pace>.get().hour * of.hatch_hours
+    })
+
+    kept_wait = tx.keeps_rule("a new clutch is due after its species' hours", waits)
+    proved require kept_wait
+
+    is_full = after.all_laid(before, viewer, (_, clutch) => {
+      clutch.eggs.size == eggs_per_clutch and before.are_unused(clutch.eggs)
+    })
+
+    kept_full = tx.keeps_rule("a clutch is laid with twelve new eggs", is_full)
+    proved require kept_full
+
+    // An older row can't have a new egg, so only this change's rows need looking at.
+    is_sealed = after.all_laid(before, viewer, (key, clutch) => {
+      moths.all_changes(before.moths, (_, _, row) => {
+        not clutch.eggs.has(viewer.open(row else return true).genome_id)
+      })
+        and after.all_laid(before, viewer, (other_key, other) => {
+          other_key == key or not other.eggs.any(egg => clutch.eggs.has(egg))
+        })
+    })
+
+    tx.guard_rule("a new egg is in one clutch and nowhere else", is_sealed)
+
+    eggs_inherit = after.all_laid(before, viewer, ((_, name, _), clutch) => {
+      after.is_bred_true(viewer, name, clutch)
     })
 
     tx.guard_rule("an egg has one copy of each gene from each parent", eggs_inherit)
@@ -79,9 +119,7 @@ pub State is saved_state.Stored {
 
     tx.guard_rule("only its owner lends a moth or takes it back", lent_by_owner)
 
-    has_consent = clutches.all_changes(before.clutches, ((_, name, _), old_row, row) => {
-      if old_row is not none { return true }
-      clutch = viewer.open(row else return true)
+    has_consent = after.all_laid(before, viewer, ((_, name, _), clutch) => {
       before.is_own_or_lent(viewer, name, clutch.mother)
         and before.is_own_or_lent(viewer, name, clutch.father)
     })
@@ -89,6 +127,22 @@ pub State is saved_state.Stored {
     kept_consent = tx.keeps_rule("a borrowed moth breeds only while it's lent", has_consent)
     proved require kept_consent
   }
+}
+
+// Whether the rule holds of each clutch that's been laid since `before`.
+inline fn State.all_laid(
+  self,
+  before: State,
+  viewer: Viewer,
+  rule: fn(RowKey, Clutch) -> Bool,
+) -> Bool {
+  @clutches.all_changes(before.clutches, (key, old_row, row) => {
+    old_row is not none or (row is some(stored) and rule(key, viewer.open(stored)))
+  })
+}
+
+fn State.seen_by(self, viewer: Viewer, species_name: Str, number: Int) -> Moth? {
+  viewer.open(try @moths.get(viewer.key(species_name, number)))
 }
 
 fn State.has_true_looks(self, species_name: Str, moth: Moth) -> Bool {
@@ -118,8 +172,8 @@ fn State.is_bred_true(self, viewer: Viewer, species_name: Str, clutch: Clutch) -
 }
 
 fn State.genome_of(self, viewer: Viewer, species_name: Str, number: Int) -> Genome? {
-  stored = try @moths.get(viewer.key(species_name, number))
-  @genomes.get(viewer.open(stored).genome_id)
+  moth = try @seen_by(viewer, species_name, number)
+  @genomes.get(moth.genome_id)
 }
 
 fn State.is_own(self, viewer: Viewer, species_name: Str, genome_id: Str) -> Bool {
@@ -128,6 +182,6 @@ fn State.is_own(self, viewer: Viewer, species_name: Str, genome_id: Str) -> Bool
 }
 
 fn State.is_own_or_lent(self, viewer: Viewer, species_name: Str, number: Int) -> Bool {
-  moth = viewer.open(@moths.get(viewer.key(species_name, number)) else return false)
+  moth = @seen_by(viewer, species_name, number) else return false
   moth.origin is not :borrowed(_) or @loans.has((species_name, moth.genome_id))
 }

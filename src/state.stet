@@ -3,16 +3,20 @@ part rules
 
 import codec
 import error
+import settings
 import server/private_rows { Private }
 import server/saved_state { Tx }
 import server/store
 import ./access { Viewer }
 import ./genetics { Genome, Looks, Sex }
 import ./meiosis
+import ./pace { Pace }
 import ./rarity { Cabinet }
 import ./species { Species }
 
 pub const keeper_role = 1
+
+pub const eggs_per_clutch = 12
 
 // A quota on each player's moths of one species, which also bounds the work of their notebook.
 pub const max_moths = 10_000
@@ -104,7 +108,9 @@ pub State is store.Tables
 pub const database = saved_state.Database<State>.new()
 
 pub fn State.species_named(self, name: Str) -> Species {
-  @species.get(name) else fail error.new(404, "There's no such species.", code: "no_species")
+  of = @species.get(name) else fail error.new(404, "There's no such species.", code: "no_species")
+  if of.name != name { panic("a species is saved under its name") }
+  of
 }
 
 pub fn State.moth_count(self, viewer: Viewer, species: Str) -> Int {
@@ -130,6 +136,15 @@ pub fn State.add_egg(edit self, of: Species, mother: Moth, father: Moth) -> Text
   @genomes.insert(id, meiosis.conceive(of, @genome(mother.genome_id), @genome(father.genome_id)))
   id
 }
+
+// Whether these ids are all different, and no genome has one of them.
+pub fn State.are_unused(self, ids: [Text]) -> Bool {
+  every at, id in ids {
+    not @genomes.has(id) and every earlier in 0..at { ids[earlier] != id }
+  }
+}
+
+pub spec fn State.has_genome(self, id: Text) -> Bool { @genomes.row(id) is not none }
 
 // Lets the change's player see the moth that has this genome, and returns its number.
 pub fn State.add_moth(

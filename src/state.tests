@@ -2,6 +2,8 @@
 // would notice if a rule were weakened or removed.
 import ./samples { emperor, emperor_genome }
 
+with settings.Given = settings.give(Pace { hour: 10m })  // So the emperor's eggs take an hour.
+
 // Returns the name of the rule that the edit breaks, or "" if it breaks none.
 fn broken_by(before: State, take tx: Tx, make_edit: fn(edit State)) -> Text {
   var after = copy before
@@ -21,6 +23,11 @@ fn add_emperor(edit state: State) { state.species.insert("emperor", emperor()) }
 test "only the keeper defines a species" {
   expect broken_by(State {}, as_keeper(), add_emperor) == ""
   expect broken_by(State {}, as_player("ann"), add_emperor) == "only the keeper defines a species"
+}
+
+test "a species is saved under its name" {
+  expect broken_by(State {}, as_keeper(), state => state.species.insert("luna", emperor()))
+    == "a species is saved under its name"
 }
 
 test "a species never changes" {
@@ -120,12 +127,26 @@ test "a notebook is full at 10,000 moths" {
 
 const first_clutch: RowKey = ("ann", "emperor", 1)
 
-// The player's moths 1 and 2 lay one egg, which is due an hour after the epoch.
+// Adds twelve eggs with the same genes, the first of which is "egg". Returns a clutch of them from
+// moths 1 and 2, which is due an hour after the epoch.
+fn new_clutch(edit state: State, words: Str = "ground=jade/russet") -> Clutch {
+  eggs: List<Text> = List.filled_by(12, at => if at == 0 { "egg" } else { "egg {at}" })
+  for egg in eggs { state.genomes.insert(egg, emperor_genome(:male, words)) }
+  Clutch { mother: 1, father: 2, eggs, laid_at: Moment.epoch(), hatches_at: Moment.epoch() + 1h }
+}
+
 fn lay(edit state: State, words: Str, player: Str = "ann") {
-  state.genomes.insert("egg", emperor_genome(:male, words))
-  laid_at = Moment.epoch()
-  clutch = Clutch { mother: 1, father: 2, eggs: ["egg"], laid_at, hatches_at: laid_at + 1h }
+  clutch = new_clutch(edit state, words)
   state.clutches.insert((player, "emperor", 1), Private(player, clutch))
+}
+
+// Ann saves a new clutch, once `change` has edited it.
+fn broken_by_laying(change: fn(edit Clutch)) -> Text {
+  broken_by_ann(with_couple(), state => {
+    var clutch = new_clutch(edit state)
+    change(edit clutch)
+    state.clutches.insert(first_clutch, Private("ann", clutch))
+  })
 }
 
 fn with_egg() -> State {
@@ -145,6 +166,43 @@ test "an egg has one copy of each gene from each parent" {
   expect broken_by_ann(with_couple(), state => lay(edit state, "ground=jade/russet")) == ""
   expect broken_by_ann(with_couple(), state => lay(edit state, "ground=jade/rose"))
     == "an egg has one copy of each gene from each parent"
+}
+
+test "a clutch has a female and a male for parents" {
+  (mother, father): (Number, Number) = each((1, 1), (2, 2), (2, 1), (1, 3), (3, 2))
+  expect broken_by_laying(it => (it.mother, it.father) = (mother, father))
+    == "a mother is female and a father is male"
+}
+
+test "a new clutch waits for just its species' hours, at the game's pace" {
+  rule = "a new clutch is due after its species' hours"
+  expect broken_by_laying(_ => {}) == ""
+  expect broken_by_laying(it => it.hatches_at = it.laid_at) == rule
+  expect broken_by_laying(it => it.hatches_at -= 1ms) == rule
+  expect broken_by_laying(it => it.hatches_at += 1ms) == rule
+  expect broken_by_laying(it => it.laid_at -= 1h) == rule
+  expect broken_by_laying(it => it.hatchlings = [1, 2]) == rule
+}
+
+test "a clutch is laid with twelve new eggs" {
+  rule = "a clutch is laid with twelve new eggs"
+  expect broken_by_laying(it => it.eggs.clear()) == rule
+  expect broken_by_laying(it => it.eggs.truncate(11)) == rule
+  expect broken_by_laying(it => it.eggs[11] = "egg") == rule
+  expect broken_by_laying(it => it.eggs[11] = "him") == rule
+}
+
+test "an egg can't be shown as a catch, or put in a second clutch, even as it's laid" {
+  is_caught = each(true, false)
+  expect broken_by_ann(with_couple(), state => {
+    clutch = new_clutch(edit state)
+    state.clutches.insert(first_clutch, Private("ann", clutch))
+    if is_caught {
+      _ = state.add_moth(as_player("ann"), emperor(), "egg", :wild)
+    } else {
+      state.clutches.insert(("ann", "emperor", 2), Private("ann", clutch))
+    }
+  }) == "a new egg is in one clutch and nowhere else"
 }
 
 test "a clutch's eggs, parents and time never change" {
