@@ -33,7 +33,13 @@ fn hatch(edit state: State, tx: Tx, species: Str, number: Number) {
 
   birth = Birth { clutch: number, mother: clutch.mother, father: clutch.father }
   var hatchlings = List<Number>()
-  for egg in clutch.eggs { hatchlings.push(state.add_moth(tx, of, egg, :bred(birth))) }
+  for at, egg in clutch.eggs {
+    invariant hatchlings.size == at
+    invariant state.are_hatched_from(viewer, species, hatchlings, number, clutch.eggs)
+
+    hatchlings.push(state.add_moth(tx, of, egg, :bred(birth)))
+  }
+
   add_to_cabinet(edit state, tx, of, hatchlings)
   clutch.hatchlings = hatchlings
   state.clutches.put(viewer.key(species, number), Private(viewer.id(), clutch))

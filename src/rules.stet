@@ -111,6 +111,25 @@ pub State is saved_state.Stored {
 
     tx.guard_rule("an egg has one copy of each gene from each parent", eggs_inherit)
 
+    hatches_true = clutches.all_changes(before.clutches, ((_, name, number), _, row) => {
+      clutch = viewer.open(row else return true)
+      hatchlings = clutch.hatchlings else return true
+      tx.now >= clutch.hatches_at
+        and hatchlings.size == clutch.eggs.size
+        and after.are_hatched_from(viewer, name, hatchlings, number, clutch.eggs)
+    })
+
+    kept_hatch = tx.keeps_rule("a clutch hatches into its own eggs, when it's due", hatches_true)
+    proved require kept_hatch
+
+    are_listed = moths.all_changes(before.moths, ((_, name, number), _, row) => {
+      :bred(birth) = viewer.open(row else return true).origin else return true
+      clutch = viewer.open(clutches.get(viewer.key(name, birth.clutch)) else return false)
+      clutch.hatchlings is some(hatchlings) and hatchlings.any(listed => listed == number)
+    })
+
+    tx.guard_rule("an egg hatches only with its whole clutch", are_listed)
+
     lent_by_owner = loans.all_changes(before.loans, ((name, genome_id), old_loan, loan) => {
       (old_loan is none or old_loan?.lender_id == tx.user_id)
         and (loan is none
@@ -162,6 +181,24 @@ fn State.lets_be_seen(self, viewer: Viewer, species_name: Str, moth: Moth, now: 
         and clutch.eggs.has(moth.genome_id)
         and (birth.mother, birth.father) == (clutch.mother, clutch.father)
     }
+  }
+}
+
+// Whether each of the hatchlings is the viewer's moth, bred in that clutch from the egg in its
+// place.
+pub fn State.are_hatched_from(
+  self,
+  viewer: Viewer,
+  species_name: Str,
+  hatchlings: [Number],
+  clutch: Int,
+  eggs: [Text],
+) -> Bool {
+  hatchlings.size <= eggs.size and every at, number in hatchlings {
+    @seen_by(viewer, species_name, number) is some(moth)
+      and moth.genome_id == eggs[at]
+      and moth.origin is :bred(birth)
+      and birth.clutch == clutch
   }
 }
 

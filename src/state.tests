@@ -215,28 +215,56 @@ test "a clutch's eggs, parents and time never change" {
   expect broken_by_ann(with_egg(), state => state.clutches.remove(first_clutch)) != ""
 }
 
-test "a clutch hatches once" {
-  var hatched = with_egg()
-  expect broken_by_ann(hatched, state => change_clutch(edit state, it => it.hatchlings = [3])) == ""
+const due = Moment.epoch() + 1h
+const first_birth = Birth { clutch: 1, mother: 1, father: 2 }
 
-  change_clutch(edit hatched, it => it.hatchlings = [3])
+// Hatches Ann's clutch, as her moths 3 to 14. The first of them has this genome and birth.
+fn hatch(edit state: State, genome_id: Str = "egg", birth: Birth = first_birth) {
+  (tx, of) = (as_player("ann"), emperor())
+  var hatchlings: List<Number> = [state.add_moth(tx, of, genome_id, :bred(birth))]
+  for at in 1..12 {
+    hatchlings.push(state.add_moth(tx, of, "egg {at}", :bred(first_birth)))
+  }
+
+  change_clutch(edit state, it => it.hatchlings = copy hatchlings)
+}
+
+// Ann makes the edit at that time, with her clutch waiting.
+fn broken_at(now: Moment, make_edit: fn(edit State)) -> Text {
+  broken_by(with_egg(), saved_state.fake_tx("ann", now), make_edit)
+}
+
+test "a clutch hatches once" {
+  expect broken_at(due, state => hatch(edit state)) == ""
+
+  var hatched = with_egg()
+  hatch(edit hatched)
   expect broken_by_ann(hatched, state => change_clutch(edit state, it => it.hatchlings = none))
     == "a clutch changes only by hatching, once"
 }
 
 test "a hatchling comes from its clutch's egg and parents, and not early" {
-  (due, birth) = (Moment.epoch() + 1h, Birth { clutch: 1, mother: 1, father: 2 })
-  expect may_hatch(due, "egg", birth)
-  expect not may_hatch(due - 1ms, "egg", birth)
-  expect not may_hatch(due, "him", birth)
-  expect not may_hatch(due, "egg", Birth { ..birth, mother: 2, father: 1 })
-  expect not may_hatch(due, "egg", Birth { ..birth, clutch: 2 })
+  rule = "a player sees only what is caught, lent or hatched in its time"
+  expect broken_at(due - 1ms, state => hatch(edit state)) == rule
+  expect broken_at(due, state => hatch(edit state, "him")) == rule
+  for birth in [Birth { ..first_birth, mother: 2, father: 1 }, Birth { ..first_birth, clutch: 2 }] {
+    expect broken_at(due, state => hatch(edit state, "egg", birth)) == rule
+  }
 }
 
-fn may_hatch(now: Moment, genome_id: Str, birth: Birth) -> Bool {
-  broken_by(with_egg(), saved_state.fake_tx("ann", now), state => {
-    _ = state.add_moth(as_player("ann"), emperor(), genome_id, :bred(birth))
-  }) == ""
+test "a clutch's hatchlings are all of its eggs, and nothing else" {
+  others: List<Number> = List.filled_by(11, at => at + 4)
+  hatchlings: List<Number> = each(List<Number>(), others, [2] + others, [4] + others, [15] + others)
+  expect broken_at(due, state => {
+    hatch(edit state)
+    change_clutch(edit state, it => it.hatchlings = copy hatchlings)
+  }) == "a clutch hatches into its own eggs, when it's due"
+}
+
+test "an egg can't hatch while its clutch stays unhatched" {
+  expect broken_at(due, state => {
+    _ = state.add_moth(as_player("ann"), emperor(), "egg", :bred(first_birth))
+  }) == "an egg hatches only with its whole clutch"
 }
 
 fn lend(edit state: State, lender_id: Str, genome_id: Str) {
