@@ -36,6 +36,14 @@ pub fn Viewer.open<T: Copy>(self, stored: Private<T>) -> T {
   stored.read(@reader) else panic("a row under a player's key is theirs")
 }
 
+// Returns none if there's no such row, or it's someone else's.
+pub fn Viewer.try_open<T: Copy>(self, row: Private<T>?) -> T? {
+  claim if result is not none { row is some(stored) and stored.owner == @reader.owner }
+
+  stored = try row
+  stored.read(@reader)
+}
+
 pub fn Viewer.moth(self, state: State, species: Str, number: Int) -> Moth {
   stored = state.moths.get(@key(species, number))
     else fail error.new(404, "You have no such moth.", code: "no_moth")

@@ -19,6 +19,13 @@ pub fn Pair.dominant(self) -> Rank { min(@maternal, @paternal) }
 
 pub fn Pair.carries(self, allele: Rank) -> Bool { @maternal == allele or @paternal == allele }
 
+// Whether it has a pair for each of the species' genes, and only that gene's alleles in it.
+pub fn Genome.is_of(self, of: Species) -> Bool {
+  @pairs.size == of.genes.size and every at, pair in @pairs {
+    max(pair.maternal, pair.paternal) < of.genes[at].alleles.size
+  }
+}
+
 pub fn Genome.looks(self, of: Species) -> Looks {
   require @pairs.size == of.genes.size
   claim result.size == @pairs.size

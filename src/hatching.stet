@@ -34,7 +34,7 @@ fn hatch(edit state: State, tx: Tx, species: Str, number: Number) {
   birth = Birth { clutch: number, mother: clutch.mother, father: clutch.father }
   var hatchlings = List<Number>()
   for at, egg in clutch.eggs {
-    invariant hatchlings.size == at
+    invariant hatchlings.size == at and state.moths.has_same_origin((old state).moths)
     invariant state.are_hatched_from(viewer, species, hatchlings, number, clutch.eggs)
 
     hatchlings.push(state.add_moth(tx, of, egg, :bred(birth)))

@@ -47,16 +47,10 @@ pub State is saved_state.Stored {
 
     tx.guard_rule("moths are numbered without gaps", has_no_gaps)
 
-    looks_are_true = moths.all_changes(before.moths, ((_, name, _), _, row) => {
-      row is some(stored) and after.has_true_looks(name, viewer.open(stored))
-    })
-
+    looks_are_true = after.all_look_true(before, viewer)
     tx.guard_rule("a moth looks as its genes say", looks_are_true)
 
-    was_seen = moths.all_changes(before.moths, ((_, name, _), _, row) => {
-      row is some(stored) and before.lets_be_seen(viewer, name, viewer.open(stored), tx.now)
-    })
-
+    was_seen = after.all_may_be_seen(before, viewer, tx.now)
     tx.guard_rule("a player sees only what is caught, lent or hatched in its time", was_seen)
 
     only_hatches = clutches.all_changes(before.clutches, (_, old_row, row) => {
@@ -105,10 +99,7 @@ pub State is saved_state.Stored {
 
     tx.guard_rule("a new egg is in one clutch and nowhere else", is_sealed)
 
-    eggs_inherit = after.all_laid(before, viewer, ((_, name, _), clutch) => {
-      after.is_bred_true(viewer, name, clutch)
-    })
-
+    eggs_inherit = after.all_breed_true(before, viewer)
     tx.guard_rule("an egg has one copy of each gene from each parent", eggs_inherit)
 
     hatches_true = clutches.all_changes(before.clutches, ((_, name, number), _, row) => {
@@ -145,6 +136,14 @@ pub State is saved_state.Stored {
 
     kept_consent = tx.keeps_rule("a borrowed moth breeds only while it's lent", has_consent)
     proved require kept_consent
+
+    // A change is only saved if it passes the checks above.
+    if not tx.skips_proof and looks_are_true and was_seen and eggs_inherit {
+      prove after.keeps_rows_of(before)
+      prove after.keeps_eggs_of(before)
+      proof stays_explained(before, after)
+      proved require if before.is_explained() { after.is_explained() }
+    }
   }
 }
 
@@ -156,18 +155,34 @@ inline fn State.all_laid(
   rule: fn(RowKey, Clutch) -> Bool,
 ) -> Bool {
   @clutches.all_changes(before.clutches, (key, old_row, row) => {
-    old_row is not none or (row is some(stored) and rule(key, viewer.open(stored)))
+    old_row is not none or (viewer.try_open(row) is some(clutch) and rule(key, clutch))
   })
 }
 
 fn State.seen_by(self, viewer: Viewer, species_name: Str, number: Int) -> Moth? {
-  viewer.open(try @moths.get(viewer.key(species_name, number)))
+  viewer.try_open(@moths.get(viewer.key(species_name, number)))
+}
+
+fn State.all_look_true(self, before: State, viewer: Viewer) -> Bool {
+  claim if result and @moths.has_same_origin(before.moths) { @new_moths_look_true(before) }
+
+  @moths.all_changes(before.moths, ((_, name, _), _, row) => {
+    viewer.try_open(row) is some(moth) and @has_true_looks(name, moth)
+  })
 }
 
 fn State.has_true_looks(self, species_name: Str, moth: Moth) -> Bool {
   of = @species.get(species_name) else return false
   genome = @genomes.get(moth.genome_id) else return false
-  moth.sex == genome.sex and genome.has_looks(of, moth.looks)
+  moth.sex == genome.sex and genome.is_of(of) and genome.has_looks(of, moth.looks)
+}
+
+fn State.all_may_be_seen(self, before: State, viewer: Viewer, now: Moment) -> Bool {
+  claim if result and @moths.has_same_origin(before.moths) { @new_hatchlings_were_eggs(before) }
+
+  @moths.all_changes(before.moths, ((_, name, _), _, row) => {
+    viewer.try_open(row) is some(moth) and before.lets_be_seen(viewer, name, moth, now)
+  })
 }
 
 fn State.lets_be_seen(self, viewer: Viewer, species_name: Str, moth: Moth, now: Moment) -> Bool {
@@ -175,7 +190,8 @@ fn State.lets_be_seen(self, viewer: Viewer, species_name: Str, moth: Moth, now: 
     :wild => not @genomes.has(moth.genome_id)
     :borrowed(_) => @loans.has((species_name, moth.genome_id))
     :bred(birth) => {
-      clutch = viewer.open(@clutches.get(viewer.key(species_name, birth.clutch)) else return false)
+      clutch =
+        viewer.try_open(@clutches.get(viewer.key(species_name, birth.clutch))) else return false
       clutch.hatchlings is none
         and now >= clutch.hatches_at
         and clutch.eggs.has(moth.genome_id)
@@ -200,6 +216,12 @@ pub fn State.are_hatched_from(
       and moth.origin is :bred(birth)
       and birth.clutch == clutch
   }
+}
+
+fn State.all_breed_true(self, before: State, viewer: Viewer) -> Bool {
+  claim if result and @clutches.has_same_origin(before.clutches) { @new_eggs_are_explained(before) }
+
+  @all_laid(before, viewer, ((_, name, _), clutch) => @is_bred_true(viewer, name, clutch))
 }
 
 fn State.is_bred_true(self, viewer: Viewer, species_name: Str, clutch: Clutch) -> Bool {

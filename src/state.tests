@@ -107,6 +107,15 @@ test "a new moth hides its masked genes, and no others" {
   }) == rule
 }
 
+test "a new moth can't carry an allele that its species doesn't have" {
+  var genome = emperor_genome(:male, "")
+  genome.pairs[0].paternal = 2
+  expect broken_by_ann(with_couple(), state => {
+    state.genomes.insert("new", genome)
+    _ = state.add_moth(as_player("ann"), emperor(), "new", :wild)
+  }) == "a moth looks as its genes say"
+}
+
 test "someone else's moth can't be passed off as a catch" {
   expect broken_by(with_couple(), as_player("bo"), state => {
     _ = state.add_moth(as_player("bo"), emperor(), "her", :wild)

@@ -1,0 +1,119 @@
+// What's true of the saved rows as a whole: the genomes explain all that any player has seen. The
+// notebook's proof starts from this, and rules.stet proves that no saved change breaks it.
+part of state
+
+pub spec fn State.is_explained(self) -> Bool { @moths_are_explained() and @eggs_are_explained() }
+
+pub proof fn new_state_is_explained() { claim State {}.is_explained() }
+
+// Each moth looks as its genes say, and one that was bred has them from its recorded parents.
+spec fn State.moths_are_explained(self) -> Bool {
+  every key: RowKey {
+    if @moth_at(key) is some(moth) { @explains(key, moth) }
+  }
+}
+
+pub spec fn State.explains(self, key: RowKey, moth: Moth) -> Bool {
+  @has_true_looks(key.1, moth)
+    and if moth.origin is :bred(birth) {
+      @is_offspring(moth.genome_id, (key.0, key.1, birth.mother), (key.0, key.1, birth.father))
+    } else {
+      true
+    }
+}
+
+// Each egg has its genes from its clutch's parents, so it's explained when it hatches.
+spec fn State.eggs_are_explained(self) -> Bool {
+  every key: RowKey {
+    if @clutch_at(key) is some(clutch) { @explains_eggs(key, clutch) }
+  }
+}
+
+spec fn State.explains_eggs(self, key: RowKey, clutch: Clutch) -> Bool {
+  every egg in clutch.eggs {
+    @is_offspring(egg, (key.0, key.1, clutch.mother), (key.0, key.1, clutch.father))
+  }
+}
+
+spec fn State.is_offspring(self, genome_id: Text, mother: RowKey, father: RowKey) -> Bool {
+  @genomes.row(genome_id) is some(child)
+    and @genome_at(mother) is some(hers)
+    and @genome_at(father) is some(his)
+    and meiosis.is_child_of(child, hers, his)
+}
+
+// The true genes of a player's moth.
+pub spec fn State.genome_at(self, key: RowKey) -> Genome? {
+  moth = try @moth_at(key)
+  @genomes.row(moth.genome_id)
+}
+
+pub spec fn State.moth_at(self, key: RowKey) -> Moth? {
+  stored = try @moths.row(key)
+  stored.read(private_rows.read_as(key.0))
+}
+
+spec fn State.clutch_at(self, key: RowKey) -> Clutch? {
+  stored = try @clutches.row(key)
+  stored.read(private_rows.read_as(key.0))
+}
+
+// ## What the rules say of one change
+
+spec fn State.keeps_rows_of(self, before: State) -> Bool {
+  (every name: Text {
+    before.species.row(name) is none or identical(@species.row(name), before.species.row(name))
+  })
+    and (every id: Text {
+      before.genomes.row(id) is none or identical(@genomes.row(id), before.genomes.row(id))
+    })
+    and every key: RowKey {
+      before.moths.row(key) is none or identical(@moths.row(key), before.moths.row(key))
+    }
+}
+
+spec fn State.keeps_eggs_of(self, before: State) -> Bool {
+  every key: RowKey {
+    if before.clutches.row(key) is not none and @clutch_at(key) is some(clutch) {
+      before.clutch_at(key) is some(laid)
+        and clutch.mother == laid.mother
+        and clutch.father == laid.father
+        and clutch.eggs == laid.eggs
+    }
+  }
+}
+
+spec fn State.new_moths_look_true(self, before: State) -> Bool {
+  every key: RowKey {
+    if before.moths.row(key) is none and @moth_at(key) is some(moth) {
+      @has_true_looks(key.1, moth)
+    }
+  }
+}
+
+spec fn State.new_hatchlings_were_eggs(self, before: State) -> Bool {
+  every key: RowKey {
+    if before.moths.row(key) is none
+        and @moth_at(key) is some(moth)
+        and moth.origin is :bred(birth) {
+      before.clutch_at((key.0, key.1, birth.clutch)) is some(clutch)
+        and clutch.eggs.has(moth.genome_id)
+        and (birth.mother, birth.father) == (clutch.mother, clutch.father)
+    }
+  }
+}
+
+spec fn State.new_eggs_are_explained(self, before: State) -> Bool {
+  every key: RowKey {
+    if before.clutches.row(key) is none and @clutch_at(key) is some(clutch) {
+      @explains_eggs(key, clutch)
+    }
+  }
+}
+
+proof fn stays_explained(before: State, after: State) {
+  require after.keeps_rows_of(before), after.keeps_eggs_of(before)
+  require after.new_moths_look_true(before), after.new_hatchlings_were_eggs(before)
+  require after.new_eggs_are_explained(before)
+  claim if before.is_explained() { after.is_explained() }
+}
