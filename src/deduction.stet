@@ -222,7 +222,7 @@ fn narrow(possible: [PairSet], family: Family) -> Kept {
 }
 
 // Whether the loops over two alleles have already been through this pair.
-spec fn comes_before(pair: Pair, one: Int, other: Int) -> Bool {
+pub spec fn comes_before(pair: Pair, one: Int, other: Int) -> Bool {
   pair.dominant() < one or (pair.dominant() == one and max(pair.maternal, pair.paternal) < other)
 }
 

@@ -61,6 +61,8 @@ fn view(state: State, of: Species, number: Int, moth: Moth) -> MothView {
 }
 
 pub fn view_by_number(state: State, viewer: Viewer, of: Species, number: Int) -> MothView {
+  claim if succeeds { result.number == number }
+
   view(state, of, number, viewer.moth(state, of.name, number))
 }
 

@@ -3,13 +3,14 @@ import json { Json }
 import server/http { Request, SignedIn }
 import server/verbs { Verbs }
 import ./access { Viewer }
-import ./genetics { Pair, Rank }
+import ./deduction
+import ./genetics { Genome, Looks, Pair, Rank }
 import ./moths { MothView }
-import ./notebook { Entry, Sighting, Verdict }
+import ./notebook { Entry, Verdict }
 import ./paging { Listing }
-import ./pedigree { Parents }
+import ./sightings
 import ./species { Gene, Species }
-import ./state { Moth, State, database }
+import ./state { State, database }
 
 pub fn add_routes(edit router: http.Router<Text>) {
   router.read("GET /species/:species/notebook", list)
@@ -59,32 +60,75 @@ fn show(caller: SignedIn<Text>, request: Request, species: Str, number: Int) -> 
   })
 }
 
-// Moths are numbered from 1 without gaps, so each one's sighting is at its number less one.
+// Whether there's a view of each gene, and each is true of a moth with this genome.
+spec fn are_true_of(views: [GeneView], of: Species, genome: Genome) -> Bool {
+  views.size == genome.pairs.size == of.genes.size
+    and every at, view in views { view.is_true_of(of.genes[at], genome.pairs[at]) }
+}
+
+spec fn GeneView.is_true_of(self, gene: Gene, pair: Pair) -> Bool {
+  (one, other) = (min(pair.maternal, pair.paternal), max(pair.maternal, pair.paternal))
+  if other >= gene.alleles.size { return false }
+
+  (first, second) = (gene.alleles[one].name, gene.alleles[other].name)
+  @gene == gene.name
+    and names_pair(@possible_pairs, gene, pair)
+    and (every name in @must_carry { name == first or name == second })
+    and every name in @cannot_carry {
+      any rank, allele in gene.alleles { allele.name == name and rank != one and rank != other }
+    }
+}
+
 fn pages(state: State, viewer: Viewer, of: Species, numbers: [Int]) -> List<Page> {
-  var seen = List<Sighting>()
-  for row in state.moths.all().under((viewer.id(), of.name)) {
-    seen.push(sighting_of(viewer.open(row.value())))
+  // No page rules out the genes that are saved for its moth.
+  claim if succeeds and state.is_explained() and state.species.row(of.name) == some(of) {
+    result.size == numbers.size and every at, page in result {
+      page.moth.number == numbers[at]
+        and state.genome_at(viewer.key(of.name, numbers[at])) is some(genome)
+        and are_true_of(page.genes, of, genome)
+    }
   }
 
+  seen = sightings.read(state, viewer, of)
+  spec truth = sightings.true_genomes(state, viewer, of, seen.size)
   entries = notebook.entries(of, seen, numbers.map(number => Size(number - 1)))
+  prove if state.is_explained() and state.species.row(of.name) == some(of) {
+    every at, number in numbers {
+      1 <= number <= seen.size
+        and state.genome_at(viewer.key(of.name, number)) is some(genome)
+        and identical(truth[number - 1], genome)
+        and genome.is_of(of)
+        and every gene, column in entries { column[at].is_true_of(genome.pairs[gene]) }
+    }
+  }
+
   List.filled_by(numbers.size, at => Page {
     moth: moths.view_by_number(state, viewer, of, numbers[at]),
-    genes: List.filled_by(of.genes.size, gene => {
-      gene_view(of.genes[gene], seen[numbers[at] - 1].looks[gene], entries[gene][at])
-    }),
+    genes: gene_views(of, seen[numbers[at] - 1].looks, entries, at),
   })
 }
 
-fn sighting_of(moth: Moth) -> Sighting {
-  parents: Parents? = match moth.origin {
-    :bred(birth) => Parents { mother: birth.mother - 1, father: birth.father - 1 }
-    :wild | :borrowed(_) => none
+// `entries` has a list for each gene, and `at` is this moth's place in those.
+fn gene_views(of: Species, looks: Looks, entries: [List<Entry>], at: Size) -> List<GeneView> {
+  require entries.size == of.genes.size, every column in entries { at < column.size }
+  claim result.size == of.genes.size
+  claim every genome: Genome {
+    if genome.is_of(of)
+        and every gene, column in entries { column[at].is_true_of(genome.pairs[gene]) } {
+      are_true_of(result, of, genome)
+    }
   }
 
-  Sighting { looks: moth.looks, parents }
+  List.filled_by(of.genes.size, gene => gene_view(of.genes[gene], looks[gene], entries[gene][at]))
 }
 
 fn gene_view(gene: Gene, shown: Rank?, entry: Entry) -> GeneView {
+  claim every pair: Pair {
+    if entry.is_true_of(pair) and max(pair.maternal, pair.paternal) < gene.alleles.size {
+      result.is_true_of(gene, pair)
+    }
+  }
+
   GeneView {
     gene: gene.name,
     shows: shown.map(allele => gene.alleles[allele].name),
@@ -96,6 +140,12 @@ fn gene_view(gene: Gene, shown: Rank?, entry: Entry) -> GeneView {
 }
 
 fn alleles_with(verdict: Verdict, gene: Gene, entry: Entry) -> List<Text> {
+  claim every name in result {
+    any rank, allele in gene.alleles {
+      allele.name == name and entry.verdicts.get(rank) == some(verdict)
+    }
+  }
+
   var names = List<Text>()
   for rank, allele in gene.alleles {
     if entry.verdicts[rank] == verdict { names.push(allele.name) }
@@ -106,9 +156,23 @@ fn alleles_with(verdict: Verdict, gene: Gene, entry: Entry) -> List<Text> {
 
 // Names such as "rose/jade", with the dominant allele first, whichever parent it came from.
 fn pair_names(gene: Gene, entry: Entry) -> List<Text> {
+  claim every pair: Pair {
+    if entry.pairs.has(pair) and max(pair.maternal, pair.paternal) < gene.alleles.size {
+      names_pair(result, gene, pair)
+    }
+  }
+
   var names = List<Text>()
   for one in 0..gene.alleles.size {
     for other in one..gene.alleles.size {
+      invariant every pair: Pair {
+        if entry.pairs.has(pair)
+            and max(pair.maternal, pair.paternal) < gene.alleles.size
+            and deduction.comes_before(pair, one, other) {
+          names_pair(names, gene, pair)
+        }
+      }
+
       if entry.pairs.has(Pair { maternal: one, paternal: other })
           or entry.pairs.has(Pair { maternal: other, paternal: one }) {
         names.push("{gene.alleles[one].name}/{gene.alleles[other].name}")
@@ -117,4 +181,11 @@ fn pair_names(gene: Gene, entry: Entry) -> List<Text> {
   }
 
   names
+}
+
+spec fn names_pair(names: [Text], gene: Gene, pair: Pair) -> Bool {
+  (one, other) = (min(pair.maternal, pair.paternal), max(pair.maternal, pair.paternal))
+  other < gene.alleles.size and any name in names {
+    name == "{gene.alleles[one].name}/{gene.alleles[other].name}"
+  }
 }

@@ -1,3 +1,5 @@
+import ./notebook { Sighting }
+import ./pedigree { Parents }
 import ./samples { emperor }
 
 test "a pair is named whichever parent gave its dominant allele" {

@@ -108,6 +108,8 @@ pub State is store.Tables
 pub const database = saved_state.Database<State>.new()
 
 pub fn State.species_named(self, name: Str) -> Species {
+  claim if succeeds { @species.row(result.name) == some(result) }
+
   of = @species.get(name) else fail error.new(404, "There's no such species.", code: "no_species")
   if of.name != name { panic("a species is saved under its name") }
   of
