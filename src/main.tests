@@ -1,5 +1,6 @@
 // These tests run the real server on a simulated network, disk and clock.
-import json
+import json { Json }
+import random
 import tasks
 import server/access_test { Customer }
 import server/request_search
@@ -7,7 +8,8 @@ import server/scenarios {
   Reply, TestClient, anonymous, as_user, hour, kill, move_clock, power_loss, start, wait,
 }
 import server/two_worlds
-import ./samples { emperor, emperor_json }
+import ./samples { emperor, emperor_json, random_species }
+import ./species { Species }
 
 with scenarios
 
@@ -39,9 +41,9 @@ fn collector(name: Str) -> TestClient {
   player
 }
 
-fn pair(player: TestClient, mother: Int, father: Int) -> Reply {
+fn pair(player: TestClient, mother: Int, father: Int, kind: Str = "emperor") -> Reply {
   parents = json.object().put("mother", mother).put("father", father).finish()
-  player.post("/species/emperor/clutches", parents)
+  player.post("/species/{kind}/clutches", parents)
 }
 
 // ## Species
@@ -254,9 +256,9 @@ fn true_pairs() -> List<List<(Text, Text)>> {
 }
 
 // The number of one of the player's newest 100 moths that has this sex.
-fn pick_moth(player: TestClient, sex: Str, choice: u8) -> Int {
+fn pick_moth(player: TestClient, sex: Str, choice: u8, kind: Str = "emperor") -> Int {
   var numbers = List<Int>()
-  listed = json.parse(player.get("/species/emperor/moths?limit=100").body)
+  listed = json.parse(player.get("/species/{kind}/moths?limit=100").body)
   for moth in listed.at("items").items() {
     if moth.at("sex").text() == sex { numbers.push(moth.at("number").int()) }
   }
@@ -346,12 +348,12 @@ test "the notebook comes in pages, newest first" {
 // ## Lending
 
 // Returns the loan's id.
-fn lend(owner: TestClient, number: Int) -> Text {
-  owner.put("/species/emperor/moths/{number}/loan", "").text_at("id")
+fn lend(owner: TestClient, number: Int, kind: Str = "emperor") -> Text {
+  owner.put("/species/{kind}/moths/{number}/loan", "").text_at("id")
 }
 
-fn borrow(player: TestClient, id: Str) -> Reply {
-  player.post("/species/emperor/loans/{id}/borrow", "")
+fn borrow(player: TestClient, id: Str, kind: Str = "emperor") -> Reply {
+  player.post("/species/{kind}/loans/{id}/borrow", "")
 }
 
 test "a borrowed moth breeds until it's taken back, and its eggs still hatch" {
@@ -541,6 +543,98 @@ test "a lender can't tell that her moth has been paired" {
     (ann, bo) = (collector("ann"), collector("bo"))
     expect borrow(bo, lend(ann, 2)).status() == 201
     _ = worlds.secretly(owner: bo, outsiders: [ann, anonymous()], () => pair(bo, 1, 5))
+  })
+}
+
+// ## A whole circle, against the genes on disk
+
+// The names of a moth's maternal and paternal alleles, gene by gene.
+type NamedPairs = List<(Text, Text)>
+
+// The true genes of each of the player's moths, by its number.
+fn genes_on_disk(player_id: Str, of: Species) -> Map<Int, NamedPairs> {
+  genomes = Map.of(scenarios.stored_rows("genomes"), row => (row.key, row.value))
+  var genes = Map<Int, NamedPairs>()
+  for row in scenarios.stored_rows("moths") {
+    (owner, kind, number) = json.decode<(Text, Text, Int)>("[{row.key}]")
+    if owner != player_id or kind != of.name { continue }
+
+    genome_id = json.parse(row.value).at("row").at("genome_id").text()
+    genome = json.parse(genomes.get(genome_id) else panic("a moth has a genome"))
+    genes[number] = List.filled_by(of.genes.size, at => {
+      (alleles, ranks) = (of.genes[at].alleles, genome.at("pairs").item(at))
+      (copy alleles[ranks.at("maternal").int()].name, copy alleles[ranks.at("paternal").int()].name)
+    })
+  }
+
+  genes
+}
+
+data SentPage is Json { moth: moths.MothView, genes: List<SentGene> }
+data SentGene { must_carry: List<Text>, cannot_carry: List<Text>, possible_pairs: List<Text> }
+
+fn check_notebook(name: Str, of: Species, moth_count: Int) {
+  login = anonymous().post("/login", "name={name}&password={name}+password", :form)
+  player = as_user(name).with_login(login)
+  truth = genes_on_disk(login.text_at("id"), of)
+  expect truth.size == moth_count
+  for number, pairs in truth {
+    page = json.decode<SentPage>(player.get("/species/{of.name}/notebook/{number}").body)
+    for gene, (one, other) in pairs {
+      SentGene { must_carry, cannot_carry, possible_pairs } = page.genes[gene]
+      expect must_carry.all(allele => allele == one or allele == other)
+      expect not cannot_carry.has(one) and not cannot_carry.has(other)
+      expect possible_pairs.has("{one}/{other}") or possible_pairs.has("{other}/{one}")
+      if page.moth.origin is :bred(birth) {
+        (hers, his) = (truth[birth.mother][gene], truth[birth.father][gene])
+        expect (one == hers.0 or one == hers.1) and (other == his.0 or other == his.1)
+      }
+    }
+  }
+}
+
+// The player borrows one of the lender's own moths, and lays two clutches from it. After the first
+// round, that may be a hatchling of a moth that the player had lent.
+fn cross_with_borrowed(player: TestClient, lender: TestClient, kind: Str, seed: u64) {
+  var rng = random.new(seed)
+  listed = json.decode<List<moths.MothView>>(lender.get("/species/{kind}/moths").json_at("items"))
+  own = listed.filter(moth => moth.origin is not :borrowed(_))
+  lent = own[rng.below(own.size)]
+  borrowed = borrow(player, lend(lender, lent.number, kind), kind).int_at("number")
+  for _ in 0..2 {
+    mate =
+      pick_moth(player, if lent.sex == :male { "female" } else { "male" }, u8(rng.below(256)), kind)
+    (mother, father) = if lent.sex == :male { (mate, borrowed) } else { (borrowed, mate) }
+    expect pair(player, mother, father, kind).status() == 201
+  }
+}
+
+test "players who borrow and breed at the same time each get a true notebook" {
+  set_time_limit(5m)
+  seed = u64(each(0..8))
+  with_emperor(() => {
+    kinds = [emperor(), random_species(seed)]
+    expect log_in("keeper").post("/species", json.encode(kinds[1])).status() == 201
+    names = ["ann", "bo", "cy"]
+    players = names.map(name => collector(name))
+    for player in players {
+      expect player.post("/species/random/catches", "").status() == 201
+    }
+
+    for round in 0..2 {
+      _ = tasks.map_index(6, at => {
+        (player, lender) = (players[at % 3], players[(at + 1 + round) % 3])
+        cross_with_borrowed(player, lender, kinds[at % 2].name, seed * 100 + u64(round * 6 + at))
+      })
+
+      power_loss()
+      start([])
+      wait(hour * 7)
+    }
+
+    for name in names {
+      for kind in kinds { check_notebook(name, kind, 4 + 2 * (1 + 2 * 12)) }
+    }
   })
 }
 
