@@ -13,9 +13,9 @@ import ./species { Species }
 
 with scenarios
 
-fn with_server(scene: fn()) {
-  scenarios.run(main, settings: ["KEEPER_NAME=keeper", "KEEPER_PASSWORD=keeper password"], scene)
-}
+const keeper_settings: [Str] = ["KEEPER_NAME=keeper", "KEEPER_PASSWORD=keeper password"]
+
+fn with_server(scene: fn()) { scenarios.run(main, settings: keeper_settings, scene) }
 
 fn sign_up(name: Str) -> TestClient {
   as_user(name).with_login(anonymous().post("/join", "name={name}&password={name}+password", :form))
@@ -594,7 +594,7 @@ fn check_notebook(name: Str, of: Species, moth_count: Int) {
 }
 
 // The player borrows one of the lender's own moths, and lays two clutches from it. After the first
-// round, that may be a hatchling of a moth that the player had lent.
+// generation, that may be a hatchling of a moth that the player had lent.
 fn cross_with_borrowed(player: TestClient, lender: TestClient, kind: Str, seed: u64) {
   var rng = random.new(seed)
   listed = json.decode<List<moths.MothView>>(lender.get("/species/{kind}/moths").json_at("items"))
@@ -621,10 +621,15 @@ test "players who borrow and breed at the same time each get a true notebook" {
       expect player.post("/species/random/catches", "").status() == 201
     }
 
-    for round in 0..2 {
+    for generation in 0..2 {
       _ = tasks.map_index(6, at => {
-        (player, lender) = (players[at % 3], players[(at + 1 + round) % 3])
-        cross_with_borrowed(player, lender, kinds[at % 2].name, seed * 100 + u64(round * 6 + at))
+        (player, lender) = (players[at % 3], players[(at + 1 + generation) % 3])
+        cross_with_borrowed(
+          player,
+          lender,
+          kinds[at % 2].name,
+          seed * 100 + u64(generation * 6 + at),
+        )
       })
 
       power_loss()
@@ -635,6 +640,143 @@ test "players who borrow and breed at the same time each get a true notebook" {
     for name in names {
       for kind in kinds { check_notebook(name, kind, 4 + 2 * (1 + 2 * 12)) }
     }
+  })
+}
+
+// ## Two worlds that differ only in hidden genes
+
+// Dark wings mask the spots. No other die has as many sides as either gene has wild shares.
+const dark_json = `{"name":"emperor","hatch_hours":6,"chromosomes":[{"name":"one","length":1}],`
+  + `"genes":[{"name":"ground","chromosome":"one","position":0,"alleles":[`
+  + `{"name":"dark","look":"dark","wild_share":6,"masks":["spots"]},`
+  + `{"name":"pale","look":"pale","wild_share":1}]},`
+  + `{"name":"spots","chromosome":"one","position":1,"alleles":[`
+  + `{"name":"round","look":"round","wild_share":10},`
+  + `{"name":"blind","look":"blind","wild_share":1}]}]}`
+
+// A wild moth takes two throws of each gene's die. An egg takes three of the coin: for the side of
+// its mother's chromosome, for its father's, and for its sex.
+table Die   | sides: Int {
+  ground    | 7
+  spots     | 11
+  coin      | 2
+  crossover | 100
+}
+
+const dark = 0
+const pale = 6
+const round = 0
+const blind = 10
+
+port Dice {
+  // From now on, the die gives these throws over and over.
+  load(die: Die, throws: List<Int>)
+  throw(sides: Int) -> Int?
+}
+
+shared type DiceBox { by_sides: Map<Int, List<Int>> = Map() }
+
+DiceBox is Dice {
+  fn load(edit self, die: Die, throws: List<Int>) { @by_sides[die.sides] = throws }
+
+  fn throw(edit self, sides: Int) -> Int? {
+    edit throws = @by_sides.get(sides) else return none
+    next = throws.remove(0)
+    throws.push(next)
+    next
+  }
+}
+
+type LoadedRandom {}
+
+LoadedRandom is Random {
+  fn below(self, n: Int) -> Int { Dice.throw(n) else Random.below(n) }
+  forward bytes
+}
+
+fn with_loaded_dice(scene: fn()) {
+  scenarios.run(() => with Random = LoadedRandom {} { main() }, settings: keeper_settings, scene)
+}
+
+// Returns whether this is the first world. From here on, the players and a guest have to be sent
+// the same in both. The library wants someone who can tell the two apart, so the keeper makes a
+// catch in only one.
+fn part_worlds(edit worlds: two_worlds.Worlds, players: List<TestClient>) -> Bool {
+  keeper = log_in("keeper")
+  expect keeper.post("/species", dark_json).status() == 201
+  Dice.load(:crossover, [99])
+
+  var is_first = false
+  _ = worlds.secretly(owner: keeper, outsiders: players + [anonymous()], () => {
+    is_first = true
+    keeper.post("/species/emperor/catches", "")
+  })
+
+  is_first
+}
+
+// How many copies of pale and of blind are in the genomes that `make` saves. The tests check this,
+// since with dice that no longer worked they'd compare two worlds that are the same.
+fn recessives_from(make: fn()) -> [Int; 2] {
+  known = scenarios.stored_rows("genomes")
+  make()
+  var counts = [0, 0]
+  for row in scenarios.stored_rows("genomes").filter(row => not known.has(row)) {
+    genome = json.parse(row.value)
+    for gene in 0..2 {
+      ranks = genome.at("pairs").item(gene)
+      counts[gene] += ranks.at("maternal").int() + ranks.at("paternal").int()
+    }
+  }
+
+  counts
+}
+
+// Both catch, Bo borrows Ann's second moth, and each lays a clutch from it.
+fn catch_and_pair(ann: TestClient, bo: TestClient) {
+  expect ann.post("/species/emperor/catches", "").status() == 201
+  expect pair(ann, 1, 2).status() == 201
+  expect bo.post("/species/emperor/catches", "").status() == 201
+  expect borrow(bo, lend(ann, 2)).status() == 201
+  expect pair(bo, 1, 5).status() == 201
+}
+
+test "nobody can tell what's inside an egg" with Dice = DiceBox {} {
+  set_time_limit(10m)
+
+  // Trying a catch waits a day for the trap, and by then the eggs have rightly hatched.
+  two_worlds.run(with_loaded_dice, except: ["POST /species/:species/catches"], worlds => {
+    (ann, bo) = (sign_up("ann"), sign_up("bo"))
+    is_first = part_worlds(edit worlds, [ann, bo])
+    Dice.load(:ground, [dark, pale])
+    Dice.load(:spots, [round, blind])
+
+    // The eggs are all pure dark females, or else a mix with pale males in it.
+    Dice.load(:coin, if is_first { [0] } else { [1, 1, 1, 0, 1, 0] })
+    expect recessives_from(() => catch_and_pair(ann, bo))
+      == if is_first { [8, 8] } else { [44, 44] }
+    wait(hour * 5)
+  })
+}
+
+test "nobody can tell what a moth carries and doesn't show" with Dice = DiceBox {} {
+  set_time_limit(10m)
+  two_worlds.run(with_loaded_dice, worlds => {
+    (ann, bo) = (sign_up("ann"), sign_up("bo"))
+    is_first = part_worlds(edit worlds, [ann, bo])
+
+    // Every moth and hatchling is dark. In the second world some carry pale, and their masked spots
+    // would be blind.
+    Dice.load(:ground, if is_first { [dark] } else { [dark, dark, dark, pale] })
+    Dice.load(:spots, if is_first { [round] } else { [blind, blind, round, blind] })
+    Dice.load(:coin, [0, 1, 0, 0, 0, 1])
+    expect recessives_from(() => catch_and_pair(ann, bo))
+      == if is_first { [0, 0] } else { [16, 48] }
+
+    wait(hour * 7)
+    for hatchling in [5, 6] { expect borrow(bo, lend(ann, hatchling)).status() == 201 }
+    _ = lend(ann, 7)
+    expect pair(ann, 5, 2).status() == 201
   })
 }
 
