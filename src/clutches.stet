@@ -23,7 +23,7 @@ pub fn add_routes(edit router: http.Router<Text>) {
 }
 
 // `hatchlings` is left out until they hatch.
-data ClutchView {
+pub data ClutchView {
   number: Int,
   mother: Int,
   father: Int,
@@ -49,17 +49,21 @@ fn view(state: State, viewer: Viewer, of: Species, number: Int, clutch: Clutch) 
   }
 }
 
-data Couple is Json { mother: Number, father: Number }
+pub data Couple is Json { mother: Number, father: Number }
 
 fn pair(caller: SignedIn<Text>, request: Request, species: Str, couple: Couple) -> Response {
   database.write(request, caller, (state, tx) => {
-    viewer = access.writer_for(tx)
-    of = state.species_named(species)
-    clutch = lay(edit state, tx, of, couple, settings.Given<Pace>.get().hours(of.hatch_hours))
-    number = state.clutches.count_under((viewer.id(), of.name)) + 1
-    state.clutches.insert(viewer.key(of.name, number), Private(viewer.id(), clutch))
-    Created(view(state, viewer, of, number, clutch)).respond()
+    Created(add(edit state, tx, species, couple, settings.Given<Pace>.get())).respond()
   })
+}
+
+pub fn add(edit state: State, tx: Tx, species: Str, couple: Couple, speed: Pace) -> ClutchView {
+  viewer = access.writer_for(tx)
+  of = state.species_named(species)
+  clutch = lay(edit state, tx, of, couple, speed.hours(of.hatch_hours))
+  number = state.clutches.count_under((viewer.id(), of.name)) + 1
+  state.clutches.insert(viewer.key(of.name, number), Private(viewer.id(), clutch))
+  view(state, viewer, of, number, clutch)
 }
 
 // Every egg's genes are drawn and saved here, so nothing that's done later can change them.
@@ -110,21 +114,29 @@ fn list(
   species: Str,
   query: PageQuery,
 ) -> Listing<ClutchView> {
-  database.read(request, state => {
-    viewer = access.viewer_for(caller)
-    of = state.species_named(species)
-    rows = state.clutches.all().under((viewer.id(), of.name)).reversed()
-    page = rows.page(query.from, query.limit, ((_, _, number), stored) => {
-      some(view(state, viewer, of, number, viewer.open(stored)))
-    })
+  database.read(request, state => listing(state, access.viewer_for(caller), species, query))
+}
 
-    Listing { items: page.items, next: page.next }
+pub fn listing(
+  state: State,
+  viewer: Viewer,
+  species: Str,
+  query: PageQuery,
+) -> Listing<ClutchView> {
+  of = state.species_named(species)
+  rows = state.clutches.all().under((viewer.id(), of.name)).reversed()
+  page = rows.page(query.from, query.limit, ((_, _, number), stored) => {
+    some(view(state, viewer, of, number, viewer.open(stored)))
   })
+
+  Listing { items: page.items, next: page.next }
 }
 
 fn show(caller: SignedIn<Text>, species: Str, number: Int) -> ClutchView {
-  state = database.state()
+  look_up(database.state(), access.viewer_for(caller), species, number)
+}
+
+pub fn look_up(state: State, viewer: Viewer, species: Str, number: Int) -> ClutchView {
   of = state.species_named(species)
-  viewer = access.viewer_for(caller)
   view(state, viewer, of, number, viewer.clutch(state, of.name, number))
 }

@@ -13,7 +13,7 @@ spec fn State.moths_are_explained(self) -> Bool {
   }
 }
 
-pub spec fn State.explains(self, key: RowKey, moth: Moth) -> Bool {
+spec fn State.explains(self, key: RowKey, moth: Moth) -> Bool {
   @has_true_looks(key.1, moth)
     and if moth.origin is :bred(birth) {
       @is_offspring(moth.genome_id, (key.0, key.1, birth.mother), (key.0, key.1, birth.father))
@@ -48,8 +48,10 @@ pub spec fn State.genome_at(self, key: RowKey) -> Genome? {
   @genomes.row(moth.genome_id)
 }
 
-pub spec fn State.moth_at(self, key: RowKey) -> Moth? {
-  stored = try @moths.row(key)
+spec fn State.moth_at(self, key: RowKey) -> Moth? { moth_in(@moths, key) }
+
+pub spec fn moth_in(moths: MothTable, key: RowKey) -> Moth? {
+  stored = try moths.row(key)
   stored.read(private_rows.read_as(key.0))
 }
 

@@ -9,7 +9,7 @@ import ./genetics { Sex }
 import ./moths
 import ./paging { Listing, PageQuery }
 import ./species { Species }
-import ./state { Loan, database }
+import ./state { Loan, State, database }
 
 // For each player and species, so that nobody can bury the others' loans.
 const max_loans = 50
@@ -21,7 +21,7 @@ pub fn add_routes(edit router: http.Router<Text>) {
   router.write("POST /species/:species/loans/:id/borrow", borrow)
 }
 
-data LoanView is Json {
+pub data LoanView is Json {
   id: Text,
   lender: Text,
   sex: Sex,
@@ -76,12 +76,14 @@ fn take_back(caller: SignedIn<Text>, request: Request, species: Str, number: Int
 
 // The newest come first.
 fn list(_: SignedIn<Text>, request: Request, species: Str, query: PageQuery) -> Listing<LoanView> {
-  database.read(request, state => {
-    of = state.species_named(species)
-    rows = state.loans.all_by(it => it.newest).under(of.name).reversed()
-    page = rows.page(query.from, query.limit, ((_, id), loan) => some(view(of, id, loan)))
-    Listing { items: page.items, next: page.next }
-  })
+  database.read(request, state => listing(state, species, query))
+}
+
+pub fn listing(state: State, species: Str, query: PageQuery) -> Listing<LoanView> {
+  of = state.species_named(species)
+  rows = state.loans.all_by(it => it.newest).under(of.name).reversed()
+  page = rows.page(query.from, query.limit, ((_, id), loan) => some(view(of, id, loan)))
+  Listing { items: page.items, next: page.next }
 }
 
 // Gives the moth a number among the borrower's own, and so a page in their notebook.

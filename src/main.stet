@@ -19,6 +19,7 @@ import ./lending
 import ./moths
 import ./notebook_pages
 import ./pace { Pace }
+import ./secrecy
 import ./standings
 import ./state { database, keeper_role }
 

@@ -109,19 +109,23 @@ fn list(
   species: Str,
   query: PageQuery,
 ) -> Listing<MothView> {
-  database.read(request, state => {
-    viewer = access.viewer_for(caller)
-    of = state.species_named(species)
-    rows = state.moths.all().under((viewer.id(), of.name)).reversed()
-    page = rows.page(query.from, query.limit, ((_, _, number), stored) => {
-      some(view(state, of, number, viewer.open(stored)))
-    })
+  database.read(request, state => listing(state, access.viewer_for(caller), species, query))
+}
 
-    Listing { items: page.items, next: page.next }
+pub fn listing(state: State, viewer: Viewer, species: Str, query: PageQuery) -> Listing<MothView> {
+  of = state.species_named(species)
+  rows = state.moths.all().under((viewer.id(), of.name)).reversed()
+  page = rows.page(query.from, query.limit, ((_, _, number), stored) => {
+    some(view(state, of, number, viewer.open(stored)))
   })
+
+  Listing { items: page.items, next: page.next }
 }
 
 fn show(caller: SignedIn<Text>, species: Str, number: Int) -> MothView {
-  state = database.state()
-  view_by_number(state, access.viewer_for(caller), state.species_named(species), number)
+  look_up(database.state(), access.viewer_for(caller), species, number)
+}
+
+pub fn look_up(state: State, viewer: Viewer, species: Str, number: Int) -> MothView {
+  view_by_number(state, viewer, state.species_named(species), number)
 }

@@ -6,7 +6,7 @@ import ./access { Viewer }
 import ./deduction
 import ./genetics { Genome, Looks, Pair, Rank }
 import ./moths { MothView }
-import ./notebook { Entry, Verdict }
+import ./notebook { Entry, Sighting, Verdict }
 import ./paging { Listing }
 import ./sightings
 import ./species { Gene, Species }
@@ -17,10 +17,10 @@ pub fn add_routes(edit router: http.Router<Text>) {
   router.read("GET /species/:species/notebook/:number", show)
 }
 
-data Page is Json { moth: MothView, genes: List<GeneView> }
+pub data Page is Json { moth: MothView, genes: List<GeneView> }
 
 // `shows` is null if the gene is masked.
-data GeneView {
+pub data GeneView {
   gene: Text,
   shows: Text?,
   must_carry: List<Text>,
@@ -32,8 +32,8 @@ data GeneView {
 GeneView is Json { writes_null = true }
 
 // A page takes far more work than another list's item does.
-type PageCount = Int where 1 <= it <= 10
-data PagesQuery is http.Query { from: Text = "", limit: PageCount = 10 }
+pub type PageCount = Int where 1 <= it <= 10
+pub data PagesQuery is http.Query { from: Text = "", limit: PageCount = 10 }
 
 // The newest come first.
 fn list(
@@ -42,22 +42,24 @@ fn list(
   species: Str,
   query: PagesQuery,
 ) -> Listing<Page> {
-  database.read(request, state => {
-    viewer = access.viewer_for(caller)
-    of = state.species_named(species)
-    rows = state.moths.all().under((viewer.id(), of.name)).reversed()
-    numbers = rows.page(query.from, query.limit, ((_, _, number), _) => some(number))
-    Listing { items: pages(state, viewer, of, numbers.items), next: numbers.next }
-  })
+  database.read(request, state => listing(state, access.viewer_for(caller), species, query))
+}
+
+pub fn listing(state: State, viewer: Viewer, species: Str, query: PagesQuery) -> Listing<Page> {
+  of = state.species_named(species)
+  rows = state.moths.all().under((viewer.id(), of.name)).reversed()
+  numbers = rows.page(query.from, query.limit, ((_, _, number), _) => some(number))
+  Listing { items: pages(state, viewer, of, numbers.items), next: numbers.next }
 }
 
 fn show(caller: SignedIn<Text>, request: Request, species: Str, number: Int) -> Page {
-  database.read(request, state => {
-    viewer = access.viewer_for(caller)
-    of = state.species_named(species)
-    _ = viewer.moth(state, of.name, number)  // This fails unless they have such a moth.
-    pages(state, viewer, of, [number])[0]
-  })
+  database.read(request, state => look_up(state, access.viewer_for(caller), species, number))
+}
+
+pub fn look_up(state: State, viewer: Viewer, species: Str, number: Int) -> Page {
+  of = state.species_named(species)
+  _ = viewer.moth(state, of.name, number)  // This fails unless they have such a moth.
+  pages(state, viewer, of, [number])[0]
 }
 
 // Whether there's a view of each gene, and each is true of a moth with this genome.
@@ -102,9 +104,15 @@ fn pages(state: State, viewer: Viewer, of: Species, numbers: [Int]) -> List<Page
     }
   }
 
-  List.filled_by(numbers.size, at => Page {
-    moth: moths.view_by_number(state, viewer, of, numbers[at]),
-    genes: gene_views(of, seen[numbers[at] - 1].looks, entries, at),
+  views = numbers.map(number => moths.view_by_number(state, viewer, of, number))
+  bind(of, views, seen, entries)
+}
+
+// Puts each moth together with its entries.
+fn bind(of: Species, views: [MothView], seen: [Sighting], entries: [List<Entry>]) -> List<Page> {
+  List.filled_by(views.size, at => Page {
+    moth: views[at],
+    genes: gene_views(of, seen[views[at].number - 1].looks, entries, at),
   })
 }
 

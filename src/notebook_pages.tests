@@ -1,4 +1,3 @@
-import ./notebook { Sighting }
 import ./pedigree { Parents }
 import ./samples { emperor }
 

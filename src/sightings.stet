@@ -4,25 +4,32 @@ import ./genetics { Genome }
 import ./notebook { Sighting }
 import ./pedigree { Parents }
 import ./species { Species }
-import ./state { Moth, State }
+import ./state { Moth, MothTable, State, moth_in }
 
 // Each moth's sighting is at its number less one.
 pub fn read(state: State, viewer: Viewer, of: Species) -> List<Sighting> {
-  claim are_sightings(result, state, viewer, of)
-
   // The saved genomes are among those that the notebook never rules out.
   claim if state.is_explained() and state.species.row(of.name) == some(of) {
     notebook.could_be(true_genomes(state, viewer, of, result.size), of, result)
   }
 
+  seen = walk(state.moths, viewer, of)
+  proof saved_genes_fit(state, viewer, of, seen)
+  seen
+}
+
+// This takes the one table, so that secrecy.stet's proof needn't look inside its loop.
+fn walk(moths: MothTable, viewer: Viewer, of: Species) -> List<Sighting> {
+  claim are_sightings(result, moths, viewer, of)
+
   var seen = List<Sighting>()
-  for row in state.moths.all().under((viewer.id(), of.name)) {
+  for row in moths.all().under((viewer.id(), of.name)) {
     invariant every at, sighting in seen {
-      state.moth_at(viewer.key(of.name, at + 1)) is some(moth) and is_sighting_of(sighting, moth)
+      moth_in(moths, viewer.key(of.name, at + 1)) is some(moth) and is_sighting_of(sighting, moth)
     }
 
     invariant every number: Int {
-      if state.moths.row(viewer.key(of.name, number)) is not none {
+      if moths.row(viewer.key(of.name, number)) is not none {
         number <= seen.size or _rest.rows_left().has(viewer.key(of.name, number))
       }
     }
@@ -31,18 +38,17 @@ pub fn read(state: State, viewer: Viewer, of: Species) -> List<Sighting> {
     seen.push(sighting_of(viewer.open(row.value())))
   }
 
-  proof saved_genes_fit(state, viewer, of, seen)
   seen
 }
 
 // Whether these are of all the viewer's moths, in order, and of no others.
-pub spec fn are_sightings(seen: [Sighting], state: State, viewer: Viewer, of: Species) -> Bool {
+spec fn are_sightings(seen: [Sighting], moths: MothTable, viewer: Viewer, of: Species) -> Bool {
   (every number: Int {
-    state.moths.row(viewer.key(of.name, number)) is none or number <= seen.size
+    moths.row(viewer.key(of.name, number)) is none or number <= seen.size
   })
     and every at: Size {
       if at < seen.size {
-        state.moth_at(viewer.key(of.name, at + 1)) is some(moth) and is_sighting_of(seen[at], moth)
+        moth_in(moths, viewer.key(of.name, at + 1)) is some(moth) and is_sighting_of(seen[at], moth)
       }
     }
 }
@@ -73,7 +79,7 @@ pub spec fn true_genomes(state: State, viewer: Viewer, of: Species, count: Size)
 }
 
 proof fn saved_genes_fit(state: State, viewer: Viewer, of: Species, seen: List<Sighting>) {
-  require seen.size <= 1 << 48, are_sightings(seen, state, viewer, of)
+  require seen.size <= 1 << 48, are_sightings(seen, state.moths, viewer, of)
   claim if state.is_explained() and state.species.row(of.name) == some(of) {
     notebook.could_be(true_genomes(state, viewer, of, seen.size), of, seen)
   }

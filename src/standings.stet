@@ -2,23 +2,26 @@
 import json { Json }
 import server/http { Request, SignedIn }
 import server/verbs { Verbs }
-import ./access
+import ./access { Viewer }
 import ./genetics
 import ./paging { Listing, PageQuery }
-import ./state { database }
+import ./state { State, database }
 
 pub fn add_routes(edit router: http.Router<Text>) {
   router.read("GET /species/:species/cabinet", show_cabinet)
   router.read("GET /species/:species/leaderboard", list_leaders)
 }
 
-data CabinetView is Json { score: Int, specimens: List<SpecimenView> }
-data SpecimenView is Json { moth: Int, points: Int, pattern: Text }
+pub data CabinetView is Json { score: Int, specimens: List<SpecimenView> }
+pub data SpecimenView is Json { moth: Int, points: Int, pattern: Text }
 
 fn show_cabinet(caller: SignedIn<Text>, species: Str) -> CabinetView {
-  state = database.state()
+  cabinet_of(database.state(), access.viewer_for(caller), species)
+}
+
+pub fn cabinet_of(state: State, viewer: Viewer, species: Str) -> CabinetView {
   of = state.species_named(species)
-  cabinet = state.cabinets.get((access.viewer_for(caller).id(), of.name))
+  cabinet = state.cabinets.get((viewer.id(), of.name))
     else return CabinetView { score: 0, specimens: [] }
   specimens = cabinet.specimens.map(specimen => SpecimenView {
     moth: specimen.moth,
@@ -29,7 +32,7 @@ fn show_cabinet(caller: SignedIn<Text>, species: Str) -> CabinetView {
   CabinetView { score: cabinet.score(), specimens }
 }
 
-data Leader is Json { player: Text, score: Int, rarest_pattern: Text }
+pub data Leader is Json { player: Text, score: Int, rarest_pattern: Text }
 
 // The best come first.
 fn list_leaders(
@@ -38,18 +41,20 @@ fn list_leaders(
   species: Str,
   query: PageQuery,
 ) -> Listing<Leader> {
-  database.read(request, state => {
-    of = state.species_named(species)
-    rows = state.cabinets.all_by(it => it.standing).under(of.name)
-    page = rows.page(query.from, query.limit, (_, cabinet) => {
-      rarest = cabinet.specimens.first() else panic("a cabinet is saved with a hatchling in it")
-      some(Leader {
-        player: cabinet.player_name,
-        score: cabinet.score(),
-        rarest_pattern: genetics.describe_pattern(of, rarest.looks),
-      })
-    })
+  database.read(request, state => leaders(state, species, query))
+}
 
-    Listing { items: page.items, next: page.next }
+pub fn leaders(state: State, species: Str, query: PageQuery) -> Listing<Leader> {
+  of = state.species_named(species)
+  rows = state.cabinets.all_by(it => it.standing).under(of.name)
+  page = rows.page(query.from, query.limit, (_, cabinet) => {
+    rarest = cabinet.specimens.first() else panic("a cabinet is saved with a hatchling in it")
+    some(Leader {
+      player: cabinet.player_name,
+      score: cabinet.score(),
+      rarest_pattern: genetics.describe_pattern(of, rarest.looks),
+    })
   })
+
+  Listing { items: page.items, next: page.next }
 }

@@ -43,6 +43,8 @@ pub MothIndexes is store.Indexes<RowKey, Private<Moth>> {
   }
 }
 
+pub type MothTable = store.Table<RowKey, Private<Moth>, store.InMemory, MothIndexes>
+
 // The eggs of one pairing. `eggs` has the ids of their genomes, which are drawn as they're laid.
 pub data Clutch {
   mother: Number,
@@ -144,6 +146,11 @@ pub fn State.are_unused(self, ids: [Text]) -> Bool {
   every at, id in ids {
     not @genomes.has(id) and every earlier in 0..at { ids[earlier] != id }
   }
+}
+
+// Whether the two states are the same in every table but the genomes.
+pub spec fn State.differs_only_in_genes(self, other: State) -> Bool {
+  identical(self, State { ..other, genomes: @genomes })
 }
 
 pub spec fn State.has_genome(self, id: Text) -> Bool { @genomes.row(id) is not none }
