@@ -14,7 +14,7 @@ spec fn State.moths_are_explained(self) -> Bool {
 }
 
 spec fn State.explains(self, key: RowKey, moth: Moth) -> Bool {
-  @has_true_looks(key.1, moth)
+  @has_true_looks(key.1, moth.genome_id, moth.sex, moth.looks)
     and if moth.origin is :bred(birth) {
       @is_offspring(moth.genome_id, (key.0, key.1, birth.mother), (key.0, key.1, birth.father))
     } else {
@@ -88,7 +88,7 @@ spec fn State.keeps_eggs_of(self, before: State) -> Bool {
 spec fn State.new_moths_look_true(self, before: State) -> Bool {
   every key: RowKey {
     if before.moths.row(key) is none and @moth_at(key) is some(moth) {
-      @has_true_looks(key.1, moth)
+      @has_true_looks(key.1, moth.genome_id, moth.sex, moth.looks)
     }
   }
 }

@@ -129,6 +129,13 @@ pub State is saved_state.Stored {
 
     tx.guard_rule("only its owner lends a moth or takes it back", lent_by_owner)
 
+    board_is_true = loans.all_changes(before.loans, ((name, genome_id), _, row) => {
+      loan = row else return true
+      after.has_true_looks(name, genome_id, loan.sex, loan.looks)
+    })
+
+    tx.guard_rule("the lending board shows a moth as it looks", board_is_true)
+
     has_consent = after.all_laid(before, viewer, ((_, name, _), clutch) => {
       before.is_own_or_lent(viewer, name, clutch.mother)
         and before.is_own_or_lent(viewer, name, clutch.father)
@@ -167,14 +174,15 @@ fn State.all_look_true(self, before: State, viewer: Viewer) -> Bool {
   claim if result and @moths.has_same_origin(before.moths) { @new_moths_look_true(before) }
 
   @moths.all_changes(before.moths, ((_, name, _), _, row) => {
-    viewer.try_open(row) is some(moth) and @has_true_looks(name, moth)
+    viewer.try_open(row) is some(moth)
+      and @has_true_looks(name, moth.genome_id, moth.sex, moth.looks)
   })
 }
 
-fn State.has_true_looks(self, species_name: Str, moth: Moth) -> Bool {
+fn State.has_true_looks(self, species_name: Str, genome_id: Str, sex: Sex, looks: Looks) -> Bool {
   of = @species.get(species_name) else return false
-  genome = @genomes.get(moth.genome_id) else return false
-  moth.sex == genome.sex and genome.is_of(of) and genome.has_looks(of, moth.looks)
+  genome = @genomes.get(genome_id) else return false
+  sex == genome.sex and genome.is_of(of) and genome.has_looks(of, looks)
 }
 
 fn State.all_may_be_seen(self, before: State, viewer: Viewer, now: Moment) -> Bool {

@@ -277,7 +277,9 @@ test "an egg can't hatch while its clutch stays unhatched" {
 }
 
 fn lend(edit state: State, lender_id: Str, genome_id: Str) {
-  loan = Loan { lender_id, lender_name: lender_id, sex: :male, looks: [], since: Moment.epoch() }
+  genome = state.genome(genome_id)
+  (sex, looks) = (genome.sex, genome.looks(emperor()))
+  loan = Loan { lender_id, lender_name: lender_id, sex, looks, since: Moment.epoch() }
   state.loans.put(("emperor", genome_id), loan)
 }
 
@@ -305,6 +307,16 @@ test "only its owner lends a moth or takes it back" {
   borrow_couple(edit returned)
   returned.loans.remove(("emperor", "him"))
   expect broken_by(returned, as_player("bo"), state => lend(edit state, "bo", "him")) == rule
+}
+
+test "the lending board can't show a hidden allele, or the wrong sex" {
+  shows_jade = each(true, false)
+  expect broken_by_ann(with_couple(), state => {
+    lend(edit state, "ann", "her")
+    _ = state.loans.update(("emperor", "her"), loan => {
+      if shows_jade { loan.looks[1] = 3 } else { loan.sex = :male }
+    })
+  }) == "the lending board shows a moth as it looks"
 }
 
 test "a moth is borrowed and bred from only while it's lent" {
