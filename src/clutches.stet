@@ -86,6 +86,9 @@ fn lay(edit state: State, tx: Tx, of: Species, couple: Couple, wait: Duration) -
   var eggs = List<Text>()
   for count in 0..eggs_per_clutch {
     invariant eggs.size == count and (old state).are_unused(eggs)
+    invariant state.are_eggs_of(eggs, mother, father)
+    invariant count == 0
+      or (state.has_genome(mother.genome_id) and state.has_genome(father.genome_id))
     invariant every id: Text {
       state.has_genome(id) == ((old state).has_genome(id) or eggs.has(id))
     }

@@ -100,7 +100,8 @@ pub State is saved_state.Stored {
     tx.guard_rule("a new egg is in one clutch and nowhere else", is_sealed)
 
     eggs_inherit = after.all_breed_true(before, viewer)
-    tx.guard_rule("an egg has one copy of each gene from each parent", eggs_inherit)
+    kept_genes = tx.keeps_rule("an egg has one copy of each gene from each parent", eggs_inherit)
+    proved require kept_genes
 
     hatches_true = clutches.all_changes(before.clutches, ((_, name, number), _, row) => {
       clutch = viewer.open(row else return true)

@@ -153,6 +153,15 @@ pub spec fn State.differs_only_in_genes(self, other: State) -> Bool {
   identical(self, State { ..other, genomes: @genomes })
 }
 
+pub spec fn State.are_eggs_of(self, eggs: [Text], mother: Moth, father: Moth) -> Bool {
+  every id in eggs {
+    @genomes.row(id) is some(egg)
+      and @genomes.row(mother.genome_id) is some(hers)
+      and @genomes.row(father.genome_id) is some(his)
+      and meiosis.is_child_of(egg, hers, his)
+  }
+}
+
 pub spec fn State.has_genome(self, id: Text) -> Bool { @genomes.row(id) is not none }
 
 // Lets the change's player see the moth that has this genome, and returns its number.
