@@ -42,6 +42,17 @@ spec fn State.is_offspring(self, genome_id: Text, mother: RowKey, father: RowKey
     and meiosis.is_child_of(child, hers, his)
 }
 
+pub spec fn State.are_eggs_of(self, eggs: [Text], mother: Moth, father: Moth) -> Bool {
+  every id in eggs {
+    @genomes.row(id) is some(egg)
+      and @genomes.row(mother.genome_id) is some(hers)
+      and @genomes.row(father.genome_id) is some(his)
+      and meiosis.is_child_of(egg, hers, his)
+  }
+}
+
+pub spec fn State.has_genome(self, id: Text) -> Bool { @genomes.row(id) is not none }
+
 // The true genes of a player's moth.
 pub spec fn State.genome_at(self, key: RowKey) -> Genome? {
   moth = try @moth_at(key)

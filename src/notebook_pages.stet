@@ -108,7 +108,8 @@ fn pages(state: State, viewer: Viewer, of: Species, numbers: [Int]) -> List<Page
   bind(of, views, seen, entries)
 }
 
-// Puts each moth together with its entries.
+// Puts each moth together with its entries. It's given no State, for the sake of secrecy.stet's
+// proof.
 fn bind(of: Species, views: [MothView], seen: [Sighting], entries: [List<Entry>]) -> List<Page> {
   List.filled_by(views.size, at => Page {
     moth: views[at],

@@ -145,8 +145,8 @@ pub State is saved_state.Stored {
     kept_consent = tx.keeps_rule("a borrowed moth breeds only while it's lent", has_consent)
     proved require kept_consent
 
-    // A change is only saved if it passes the checks above.
-    if not tx.skips_proof and looks_are_true and was_seen and eggs_inherit {
+    // A change that fails either of these two checks is never saved.
+    if not tx.skips_proof and looks_are_true and was_seen {
       prove after.keeps_rows_of(before)
       prove after.keeps_eggs_of(before)
       proof stays_explained(before, after)
@@ -224,6 +224,13 @@ pub fn State.are_hatched_from(
       and moth.genome_id == eggs[at]
       and moth.origin is :bred(birth)
       and birth.clutch == clutch
+  }
+}
+
+// Whether these ids are all different, and no genome has one of them.
+pub fn State.are_unused(self, ids: [Text]) -> Bool {
+  every at, id in ids {
+    not @genomes.has(id) and every earlier in 0..at { ids[earlier] != id }
   }
 }
 

@@ -141,29 +141,6 @@ pub fn State.add_egg(edit self, of: Species, mother: Moth, father: Moth) -> Text
   id
 }
 
-// Whether these ids are all different, and no genome has one of them.
-pub fn State.are_unused(self, ids: [Text]) -> Bool {
-  every at, id in ids {
-    not @genomes.has(id) and every earlier in 0..at { ids[earlier] != id }
-  }
-}
-
-// Whether the two states are the same in every table but the genomes.
-pub spec fn State.differs_only_in_genes(self, other: State) -> Bool {
-  identical(self, State { ..other, genomes: @genomes })
-}
-
-pub spec fn State.are_eggs_of(self, eggs: [Text], mother: Moth, father: Moth) -> Bool {
-  every id in eggs {
-    @genomes.row(id) is some(egg)
-      and @genomes.row(mother.genome_id) is some(hers)
-      and @genomes.row(father.genome_id) is some(his)
-      and meiosis.is_child_of(egg, hers, his)
-  }
-}
-
-pub spec fn State.has_genome(self, id: Text) -> Bool { @genomes.row(id) is not none }
-
 // Lets the change's player see the moth that has this genome, and returns its number.
 pub fn State.add_moth(
   edit self,
@@ -185,4 +162,9 @@ fn new_genome_id() -> Text { codec.hex(Random.bytes(16)) }
 
 fn State.genome(self, id: Str) -> Genome {
   @genomes.get(id) else panic("a genome is never removed")
+}
+
+// Whether the two states are the same in every table but the genomes.
+pub spec fn State.differs_only_in_genes(self, other: State) -> Bool {
+  identical(self, State { ..other, genomes: @genomes })
 }
