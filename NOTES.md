@@ -18,6 +18,9 @@ SPEC.md is a short brief. These are the choices that its owner is most likely to
 5. Nobody can look inside an egg, and it doesn't hatch before its time.
 6. Nobody breeds from my moth unless I'm lending it.
 7. Only the keeper defines a species, and its genes never change afterward.
+8. No reply depends on a gene that a moth carries and doesn't show.
+9. A clutch is twelve new eggs from a female and a male. It's due after its species' hours, and hatches all at once into just those eggs.
+10. A moth shows the dominant allele of each gene, unless an allele that shows masks that gene. The lending board shows the same.
 
 ## Other rules
 - A player with 10,000 moths of a species, counting borrowed ones, can't catch, borrow or pair any more of it. Eggs that are already laid still hatch.

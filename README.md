@@ -72,23 +72,27 @@ examples/emperor.json shows every field. A species has up to 32 chromosomes and 
 ## What's proved, and what isn't
 | Rule | How it's held |
 |-|-|
-| A hatchling gets one copy of each gene from each parent | **Proved** for the function that makes an egg. Each egg is also checked against its clutch's parents as it's saved. The crossover rates and the fair coins are only tested |
-| The notebook never rules out a moth's true genes | **Proved:** each verdict holds for any genes that fit the sightings, so also for the true ones. That a moth's saved looks and parents match its genes is checked whenever it's saved. Reading those rows into sightings, and naming the alleles in the reply, are only tested |
-| The notebook uses nothing that its owner hasn't seen | **Proved:** a player's moths and clutches can only be opened for that player. The notebook is a function of those moths' looks and parents, and is given no genome. That a player is only given a moth that they caught, hatched or borrowed is checked on every change. It's tested that others' crosses change nothing in it |
+| A hatchling gets one copy of each gene from each parent | **Proved** for every route and job: each saved egg has that from its clutch's parents, and so does each hatchling from the parents that it's recorded with. The crossover rates and the fair coins are only tested |
+| The notebook never rules out a moth's true genes | **Proved:** on each page, the moth's saved genome has every `must_carry` allele and no `cannot_carry` one, and its pair is among the `possible_pairs`. The proof follows the saved rows from an empty store, and relies on two checks that run on every change: that a new moth looks as its genes say, and that a hatchling was an egg of its clutch. That a gene's alleles have different names, and that a page is sent at all, are only tested |
+| The notebook uses nothing that its owner hasn't seen | **Proved:** a player's moths and clutches can only be opened for that player. The sightings that the notebook is given are just those moths' looks and parents, and no page depends on a genome. That a player is only given a moth that they caught, hatched or borrowed is checked on every change. It's tested that others' crosses change nothing in it |
 | Asking again never changes an egg | **Proved** for every route and job: a saved genome or moth never changes, and a clutch only changes by hatching, once. Retries and crashes are tested |
-| Nobody sees inside an egg, and it doesn't hatch early | Genomes are private to one module, and an early hatchling is refused on every change. That a due clutch does hatch is only tested |
+| No reply gives away an egg's genes, or those that a moth doesn't show | **Proved** for a pairing and for the nine GETs that need a token: the answer or the refusal is the same whatever genomes are saved or drawn. src/secrecy.stet lists them by hand, and stops just short of their handlers. For the other routes, and for genes that a write might copy to another table, it's only tested, by comparing replies in two worlds. Neither covers how long a reply takes |
+| A clutch is twelve new eggs from a female and a male | **Proved** for every route. That a new egg isn't also in a second clutch, or shown as a moth, is checked on every change |
+| A clutch hatches into its own eggs, and not early | **Proved** for every route and job: it's laid unhatched and due after its species' hours at the game's pace. It's marked as hatched only when due, and with a saved moth for each egg. That no egg hatches apart from its clutch is checked on every change. That a due clutch does hatch is only tested |
+| A moth shows what dominance and masks say | **Proved** for the function that works out its looks: a gene is masked just when an allele that shows masks it, and otherwise shows its dominant allele. Each saved moth and loan is checked against that definition, which shares no code with the function |
 | Nobody breeds from a moth that isn't being lent | **Proved** for every route: a borrowed parent is on the lending board when its clutch is laid. That only its owner puts it there is checked on every change |
 | Only the keeper defines a species, and it never changes | The second is **proved** for every route, and the first is checked on every change |
 
-It's also proved that a moth which shows a gene shows the dominant one of its two alleles. Masks, descriptions, points and the leaderboard are only tested. So is how much the notebook finds: in small families without inbreeding, it's tested to strike out all that trying every possibility does. The proofs take the store and sign-in on trust.
+A server that refused everything would keep these rules too, and it's only tested that a valid request is accepted. Descriptions, points, the leaderboard and the limits on traps, cages and loans are only tested. So is how much the notebook finds: in small families without inbreeding, it's tested to strike out all that trying every possibility does. The proofs take the store, sign-in and the writing of JSON on trust, and say nothing of a request that panics.
 
 ## The code
 | In src/ | What's there |
 |-|-|
 | species, genetics, meiosis | A species' definition, what shows, and how an egg is made |
-| notebook, deduction, pedigree, pair_sets | What a player's sightings prove |
+| sightings, notebook, deduction, pedigree, pair_sets | What a player's sightings prove |
 | rarity | Points and cabinets |
 | state, rules, access | The stored data, how it may change, and who may read it |
+| heredity, secrecy | The proofs that the saved genomes explain what players have seen, and that replies don't give them away |
 | accounts, field_guide, moths, clutches, lending, notebook_pages, standings, hatching | The routes, and the job that hatches eggs |
 
 test/largest.stet fills a notebook with 10,000 moths of the largest species, inbred to be as slow as we could make it. A page then takes about 0.4 s. In a full notebook of the emperor, it takes about 10 ms.
