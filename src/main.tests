@@ -478,6 +478,34 @@ test "the leaderboard ranks players by what they've hatched, and not by what the
   })
 }
 
+// Pale wings are too rare ever to show, so every clutch earns the same score.
+fn all_dark_json() -> Text {
+  plain_json.replace(`"dark wings","wild_share":1`, `"dark wings","wild_share":1000`)
+}
+
+fn leader_names(player: TestClient, kind: Str) -> List<Text> {
+  board = player.get("/species/{kind}/leaderboard")
+  List.filled_by(board.int_at("items.size"), place => board.text_at("items.{place}.player"))
+}
+
+test "a tie goes to the player whose eggs were due first, even if the server was down" {
+  with_server(() => {
+    expect log_in("keeper").post("/species", all_dark_json()).status() == 201
+    players = ["ann", "bo", "cy"].map(name => sign_up(name))
+    for player in reverse players {
+      expect player.post("/species/plain/catches", "").status() == 201
+      expect pair(player, 1, 2, "plain").status() == 201
+      wait(10m)
+    }
+
+    kill()
+    wait(hour)
+    start([])
+    wait(5s)
+    expect leader_names(players[0], "plain") == ["cy", "bo", "ann"]
+  })
+}
+
 // ## What players can learn from each other
 
 fn genes_of(player: TestClient, number: Int) -> Text {
