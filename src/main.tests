@@ -506,6 +506,57 @@ test "a tie goes to the player whose eggs were due first, even if the server was
   })
 }
 
+data SentClutch is Json { hatches_at: Moment, hatchlings: List<moths.MothView> }
+
+// The player's score, and when the eggs were due that brought it that high. This goes only by their
+// list of clutches, which all have to have hatched.
+fn standing_by_clutches(player: TestClient, kind: Str) -> (Int, Moment) {
+  clutches = json.decode<List<SentClutch>>(player.get("/species/{kind}/clutches").json_at("items"))
+  var by_pattern = Map<Text, Int>(), history = List<(Int, Moment)>()
+  for clutch in clutches.sorted_by(it => it.hatches_at) {
+    for moth in clutch.hatchlings { by_pattern[json.encode(moth.traits)] = moth.points }
+    history.push((by_pattern.values().sorted().last_items(10).sum(), clutch.hatches_at))
+  }
+
+  history.min_by(((score, due)) => (-score, due)) else panic("they've laid a clutch")
+}
+
+// The plain moth has only two patterns, so there are many ties, and some scores rise late.
+test "whenever the server is down, the leaderboard follows from the clutches alone" (seed: u64) {
+  set_time_limit(5m)
+  var rng = random.new(seed)
+  with_server(() => {
+    expect log_in("keeper").post("/species", plain_json).status() == 201
+    var players = List.filled_by(12, at => ("player-{at}", sign_up("player-{at}")))
+    for (_, player) in players {
+      expect player.post("/species/plain/catches", "").status() == 201
+    }
+
+    for _ in 0..2 {
+      rng.shuffle(edit players)
+      for (_, player) in players {
+        expect pair(player, 1 + 2 * rng.below(2), 2 + 2 * rng.below(2), "plain").status() == 201
+        wait(1s * rng.between(1, 240))
+      }
+
+      // The server may miss none of these hatches, some of them or all of them.
+      kill()
+      wait(1m * rng.below(120))
+      start([])
+      wait(hour)
+
+      standings =
+        players.map(((name, player)) => (copy name, standing_by_clutches(player, "plain")))
+      board = players[0].1.get("/species/plain/leaderboard")
+      expect board.int_at("items.size") == players.size
+      for place, (name, (score, _)) in standings.sorted_by(((_, (score, due))) => (-score, due)) {
+        expect board.text_at("items.{place}.player") == name
+        expect board.int_at("items.{place}.score") == score
+      }
+    }
+  })
+}
+
 // ## What players can learn from each other
 
 fn genes_of(player: TestClient, number: Int) -> Text {
