@@ -31,5 +31,5 @@ SPEC.md is a short brief. These are the choices that its owner is most likely to
 - An egg's sex is a fair coin, and no gene is tied to it. Both parents' chromosomes cross over.
 - The trap and the three cages are for each player and species. Catching too soon gets 429, with Retry-After.
 - A clutch that comes due while the server is down hatches when it starts. Setting the clock back doesn't undo a hatch.
-- A pattern is the set of traits that show, whatever the moth's sex. Of two equal scores, the one that was reached first ranks higher.
+- A pattern is the set of traits that show, whatever the moth's sex. Of two equal scores, the one that was reached first ranks higher. That goes by when the eggs were due, to the millisecond, even if the server was down then.
 - A player can have eight requests open at once, and the next gets 429.

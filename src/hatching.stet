@@ -40,18 +40,19 @@ fn hatch(edit state: State, tx: Tx, species: Str, number: Number) {
     hatchlings.push(state.add_moth(tx, of, egg, :bred(birth)))
   }
 
-  add_to_cabinet(edit state, tx, of, hatchlings)
+  add_to_cabinet(edit state, tx, of, hatchlings, clutch.hatches_at)
   clutch.hatchlings = hatchlings
   state.clutches.put(viewer.key(species, number), Private(viewer.id(), clutch))
 }
 
-fn add_to_cabinet(edit state: State, tx: Tx, of: Species, hatchlings: [Number]) {
+// Hatchlings count from when they were due, since after an outage many clutches hatch at once.
+fn add_to_cabinet(edit state: State, tx: Tx, of: Species, hatchlings: [Number], due: Moment) {
   viewer = access.writer_for(tx)
   var cabinet = state.cabinets.get((viewer.id(), of.name))
-    else Cabinet { player_name: access.player_name(tx), since: tx.now }
+    else Cabinet { player_name: access.player_name(tx), since: due }
   for moth in hatchlings {
     looks = viewer.moth(state, of.name, moth).looks
-    cabinet.offer(Specimen { moth, looks, points: rarity.points(of, looks) }, tx.now)
+    cabinet.offer(Specimen { moth, looks, points: rarity.points(of, looks) }, due)
   }
 
   state.cabinets.put((viewer.id(), of.name), cabinet)

@@ -27,17 +27,20 @@ pub fn points(of: Species, looks: Looks) -> Size {
 // `moth` is the number of the player's first moth with this pattern.
 pub data Specimen { moth: Int, looks: Looks, points: Size }
 
-// The rarest come first. `since` is when the score last rose, and the earlier wins a tie.
+// The rarest come first. `since` is when the last clutch to raise the score was due, and the
+// earlier wins a tie.
 pub data Cabinet { player_name: Text, specimens: List<Specimen> = [], since: Moment }
 
 pub fn Cabinet.score(self) -> Int { @specimens.sum(specimen => specimen.points) }
 
 // Keeps the specimen if its pattern is new to the cabinet, and among the rarest.
-pub fn Cabinet.offer(edit self, take new: Specimen, now: Moment) {
+pub fn Cabinet.offer(edit self, take new: Specimen, due: Moment) {
   if @specimens.any(kept => kept.looks == new.looks) { return }
 
   score_before = @score()
   @specimens.insert(@specimens.count(kept => kept.points >= new.points), new)
   @specimens.truncate(cabinet_size)
-  if @score() > score_before { @since = now }
+
+  // The job may hatch a player's clutches out of order, as when it has to try one again.
+  if @score() > score_before { @since = max(@since, due) }
 }

@@ -45,3 +45,12 @@ test "a cabinet's score is that of the ten rarest different patterns" (bred: Lis
     expect cabinet.since == if cabinet.score() > before.score() { now } else { before.since }
   }
 }
+
+test "a score isn't dated before the eggs that made it, whichever clutch hatches first" {
+  (early, late) = (Moment.epoch() + 1h, Moment.epoch() + 2h)
+  (first, second) = each((early, late), (late, early))
+  var cabinet = Cabinet { player_name: "ann", since: first }
+  cabinet.offer(Specimen { moth: 1, looks: [0], points: 4 }, first)
+  cabinet.offer(Specimen { moth: 2, looks: [1], points: 20 }, second)
+  expect cabinet.since == late
+}
