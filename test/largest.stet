@@ -1,6 +1,6 @@
 // Fills a notebook of the largest species on the built server, and reads its longest pages.
 import exec
-import json
+import json { Json }
 import web
 import /src/species { Allele, Chromosome, Gene, Name, Species, max_alleles, max_genes }
 import ./served
@@ -45,6 +45,31 @@ fn fill_notebook(player: web.Client) {
   }
 }
 
+data Loan is Json { id: Text }
+data Refusal is Json { error: Text }
+
+// Tries each way to get another moth.
+fn check_refuses_more(player: web.Client) {
+  lender = served.new_player("bo")
+  _ = lender.post("/species/giant/catches", :empty)
+  lent = lender.request("/species/giant/moths/1/loan", web.Request { method: "PUT" })
+  loan = json.decode<Loan>(lent.body)
+
+  tries: List<(Url, web.Body)> = [
+    ("/species/giant/catches", :empty),
+    ("/species/giant/clutches", :json(`{"mother": 1, "father": 2}`)),
+    ("/species/giant/loans/{loan.id}/borrow", :empty),
+  ]
+
+  for (path, body) in tries {
+    :response(reply) =
+      player.send(path, web.Request { method: "POST", body }) else panic("no reply")
+    if reply.status != 409 or json.decode<Refusal>(reply.body).error != "notebook_full" {
+      panic("a full notebook took more moths")
+    }
+  }
+}
+
 fn timed<E>(label: Str, work: fn() fails E) {
   start = Clock.monotonic()
   work()
@@ -56,9 +81,7 @@ fn main() {
   _ = served.keeper().post("/species", :json(json.encode(largest_species())))
   ann = served.new_player("ann")
   timed("breeding", () => fill_notebook(ann))
-  if ann.send("/species/giant/catches", web.Request { method: "POST" }).status() != some(409) {
-    panic("a full notebook took more moths")
-  }
+  check_refuses_more(ann)
 
   timed("the father's page", () => _ = ann.get("/species/giant/notebook/2"))
   timed("10 pages", () => _ = ann.get("/species/giant/notebook?limit=10"))
