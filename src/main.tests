@@ -650,7 +650,30 @@ fn genes_on_disk(player_id: Str, of: Species) -> Map<Int, NamedPairs> {
 }
 
 data SentPage is Json { moth: moths.MothView, genes: List<SentGene> }
-data SentGene { must_carry: List<Text>, cannot_carry: List<Text>, possible_pairs: List<Text> }
+
+data SentGene {
+  shows: Text?,
+  must_carry: List<Text>,
+  might_carry: List<Text>,
+  cannot_carry: List<Text>,
+  possible_pairs: List<Text>,
+}
+
+// The page's proof leaves out `shows`, `might_carry` and the moth's traits.
+fn check_unproved_parts(page: SentPage, of: Species, pairs: NamedPairs) {
+  var masked = Set<Text>()
+  for at, gene in of.genes {
+    (sent, (one, other)) = (page.genes[at], pairs[at])
+    dominant = gene.alleles.first_where(allele => allele.name == one or allele.name == other)
+      else panic("they're this gene's alleles")
+    shown: Text? = if masked.has(gene.name) { none } else { dominant.name }
+    if shown is not none { masked.extend(dominant.masks) }
+    expect sent.shows == shown and page.moth.traits.get(gene.name) == some(shown)
+
+    names: List<Text> = gene.alleles.map(allele => allele.name)
+    expect (sent.must_carry + sent.might_carry + sent.cannot_carry).sorted() == names.sorted()
+  }
+}
 
 fn check_notebook(name: Str, of: Species, moth_count: Int) {
   login = anonymous().post("/login", "name={name}&password={name}+password", :form)
@@ -659,8 +682,9 @@ fn check_notebook(name: Str, of: Species, moth_count: Int) {
   expect truth.size == moth_count
   for number, pairs in truth {
     page = json.decode<SentPage>(player.get("/species/{of.name}/notebook/{number}").body)
+    check_unproved_parts(page, of, pairs)
     for gene, (one, other) in pairs {
-      SentGene { must_carry, cannot_carry, possible_pairs } = page.genes[gene]
+      SentGene { must_carry, cannot_carry, possible_pairs, .. } = page.genes[gene]
       expect must_carry.all(allele => allele == one or allele == other)
       expect not cannot_carry.has(one) and not cannot_carry.has(other)
       expect possible_pairs.has("{one}/{other}") or possible_pairs.has("{other}/{one}")
