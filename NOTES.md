@@ -3,12 +3,14 @@
 ## Open questions
 SPEC.md is a short brief. These are the choices that its owner is most likely to want changed.
 
+- **May anyone make as many accounts as they like?** Yes, up to 600 an hour from one address. So a player can get around the daily trap, by borrowing from accounts of their own. They can also fill the server's memory with borrowed moths, at about 300 bytes a request. Everyone's catches and pairings then get 507 until it's given more memory, since nothing is ever deleted. Before opening it to strangers, consider invitations, or a cap on accounts and a daily limit on borrowing.
+- **Should names that look alike be refused, and passwords be changeable?** Neither is today. "аnn" with a Cyrillic а can join beside "ann", and nobody can change a password or remove a keeper.
 - **What do collectors compete on?** On the ten rarest different patterns that each has bred, species by species. Rare means rare in the wild, so a score never depends on what others do. Caught and borrowed moths don't count.
 - **How is a moth borrowed?** Its owner puts it on a lending board, and anyone may pair it while it's there. There are no loans to one named player. The eggs belong to whoever arranged the pairing.
-- **What has a borrower seen?** Only the moth's sex and wings. They don't see its parents or its owner's notebook, and its owner doesn't see their hatchlings.
+- **What has a borrower seen?** Only the moth's sex and wings. They don't see its parents or its owner's notebook, and its owner doesn't see their hatchlings. The leaderboard does show each player's rarest pattern, without its parents, and no notebook uses that.
 - **May the keeper change a species?** No, since that could make old notebook entries false. The keeper adds a new species instead.
 - **Does the notebook give odds?** No. Twelve dark hatchlings make a hidden pale allele unlikely, but prove nothing, so the notebook still says "might".
-- **Must the notebook find every proof?** Settling every question about an inbred family can take exponential time. The notebook supposes each pair for a moth in turn, and follows that through every family. What only a longer argument would settle stays "might". That left something open in about 2 of 100 small, heavily inbred test families, and in none without inbreeding.
+- **Must the notebook find every proof?** Settling every question about an inbred family can take exponential time. The notebook supposes each pair for a moth in turn, and follows that through every family. What only a longer argument would settle stays "might". In about 4 of 100 emperor games of ten random, inbred pairings, that left an impossible pair on some page, and in 2 it changed a "must" or a "cannot" to "might". No such case has been found without inbreeding. The alternative is a deeper search, which would make pages slower and still need a limit.
 
 ## Rules that must always hold
 1. Every hatchling gets exactly one copy of each gene from each parent.
@@ -30,6 +32,7 @@ SPEC.md is a short brief. These are the choices that its owner is most likely to
 - Moths never die or change hands, a clutch can't be canceled, and an account can't be deleted.
 - An egg's sex is a fair coin, and no gene is tied to it. Both parents' chromosomes cross over.
 - The trap and the three cages are for each player and species. Catching too soon gets 429, with Retry-After.
+- A new `GAME_HOUR` doesn't change when a waiting clutch hatches or an emptied trap is ready.
 - A clutch that comes due while the server is down hatches when it starts. Setting the clock back doesn't undo a hatch.
 - A pattern is the set of traits that show, whatever the moth's sex. Of two equal scores, the one that was reached first ranks higher. That goes by when the eggs were due, to the millisecond, even if the server was down then.
 - A player can have eight requests open at once, and the next gets 429.

@@ -9,7 +9,7 @@ A breeding game, served as a JSON API. A keeper defines a species' chromosomes a
 
 | Setting | What it is |
 |-|-|
-| `KEEPER_NAME`, `KEEPER_PASSWORD` | The keeper's account, which is made at the first start |
+| `KEEPER_NAME`, `KEEPER_PASSWORD` | The keeper's account, which is made at the first start with that name. A new password here later changes nothing, and a new name adds a second keeper |
 | `GAME_HOUR` | How long an hour of the game takes, from `1ms` to `24h`. Leave it out for real hours |
 | `HOST`, `PORT` | Where it listens. The default is 127.0.0.1:8080 |
 | `DATA` | The folder for its data. The default is data/ |
@@ -59,7 +59,7 @@ The rest are under `/species/NAME`. Each player's moths and clutches of a specie
 | `GET /cabinet` | The ten rarest patterns that you've bred, whose points are your score |
 | `GET /leaderboard` | Every breeder's score and rarest pattern |
 
-A list is `{"items": […], "next": …}`. Pass `next` as `?from=` for more, and set its size with `?limit=`, up to 100, or 10 for the notebook. A refusal is `{"error": CODE, "message": …}`. To retry a write safely, send it with an `Idempotency-Key` header.
+A list is `{"items": […], "next": …}`. Pass `next` as `?from=` for more, until it's null. `?limit=` is the most items to send, up to 100, or 10 for the notebook, and long items may come fewer at a time. A refusal is `{"error": CODE, "message": …}`. To retry a write safely, send it with an `Idempotency-Key` header. The exception is `/join`, whose repeat finds the name taken, so log in instead.
 
 ## Defining a species
 examples/emperor.json shows every field. A species has up to 32 chromosomes and 32 genes, and its eggs take `hatch_hours`, from 1 to 168.
@@ -67,13 +67,13 @@ examples/emperor.json shows every field. A species has up to 32 chromosomes and 
 - **Linkage.** A chromosome's `length` and a gene's `position` on it are in centimorgans, up to 200. Each centimorgan between two genes is a 1% chance of a crossover. No two genes share a position.
 - **Dominance.** A gene has two to six `alleles`. Of the two that a moth has, the one that's listed first shows, and its `look` goes in the description.
 - **Masks.** While an allele shows, it hides the genes in its `masks`, which have to be listed after its own gene. An allele that's hidden masks nothing.
-- **Rarity.** `wild_share`, from 1 to 1,000, is how common an allele is next to its gene's others. A trait earns ten points each time that its chance of showing in the wild halves.
+- **Rarity.** `wild_share`, from 1 to 1,000, is how common an allele is next to its gene's others. A trait earns ten points each time that its chance of showing in the wild halves, among moths in which its gene isn't masked.
 
 ## What's proved, and what isn't
 | Rule | How it's held |
 |-|-|
-| A hatchling gets one copy of each gene from each parent | **Proved** for every route and job: each saved egg has that from its clutch's parents, and so does each hatchling from the parents that it's recorded with. The crossover rates and the fair coins are only tested |
-| The notebook never rules out a moth's true genes | **Proved:** on each page, the moth's saved genome has every `must_carry` allele and no `cannot_carry` one, and its pair is among the `possible_pairs`. The proof follows the saved rows from an empty store, and relies on two checks that run on every change: that a new moth looks as its genes say, and that a hatchling was an egg of its clutch. That a gene's alleles have different names, and that a page is sent at all, are only tested |
+| A hatchling gets one copy of each gene from each parent | **Proved** for every route and job: each saved egg has that from its clutch's parents. That a hatchling is one of those eggs, and is recorded with those parents, is checked on every change. The crossover rates and the fair coins are only tested |
+| The notebook never rules out a moth's true genes | **Proved:** on each page, the moth's saved genome has every `must_carry` allele and no `cannot_carry` one, and its pair is among the `possible_pairs`. The proof follows the saved rows from an empty store, and relies on two checks that run on every change: that a new moth looks as its genes say, and that a hatchling was an egg of its clutch. A page's `shows` and `might_carry` are only tested, and so is that a gene's alleles have different names |
 | The notebook uses nothing that its owner hasn't seen | **Proved:** a player's moths and clutches can only be opened for that player. The sightings that the notebook is given are just those moths' looks and parents, and no page depends on a genome. That a player is only given a moth that they caught, hatched or borrowed is checked on every change. It's tested that others' crosses change nothing in it |
 | Asking again never changes an egg | **Proved** for every route and job: a saved genome or moth never changes, and a clutch only changes by hatching, once. Retries and crashes are tested |
 | No reply gives away an egg's genes, or those that a moth doesn't show | **Proved** for a pairing and for the nine GETs that need a token: the answer or the refusal is the same whatever genomes are saved or drawn. src/secrecy.stet lists them by hand, and stops just short of their handlers. For the other routes, and for genes that a write might copy to another table, it's only tested, by comparing replies in two worlds. Neither covers how long a reply takes |
@@ -83,7 +83,7 @@ examples/emperor.json shows every field. A species has up to 32 chromosomes and 
 | Nobody breeds from a moth that isn't being lent | **Proved** for every route: a borrowed parent is on the lending board when its clutch is laid. That only its owner puts it there is checked on every change |
 | Only the keeper defines a species, and it never changes | The second is **proved** for every route, and the first is checked on every change |
 
-A server that refused everything would keep these rules too, and it's only tested that a valid request is accepted. Descriptions, points, the leaderboard and the limits on traps, cages and loans are only tested. So is how much the notebook finds: in small families without inbreeding, it's tested to strike out all that trying every possibility does. The proofs take the store, sign-in and the writing of JSON on trust, and say nothing of a request that panics.
+A server that refused everything would keep these rules too, and it's only tested that a valid request is accepted. The traits and descriptions in replies, points, the leaderboard and the limits on traps, cages, loans and moths are only tested. So is how much the notebook finds, since one that always said "might" would pass the proofs. Where each pairing brings in a newly caught moth, it's tested on small families to strike out all that trying every possibility does. With inbreeding it sometimes doesn't (see NOTES.md). The proofs take the store, sign-in and the writing of JSON on trust, and say nothing of a request that panics.
 
 ## The code
 | In src/ | What's there |
@@ -95,4 +95,4 @@ A server that refused everything would keep these rules too, and it's only teste
 | heredity, secrecy | The proofs that the saved genomes explain what players have seen, and that replies don't give them away |
 | accounts, field_guide, moths, clutches, lending, notebook_pages, standings, hatching | The routes, and the job that hatches eggs |
 
-test/largest.stet fills a notebook with 10,000 moths of the largest species, inbred to be as slow as we could make it. A page then takes about 0.4 s. In a full notebook of the emperor, it takes about 10 ms.
+test/largest.stet fills a notebook with 10,000 moths of the largest species, heavily inbred. In the slowest such notebook that we've bred, one moth's page takes about 0.2 s, and a list of ten about 1.2 s. In a full notebook of the emperor, a page takes about 10 ms.
