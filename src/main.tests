@@ -430,6 +430,42 @@ test "a pairing that races a loan's end either lays a whole clutch or none" {
   })
 }
 
+// ## Borrowing places
+
+// Has the player catch four moths and lend them all. Returns the loans' ids.
+fn lend_catch(owner: TestClient, kind: Str = "emperor") -> List<Text> {
+  caught = owner.post("/species/{kind}/catches", "")
+  List.filled_by(4, at => lend(owner, caught.int_at("moths.{at}.number"), kind))
+}
+
+// Bob, Cy and Di each lend four moths, in that order.
+fn twelve_loans() -> List<Text> {
+  ["bob", "cy", "di"].flat_map(name => lend_catch(sign_up(name)))
+}
+
+test "a ninth new moth in a day is refused, and nothing else is" {
+  with_emperor(() => {
+    (ann, ids) = (sign_up("ann"), twelve_loans())
+    for id in ids[..8] { expect borrow(ann, id).status() == 201 }
+    ninth = borrow(ann, ids[8])
+    expect ninth.status() == 429 and ninth.text_at("error") == "borrowed_enough"
+    expect ninth.header("retry-after") == "86400"
+    expect ann.get("/species/emperor/moths").int_at("items.size") == 8
+
+    again = borrow(ann, ids[0])
+    expect again.status() == 200 and again.int_at("number") == 1
+    made_up = borrow(ann, "made-up")
+    expect made_up.status() == 404 and made_up.text_at("error") == "no_loan"
+    expect borrow(ann, lend_catch(ann)[0]).text_at("error") == "own_moth"
+    expect pair(ann, 1, 2).status() == 201
+
+    bob = log_in("bob")
+    expect log_in("keeper").post("/species", plain_json).status() == 201
+    expect borrow(ann, lend_catch(bob, "plain")[0], "plain").status() == 201
+    expect borrow(bob, ids[4]).status() == 201
+  })
+}
+
 // ## Points and the leaderboard
 
 test "a moth's points are those of its traits, which anyone can look up" {
