@@ -466,6 +466,36 @@ test "a ninth new moth in a day is refused, and nothing else is" {
   })
 }
 
+// The model has no places. It just remembers when each borrowing's game day ends.
+test "in any game day, a player gets eight new moths and no more" (seed: u64) {
+  set_time_limit(5m)
+  var rng = random.new(seed)
+  with_emperor(() => {
+    ann = sign_up("ann")
+    var unseen = List<Text>(), day_ends = List<Int>(), hours_passed = 0, moth_count = 0
+    for burst in 0..8 {
+      while unseen.size < 6 { unseen += lend_catch(sign_up("spare-{burst}-{unseen.size}")) }
+
+      game_hour = rng.between(1, 3)
+      power_loss()
+      start(["GAME_HOUR={game_hour}h"])
+
+      ids = unseen.split_off(unseen.size - rng.between(1, 6))
+      statuses = tasks.map_index(ids.size, at => borrow(ann, ids[at]).status())
+      allowed = min(ids.size, 8 - day_ends.count(end => hours_passed < end))
+      expect statuses.sorted() == List.filled(allowed, 201) + List.filled(ids.size - allowed, 429)
+
+      moth_count += allowed
+      expect ann.get("/species/emperor/moths?limit=100").int_at("items.size") == moth_count
+      day_ends.grow_by(allowed, hours_passed + 24 * game_hour)
+
+      pause = [0, 1, 11, 12, 23, 24][rng.below(6)]
+      wait(hour * pause)
+      hours_passed += pause
+    }
+  })
+}
+
 // ## Points and the leaderboard
 
 test "a moth's points are those of its traits, which anyone can look up" {
