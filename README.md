@@ -55,7 +55,7 @@ The rest are under `/species/NAME`. Each player's moths and clutches of a specie
 | `GET /notebook`, `/notebook/N` | Your notebook's page for each moth |
 | `PUT`, `DELETE /moths/N/loan` | Puts your moth on the lending board, or takes it back |
 | `GET /loans` | The lending board |
-| `POST /loans/ID/borrow` | Gives a lent moth a number among yours. You can pair it until it's taken back |
+| `POST /loans/ID/borrow` | Gives a lent moth a number among yours. You can pair it until it's taken back. You can borrow eight new moths in any 24 hours |
 | `GET /cabinet` | The ten rarest patterns that you've bred, whose points are your score |
 | `GET /leaderboard` | Every breeder's score and rarest pattern |
 

@@ -2,14 +2,16 @@
 // its owner takes it back.
 import error
 import json { Json }
+import settings
 import server/http { Created, Request, Response, SignedIn }
 import server/verbs { Verbs }
-import ./access
+import ./access { Viewer }
 import ./genetics { Sex }
 import ./moths
+import ./pace { Pace }
 import ./paging { Listing, PageQuery }
 import ./species { Species }
-import ./state { Loan, State, database }
+import ./state { Loan, Place, RowKey, State, borrowing_places, database, hours_per_borrowing }
 
 // For each player and species, so that nobody can bury the others' loans.
 const max_loans = 50
@@ -102,7 +104,24 @@ fn borrow(caller: SignedIn<Text>, request: Request, species: Str, id: Str) -> Re
     }
 
     state.check_room(viewer, of.name)
+    place = free_place(state, viewer, of.name, tx.now)
     number = state.add_moth(tx, of, id, :borrowed(loan.lender_name))
+    free_at = tx.now + settings.Given<Pace>.get().hours(hours_per_borrowing)
+    state.places.put(place, Place { moth: number, free_at })
     Created(moths.view_by_number(state, viewer, of, number)).respond()
   })
+}
+
+// Fails if every place is taken, with the wait for the first to come free.
+fn free_place(state: State, viewer: Viewer, species: Str, now: Moment) -> RowKey {
+  var wait: Duration = forever
+  for number in 1..=borrowing_places {
+    key = viewer.key(species, number)
+    place = state.places.get(key) else return key
+    if place.free_at <= now { return key }
+    wait = min(wait, place.free_at - now)
+  }
+
+  enough = error.new(429, "You've borrowed enough for one day.", code: "borrowed_enough")
+  fail error.with_retry_after(enough, wait)
 }

@@ -466,6 +466,46 @@ test "a ninth new moth in a day is refused, and nothing else is" {
   })
 }
 
+test "each place comes free a day after it was taken, even if its moth is taken back" {
+  with_emperor(() => {
+    (ann, ids) = (sign_up("ann"), twelve_loans())
+    for id in ids[..3] { expect borrow(ann, id).status() == 201 }
+    wait(hour * 10)
+    for id in ids[3..8] { expect borrow(ann, id).status() == 201 }
+    wait(hour)
+    expect log_in("bob").delete("/species/emperor/moths/1/loan").status() == 204
+
+    wait(hour * 12)
+    expect borrow(ann, ids[8]).header("retry-after") == "3600"
+    wait(hour)
+    for id in ids[8..11] { expect borrow(ann, id).status() == 201 }
+    expect borrow(ann, ids[11]).header("retry-after") == "36000"
+
+    wait(hour * 10 - 1s)
+    expect borrow(ann, ids[11]).status() == 429
+    wait(1s)
+    expect borrow(ann, ids[11]).status() == 201
+  })
+}
+
+test "requests at the same time share the places, and a faster game doesn't free them" {
+  set_time_limit(5m)
+  with_emperor(() => {
+    (ann, ids) = (sign_up("ann"), twelve_loans())
+    for id in ids[..5] {
+      expect borrow(ann, id).status() == 201 and borrow(ann, id).status() == 200
+    }
+
+    replies = simulate(only: [], () => tasks.map_index(6, at => borrow(ann, ids[5 + at])))
+    expect replies.map(reply => reply.status()).sorted() == [201, 201, 201, 429, 429, 429]
+    expect replies.count(reply => reply.contains("borrowed_enough")) == 3
+
+    start(["GAME_HOUR=1ms"])
+    wait(1s)
+    expect borrow(ann, ids[11]).text_at("error") == "borrowed_enough"
+  })
+}
+
 // The model has no places. It just remembers when each borrowing's game day ends.
 test "in any game day, a player gets eight new moths and no more" (seed: u64) {
   set_time_limit(5m)
@@ -667,6 +707,7 @@ test "borrowing a whole family doesn't tell the notebook that they're related" {
     expect [1, 2].map(number => genes_of(ann, number)) != from_looks
 
     for number in 1..=16 {
+      if number == 9 { wait(hour * 24) }  // for Bo's borrowing places
       expect borrow(bo, lend(ann, number)).int_at("number") == number
     }
 

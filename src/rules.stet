@@ -7,7 +7,7 @@ pub State is saved_state.Stored {
 
   fn rules(before: State, after: State, edit tx: Tx) {
     // A new table won't compile until it's listed here.
-    State { species, moths, clutches, loans, cabinets, traps, genomes } = after
+    State { species, moths, clutches, loans, places, cabinets, traps, genomes } = after
     viewer = access.writer_for(tx)
 
     by_keeper = species.all_changes(before.species, (_, _, _) => tx.role >= keeper_role)
@@ -30,6 +30,7 @@ pub State is saved_state.Stored {
 
     only_own_rows = traps.all_changes(before.traps, ((player, _), _, _) => player == tx.user_id)
       and cabinets.all_changes(before.cabinets, ((player, _), _, _) => player == tx.user_id)
+      and places.all_changes(before.places, ((player, _, _), _, _) => player == tx.user_id)
       and moths.all_changes(before.moths, ((player, _, _), _, row) => {
         player == tx.user_id and row?.owner == player
       })
@@ -145,6 +146,20 @@ pub State is saved_state.Stored {
     kept_consent = tx.keeps_rule("a borrowed moth breeds only while it's lent", has_consent)
     proved require kept_consent
 
+    // A place names one moth and can't change for a day, so these two allow eight moths a day.
+    day_end = tx.now + settings.Given<Pace>.get().hour * hours_per_borrowing
+    have_places = moths.all_changes(before.moths, ((player, name, number), _, row) => {
+      viewer.try_open(row)?.origin is not some(:borrowed(_))
+        or after.has_place(player, name, Place { moth: number, free_at: day_end })
+    })
+
+    kept_limit = tx.keeps_rule("a borrowed moth takes one of eight places for a day", have_places)
+    proved require kept_limit
+
+    were_free = places.all_old_rows(before.places, place => place.free_at <= tx.now)
+    kept_places = tx.keeps_rule("a borrowing place isn't freed early", were_free)
+    proved require kept_places
+
     // A change that fails either of these two checks is never saved.
     if not tx.skips_proof and looks_are_true and was_seen {
       prove after.keeps_rows_of(before)
@@ -259,4 +274,8 @@ fn State.is_own(self, viewer: Viewer, species_name: Str, genome_id: Str) -> Bool
 fn State.is_own_or_lent(self, viewer: Viewer, species_name: Str, number: Int) -> Bool {
   moth = @seen_by(viewer, species_name, number) else return false
   moth.origin is not :borrowed(_) or @loans.has((species_name, moth.genome_id))
+}
+
+fn State.has_place(self, player: Str, species_name: Str, place: Place) -> Bool {
+  any number in 1..=borrowing_places { @places.get((player, species_name, number)) == some(place) }
 }

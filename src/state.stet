@@ -21,6 +21,10 @@ pub const eggs_per_clutch = 12
 // A quota on each player's moths of one species, which also bounds the work of their notebook.
 pub const max_moths = 10_000
 
+// Each player has this many places for each species. Borrowing a new moth takes one for a day.
+pub const borrowing_places = 8
+pub const hours_per_borrowing = 24
+
 // A player's moths and clutches of each species are numbered from 1, with no gaps.
 pub type Number = Int where 1 <= it
 
@@ -79,6 +83,9 @@ pub LoanIndexes is store.Indexes<(Text, Text), Loan> {
   }
 }
 
+// A borrowing place, with the moth that last took it.
+pub data Place { moth: Number, free_at: Moment }
+
 pub data CabinetIndexes { standing: store.Index<(Text, Int, Moment)> }
 
 pub CabinetIndexes is store.Indexes<(Text, Text), Cabinet> {
@@ -94,6 +101,9 @@ pub type State {
 
   // By species and the id of the moth's genome.
   pub loans: store.Table<(Text, Text), Loan, store.InMemory, LoanIndexes> = store.Table(),
+
+  // Numbered from 1 to `borrowing_places`. A place that has never been taken has no row.
+  pub places: store.Table<RowKey, Place> = store.Table(),
 
   // By player and species. The leaderboard shows them to every player.
   pub cabinets: store.Table<(Text, Text), Cabinet, store.InMemory, CabinetIndexes> = store.Table(),

@@ -283,10 +283,13 @@ fn lend(edit state: State, lender_id: Str, genome_id: Str) {
   state.loans.put(("emperor", genome_id), loan)
 }
 
-// Bo borrows Ann's female and male, as his moths 1 and 2.
+const next_day = Moment.epoch() + 4h
+
+// Bo borrows Ann's female and male, as his moths 1 and 2, in his places 1 and 2.
 fn borrow_couple(edit state: State) {
   for id in ["her", "him"] {
-    _ = state.add_moth(as_player("bo"), emperor(), id, :borrowed("ann"))
+    moth = state.add_moth(as_player("bo"), emperor(), id, :borrowed("ann"))
+    state.places.put(("bo", "emperor", moth), Place { moth, free_at: next_day })
   }
 }
 
@@ -329,4 +332,38 @@ test "a moth is borrowed and bred from only while it's lent" {
   before.loans.remove(("emperor", taken_back))
   broken = broken_by(before, as_player("bo"), state => lay(edit state, "ground=jade/russet", "bo"))
   expect broken == if taken_back == "" { "" } else { "a borrowed moth breeds only while it's lent" }
+}
+
+test "each borrowed moth takes its own place, out of eight, for just a day" {
+  rule = "a borrowed moth takes one of eight places for a day"
+  taken = Place { moth: 2, free_at: next_day }
+  (kind, number, place, is_allowed) = each(
+    ("emperor", 8, taken, true),
+    ("emperor", 9, taken, false),
+    ("emperor", 0, taken, false),
+    ("emperor", 1, taken, false),
+    ("luna", 2, taken, false),
+    ("emperor", 2, Place { ..taken, moth: 1 }, false),
+    ("emperor", 2, Place { ..taken, free_at: next_day - 1ms }, false),
+    ("emperor", 2, Place { ..taken, free_at: next_day + 1ms }, false),
+  )
+
+  expect broken_by(with_loans(), as_player("bo"), state => {
+    borrow_couple(edit state)
+    state.places.remove(("bo", "emperor", 2))
+    state.places.put(("bo", kind, number), place)
+  }) == if is_allowed { "" } else { rule }
+}
+
+test "a place is cleared only by its player, and not early" {
+  var before = with_loans()
+  borrow_couple(edit before)
+  (player, now, broken) = each(
+    ("bo", next_day, ""),
+    ("bo", next_day - 1ms, "a borrowing place isn't freed early"),
+    ("ann", next_day, "a player changes only their own rows"),
+  )
+
+  tx = saved_state.fake_tx(player, now)
+  expect broken_by(before, tx, state => state.places.remove(("bo", "emperor", 1))) == broken
 }
