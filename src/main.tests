@@ -506,6 +506,18 @@ test "requests at the same time share the places, and a faster game doesn't free
   })
 }
 
+test "Retry-After has the whole wait for a trap or a place, at any pace" {
+  game_hour = each(1s, 1h, 61m, 24h)
+  with_emperor(() => {
+    start(["GAME_HOUR={game_hour.seconds()}s"])
+    (ids, ann) = (twelve_loans(), collector("ann"))
+    for id in ids[..8] { expect borrow(ann, id).status() == 201 }
+    for refused in [borrow(ann, ids[8]), ann.post("/species/emperor/catches", "")] {
+      expect refused.header("retry-after") == "{24 * game_hour.seconds()}"
+    }
+  })
+}
+
 // The model has no places. It just remembers when each borrowing's game day ends.
 test "in any game day, a player gets eight new moths and no more" (seed: u64) {
   set_time_limit(5m)
