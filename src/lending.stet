@@ -104,7 +104,14 @@ fn borrow(caller: SignedIn<Text>, request: Request, species: Str, id: Str) -> Re
     }
 
     state.check_room(viewer, of.name)
-    place = free_place(state, viewer, of.name, tx.now)
+    place = match find_place(state, viewer, of.name, tx.now) {
+      :free(key) => key
+      :none_until(first_free) => {
+        enough = error.new(429, "You've borrowed enough for one day.", code: "borrowed_enough")
+        return pace.too_soon(request, enough, first_free - tx.now)
+      }
+    }
+
     number = state.add_moth(tx, of, id, :borrowed(loan.lender_name))
     free_at = tx.now + settings.Given<Pace>.get().hours(hours_per_borrowing)
     state.places.put(place, Place { moth: number, free_at })
@@ -112,16 +119,16 @@ fn borrow(caller: SignedIn<Text>, request: Request, species: Str, id: Str) -> Re
   })
 }
 
-// Fails if every place is taken, with the wait for the first to come free.
-fn free_place(state: State, viewer: Viewer, species: Str, now: Moment) -> RowKey {
-  var wait: Duration = forever
+type Vacancy = free(RowKey) | none_until(Moment)
+
+fn find_place(state: State, viewer: Viewer, species: Str, now: Moment) -> Vacancy {
+  var free_times = List<Moment>()
   for number in 1..=borrowing_places {
     key = viewer.key(species, number)
-    place = state.places.get(key) else return key
-    if place.free_at <= now { return key }
-    wait = min(wait, place.free_at - now)
+    place = state.places.get(key) else return :free(key)
+    if place.free_at <= now { return :free(key) }
+    free_times.push(place.free_at)
   }
 
-  enough = error.new(429, "You've borrowed enough for one day.", code: "borrowed_enough")
-  fail error.with_retry_after(enough, wait)
+  :none_until(free_times.min() else panic("there's at least one place"))
 }

@@ -513,6 +513,7 @@ test "Retry-After has the whole wait for a trap or a place, at any pace" {
     (ids, ann) = (twelve_loans(), collector("ann"))
     for id in ids[..8] { expect borrow(ann, id).status() == 201 }
     for refused in [borrow(ann, ids[8]), ann.post("/species/emperor/catches", "")] {
+      expect refused.status() == 429
       expect refused.header("retry-after") == "{24 * game_hour.seconds()}"
     }
   })

@@ -85,7 +85,7 @@ fn catch_moths(caller: SignedIn<Text>, request: Request, species: Str) -> Respon
     state.check_room(viewer, of.name)
     if state.traps.get((viewer.id(), of.name)) is some(ready_at) and tx.now < ready_at {
       empty = error.new(429, "Your light trap is still empty.", code: "trap_empty")
-      fail error.with_retry_after(empty, ready_at - tx.now)
+      return pace.too_soon(request, empty, ready_at - tx.now)
     }
 
     next_catch_at = tx.now + wait
