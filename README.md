@@ -39,6 +39,7 @@ Each moth is described, as in "A female with velvety wings, a dusky rose ground,
 | Route | What it does |
 |-|-|
 | `POST /join`, `/login`, `/logout` | Accounts. The first two take a `name` and a `password`, and return a bearer `token` |
+| `POST /invitations` | Returns a new `invitation` code, which is shown just this once. Only the keeper may |
 | `POST /species` | Defines a species. Only the keeper may |
 | `GET /species`, `/species/NAME` | The species' names, and one's definition. These need no token |
 | `GET /species/NAME/points` | What each trait is worth. This needs no token |

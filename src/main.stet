@@ -15,6 +15,7 @@ import ./accounts
 import ./clutches
 import ./field_guide
 import ./hatching
+import ./invitations
 import ./lending
 import ./moths
 import ./notebook_pages
@@ -29,6 +30,7 @@ claim never uses private_rows.read_as except [access.viewer_for, access.writer_f
 
 fn add_routes(edit router: http.Router<Text>) {
   accounts.add_routes(edit router)
+  invitations.add_routes(edit router)
   field_guide.add_routes(edit router)
   moths.add_routes(edit router)
   clutches.add_routes(edit router)

@@ -46,6 +46,28 @@ fn pair(player: TestClient, mother: Int, father: Int, kind: Str = "emperor") -> 
   player.post("/species/{kind}/clutches", parents)
 }
 
+// ## Invitations
+
+fn new_invitation() -> Text {
+  log_in("keeper").post("/invitations", "").text_at("invitation")
+}
+
+test "only the keeper gets a code, which is new each time and is never saved or logged" {
+  with_server(() => {
+    expect anonymous().post("/invitations", "").status() == 401
+    expect sign_up("ann").post("/invitations", "").status() == 403
+
+    since = scenarios.checkpoint()
+    keeper = log_in("keeper").with_header("idempotency-key", "first invitation")
+    made = keeper.post("/invitations", "")
+    code = made.text_at("invitation")
+    expect made.status() == 201 and made.body == json.object().put("invitation", code).finish()
+    expect code.size >= 32 and code != new_invitation()
+    expect keeper.post("/invitations", "").text_at("error") == "already_done"
+    expect scenarios.count_writes_containing(code) == 0 and not since.was_logged(code)
+  })
+}
+
 // ## Species
 
 test "only the keeper defines a species, and only once" {
@@ -1016,7 +1038,7 @@ fn set_up_customer(name: Str) -> Customer {
   Customer {
     people: [player],
     staff: [log_in("keeper")],
-    staff_only: ["POST /species"],
+    staff_only: ["POST /species", "POST /invitations"],
     leavers: [(spare, spare.new_request("POST", "/logout", ""))],
   }
 }

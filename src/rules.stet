@@ -7,7 +7,7 @@ pub State is saved_state.Stored {
 
   fn rules(before: State, after: State, edit tx: Tx) {
     // A new table won't compile until it's listed here.
-    State { species, moths, clutches, loans, places, cabinets, traps, genomes } = after
+    State { species, moths, clutches, loans, places, cabinets, traps, invitations, genomes } = after
     viewer = access.writer_for(tx)
 
     by_keeper = species.all_changes(before.species, (_, _, _) => tx.role >= keeper_role)
@@ -159,6 +159,19 @@ pub State is saved_state.Stored {
     were_free = places.all_old_rows(before.places, place => place.free_at <= tx.now)
     kept_places = tx.keeps_rule("a borrowing place isn't freed early", were_free)
     proved require kept_places
+
+    from_keeper = invitations.all_changes(before.invitations, (_, old_row, _) => {
+      old_row is not none or tx.role >= keeper_role
+    })
+
+    tx.guard_rule("only the keeper makes an invitation", from_keeper)
+
+    used_once = invitations.all_changes(before.invitations, (_, old_row, row) => {
+      old_row is none or (old_row == some(:unused) and row == some(:used(tx.user_id)))
+    })
+
+    kept_codes = tx.keeps_rule("an invitation changes only by being used, once", used_once)
+    proved require kept_codes
 
     // A change that fails either of these two checks is never saved.
     if not tx.skips_proof and looks_are_true and was_seen {

@@ -94,6 +94,8 @@ pub CabinetIndexes is store.Indexes<(Text, Text), Cabinet> {
   }
 }
 
+pub type Invitation = unused | used(player_id: Text)
+
 pub type State {
   pub species: store.Table<Text, Species> = store.Table(),  // by name
   pub moths: store.Table<RowKey, Private<Moth>, store.InMemory, MothIndexes> = store.Table(),
@@ -110,6 +112,9 @@ pub type State {
 
   // When each player may next catch each species.
   pub traps: store.Table<(Text, Text), Moment> = store.Table(),
+
+  // By the SHA-256 hash of their code.
+  pub invitations: store.Table<[u8; 32], Invitation> = store.Table(),
 
   // The hidden truth. It's private, and all that leaves this module is what `add_moth` saves.
   genomes: store.Table<Text, Genome> = store.Table(),

@@ -367,3 +367,25 @@ test "a place is cleared only by its player, and not early" {
   tx = saved_state.fake_tx(player, now)
   expect broken_by(before, tx, state => state.places.remove(("bo", "emperor", 1))) == broken
 }
+
+const code_hash: [u8; 32] = [7; 32]
+
+fn add_invitation(edit state: State) { state.invitations.put(code_hash, :unused) }
+
+test "only the keeper makes an invitation" {
+  expect broken_by(State {}, as_keeper(), add_invitation) == ""
+  expect broken_by_ann(State {}, add_invitation) == "only the keeper makes an invitation"
+}
+
+test "an invitation is used once, by the player that it names" {
+  rule = "an invitation changes only by being used, once"
+  var before = State {}
+  add_invitation(edit before)
+  expect broken_by_ann(before, state => state.invitations.put(code_hash, :used("ann"))) == ""
+  expect broken_by_ann(before, state => state.invitations.put(code_hash, :used("bo"))) == rule
+  expect broken_by_ann(before, state => state.invitations.remove(code_hash)) == rule
+
+  before.invitations.put(code_hash, :used("bo"))
+  expect broken_by_ann(before, state => state.invitations.put(code_hash, :used("ann"))) == rule
+  expect broken_by(before, as_keeper(), add_invitation) == rule
+}
