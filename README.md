@@ -10,9 +10,17 @@ A breeding game, served as a JSON API. A keeper defines a species' chromosomes a
 | Setting | What it is |
 |-|-|
 | `KEEPER_NAME`, `KEEPER_PASSWORD` | The keeper's account, which is made at the first start with that name. A new password here later changes nothing, and a new name adds a second keeper |
+| `JOINING` | `open`, the default, or `invited`, under which a new player needs a code from the keeper. Existing accounts work under both. With any other value, even an empty one, the server doesn't start |
 | `GAME_HOUR` | How long an hour of the game takes, from `1ms` to `24h`. Leave it out for real hours |
 | `HOST`, `PORT` | Where it listens. The default is 127.0.0.1:8080 |
 | `DATA` | The folder for its data. The default is data/ |
+
+**A server that strangers can reach should use `JOINING=invited`.** Nobody can tell a spare account from a new player, and an open circle lets one address make about 600 accounts an hour. Each has its own trap, cages and borrowing places. So someone with spare accounts can still:
+- catch and breed on all of them, and borrow the best eight moths of each species a day
+- crowd the lending board and the leaderboard
+- fill the server's memory, since nothing is ever deleted. Everyone's catches and pairings then get 507 until it's given more.
+
+Changing to `invited` stops new spare accounts, but doesn't remove those that were already made.
 
 ## A first cross
 In another shell, have the keeper define the sample species, and then play:
@@ -38,7 +46,7 @@ Each moth is described, as in "A female with velvety wings, a dusky rose ground,
 ## Routes
 | Route | What it does |
 |-|-|
-| `POST /join`, `/login`, `/logout` | Accounts. The first two take a `name` and a `password`, and return a bearer `token` |
+| `POST /join`, `/login`, `/logout` | Accounts. The first two take a `name` and a `password`, and return a bearer `token`. In an invited circle, `/join` also takes an `invitation` |
 | `POST /invitations` | Returns a new `invitation` code, which is shown just this once. Only the keeper may |
 | `POST /species` | Defines a species. Only the keeper may |
 | `GET /species`, `/species/NAME` | The species' names, and one's definition. These need no token |

@@ -15,7 +15,7 @@ import ./accounts
 import ./clutches
 import ./field_guide
 import ./hatching
-import ./invitations
+import ./invitations { Joining }
 import ./lending
 import ./moths
 import ./notebook_pages
@@ -57,10 +57,13 @@ fn main() {
   }
 
   pace = Pace.from_settings()
+  joining = Joining.from_settings()
 
   // Check the settings first, since opening the data may upgrade it, and that can't be undone.
   http_config.validate(host)
-  with saved_state.Store = database.open(), settings.Given = settings.give(pace) {
+  with saved_state.Store = database.open(),
+      settings.Given = settings.give(pace),
+      settings.Given = settings.give(joining) {
     members.add_admin_from_env("KEEPER_NAME", "KEEPER_PASSWORD", database, keeper_role)
     cores.each(config.core_count(port), _ => {
       http.serve(

@@ -94,6 +94,9 @@ pub CabinetIndexes is store.Indexes<(Text, Text), Cabinet> {
   }
 }
 
+// The SHA-256 hash of an invitation's code.
+pub type CodeHash = [u8; 32]
+
 pub type Invitation = unused | used(player_id: Text)
 
 pub type State {
@@ -113,8 +116,7 @@ pub type State {
   // When each player may next catch each species.
   pub traps: store.Table<(Text, Text), Moment> = store.Table(),
 
-  // By the SHA-256 hash of their code.
-  pub invitations: store.Table<[u8; 32], Invitation> = store.Table(),
+  pub invitations: store.Table<CodeHash, Invitation> = store.Table(),
 
   // The hidden truth. It's private, and all that leaves this module is what `add_moth` saves.
   genomes: store.Table<Text, Genome> = store.Table(),

@@ -368,7 +368,7 @@ test "a place is cleared only by its player, and not early" {
   expect broken_by(before, tx, state => state.places.remove(("bo", "emperor", 1))) == broken
 }
 
-const code_hash: [u8; 32] = [7; 32]
+const code_hash: CodeHash = [7; 32]
 
 fn add_invitation(edit state: State) { state.invitations.put(code_hash, :unused) }
 

@@ -5,6 +5,8 @@ import ./served
 const emperor: [u8] = embed "../examples/emperor.json"
 
 fn main() {
+  if served.try_start(joining: "") is not none { panic("it started with an empty JOINING") }
+
   var server = served.start()
   _ = served.keeper().post("/species", :bytes("application/json", emperor))
   ann = served.new_player("ann")

@@ -5,14 +5,19 @@
 import exec { EnvVar }
 import json { Json }
 import settings
+import system
 import tasks
 import web
 
 data Login is Json { name: Text, password: Text }
 data Session is Json { token: Text }
 
-// Starts the server with an hour that takes a millisecond, and waits until it says that it's ready.
 pub fn start() -> exec.Child {
+  try_start(joining: "open") else panic("the server didn't start")
+}
+
+// Starts the server with an hour that takes a millisecond, and waits until it says that it's ready.
+pub fn try_start(joining: system.Setting) -> exec.Child? {
   program = settings.program("PROGRAM") else panic("PROGRAM isn't set")
   options = exec.Start {
     output: :pipe,
@@ -20,13 +25,14 @@ pub fn start() -> exec.Child {
     overrides: exec.any_environment(),
     settings: [
       EnvVar { name: "GAME_HOUR", value: "1ms" },
+      EnvVar { name: "JOINING", value: joining },
       EnvVar { name: "KEEPER_NAME", value: "keeper" },
       EnvVar { name: "KEEPER_PASSWORD", value: "a long password" },
     ],
   }
 
-  :started(server) = exec.start(program, options) else panic("the server didn't start")
-  if Exec.stream(server, :output)?.next() is none { panic("the server didn't start") }
+  :started(server) = exec.start(program, options) else panic("the program can't be run")
+  if Exec.stream(server, :output)?.next() is none { return none }
   server
 }
 
