@@ -47,6 +47,7 @@ Each moth is described, as in "A female with velvety wings, a dusky rose ground,
 | Route | What it does |
 |-|-|
 | `POST /join`, `/login`, `/logout` | Accounts. The first two take a `name` and a `password`, and return a bearer `token`. In an invited circle, `/join` also takes an `invitation` |
+| `POST /password` | Takes your `old_password` and a `new_password`. It ends all of your tokens, so log in again |
 | `POST /invitations` | Returns a new `invitation` code, which is shown just this once. Only the keeper may |
 | `POST /species` | Defines a species. Only the keeper may |
 | `GET /species`, `/species/NAME` | The species' names, and one's definition. These need no token |
@@ -68,7 +69,7 @@ The rest are under `/species/NAME`. Each player's moths and clutches of a specie
 | `GET /cabinet` | The ten rarest patterns that you've bred, whose points are your score |
 | `GET /leaderboard` | Every breeder's score and rarest pattern |
 
-A list is `{"items": […], "next": …}`. Pass `next` as `?from=` for more, until it's null. `?limit=` is the most items to send, up to 100, or 10 for the notebook, and long items may come fewer at a time. A refusal is `{"error": CODE, "message": …}`. To retry a write safely, send it with an `Idempotency-Key` header. The exception is `/join`, whose repeat finds the name taken, so log in instead.
+A list is `{"items": […], "next": …}`. Pass `next` as `?from=` for more, until it's null. `?limit=` is the most items to send, up to 100, or 10 for the notebook, and long items may come fewer at a time. A refusal is `{"error": CODE, "message": …}`. To retry a write safely, send it with an `Idempotency-Key` header. There are three exceptions. A repeat of `/join` finds its name taken or its code used, and one of `/password` finds its token ended, so log in instead. A repeat of `/invitations` gets 409 `already_done`, so make another.
 
 ## Defining a species
 examples/emperor.json shows every field. A species has up to 32 chromosomes and 32 genes, and its eggs take `hatch_hours`, from 1 to 168.

@@ -1,5 +1,8 @@
-// Signing up, logging in and logging out.
+// Signing up, logging in and out, and changing a password.
+import error
 import settings
+import unicode
+import server/account
 import server/http { Anyone, NoLimit, Request, Response, SignedIn }
 import server/members
 import server/saved_state { Draft }
@@ -14,6 +17,7 @@ pub fn add_routes(edit router: http.Router<Text>) {
   router.with(members.slow, group => {
     group.write("POST /join", join)
     group.write("POST /login", log_in)
+    group.write("POST /password", change_password)
   })
 }
 
@@ -47,4 +51,29 @@ fn log_in(_: Anyone<NoLimit>, request: Request) -> Response {
 
 fn log_out(caller: SignedIn<Text>, request: Request) -> Response {
   members.log_out(request, caller, database)
+}
+
+fn change_password(caller: SignedIn<Text>, request: Request) {
+  old_password = account.password_in(request, "old_password")
+  new_password = account.password_in(request, "new_password")
+  check_differs_from_name(caller, request)
+
+  // This ends every session and begins a new one, whose token is never sent to anyone.
+  _ = members.new_password(request, caller, old_password, new_password, database, (_, _) => {
+    http.json(200, `{}`)
+  })
+}
+
+// This is the one rule for a password that server/members only applies at joining.
+fn check_differs_from_name(caller: SignedIn<Text>, request: Request) {
+  name = database.members().get(caller.id)?.name else panic("an account is never removed")
+
+  // `text_in` refuses a NUL, which a password may have and a name can't.
+  password = account.text_in(request, "new_password") catch error.Error { status: 400, .. } {
+    return
+  }
+
+  if unicode.name_key(password) == unicode.name_key(name) {
+    fail error.bad_request("Your password can't be your name.", code: "bad_password")
+  }
 }

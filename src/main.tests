@@ -187,6 +187,137 @@ test "with any other JOINING, the server says why and doesn't start" {
   })
 }
 
+// ## Passwords
+
+fn change_password(player: TestClient, old_password: Str, new_password: Str) -> Reply {
+  body = json.object().put("old_password", old_password).put("new_password", new_password)
+  player.post("/password", body.finish())
+}
+
+fn send_login(name: Str, password: Str, path: Str = "/login") -> Reply {
+  anonymous().post(path, json.object().put("name", name).put("password", password).finish())
+}
+
+fn is_signed_in(player: TestClient) -> Bool {
+  status = player.get("/species/emperor/moths").status()
+  expect status == 200 or status == 401
+  status == 200
+}
+
+test "a new password ends the old one and every token, and a refused one ends nothing" {
+  with_emperor(() => {
+    (ann, other, bob) = (collector("ann"), log_in("ann"), sign_up("bob"))
+    her_moths = ann.get("/species/emperor/moths").body
+    expect change_password(anonymous(), "ann password", "a better one").status() == 401
+    expect change_password(ann, "bob password", "a better one").status() == 403
+    expect change_password(ann, "ann password", "x").status() == 400
+    expect ann.post("/password", `{"new_password":"a better one"}`).status() == 400
+    expect is_signed_in(ann) and is_signed_in(other) and can_log_in("ann")
+
+    changed = change_password(ann, "ann password", "a better one")
+    expect changed.status() == 204 and changed.body == ""
+    for _ in 0..2 {
+      expect not is_signed_in(ann) and not is_signed_in(other) and not can_log_in("ann")
+      renewed = as_user("ann").with_login(send_login("ann", "a better one"))
+      expect renewed.get("/species/emperor/moths").body == her_moths and is_signed_in(bob)
+      power_loss()
+      start([])
+    }
+  })
+}
+
+test "a new password is refused just when joining with it would be" {
+  name = each("Lepidopterist", "Ren\u{e9}e-Moth", "Stra\u{df}en-Moth")
+  password = each(
+    "seven77",
+    "eight888",
+    "iloveyou",
+    "with a \u{0} in it",
+    "x".repeat(4_096),
+    "x".repeat(4_097),
+    "Lepidopterist",
+    "LEPIDOPTERIST",
+    " Lepidopterist",
+    "Lepidopterist2",
+    "\u{ff2c}epidopterist",
+    "Ren\u{e9}e-Moth",
+    "REN\u{c9}E-MOTH",
+    "Rene\u{301}e-Moth",
+    "Stra\u{df}en-Moth",
+    "Strassen-Moth",
+  )
+
+  var at_joining = 0
+  with_server(() => at_joining = send_login(name, password, "/join").status())
+  with_server(() => {
+    player = as_user("player").with_login(send_login(name, "the first one", "/join"))
+    statuses = (at_joining, change_password(player, "the first one", password).status())
+    expect statuses == (200, 204) or statuses == (400, 400)
+  })
+}
+
+test "a thief who logs in as the password is changed is left with nothing" {
+  set_time_limit(5m)
+  with_emperor(() => {
+    ann = sign_up("ann")
+    replies = simulate(only: [], () => tasks.map_index(3, at => {
+      if at == 0 { return change_password(ann, "ann password", "a better one") }
+      send_login("ann", "ann password")
+    }))
+
+    expect replies[0].status() == 204
+    for login in replies[1..] {
+      expect login.status() == 401 or not is_signed_in(as_user("thief").with_login(login))
+    }
+  })
+}
+
+test "of two changes at once, just the one that gets 204 counts" {
+  set_time_limit(5m)
+  with_emperor(() => {
+    clients = [sign_up("ann"), log_in("ann")]
+    are_done = simulate(only: [], () => tasks.map_index(2, at => {
+      change_password(clients[at], "ann password", "new password {at}").status() == 204
+    }))
+
+    expect are_done[0] != are_done[1]
+    for at, is_done in are_done {
+      expect send_login("ann", "new password {at}").status() == if is_done { 200 } else { 401 }
+    }
+  })
+}
+
+test "whatever fails, the password and the tokens change together" {
+  set_time_limit(5m)
+  with_emperor(() => {
+    ann = sign_up("ann")
+    reply = simulate(() => change_password(ann, "ann password", "a better one"))
+    is_changed = send_login("ann", "a better one").status() == 200
+    if reply.end is :status(204) { expect is_changed }
+    expect can_log_in("ann") != is_changed and is_signed_in(ann) != is_changed
+  })
+}
+
+test "repeating an old login under its idempotency key doesn't get past a new password" {
+  with_server(() => {
+    (ann, thief) = (sign_up("ann"), anonymous().with_header("idempotency-key", "stolen login"))
+    login = thief.new_request("POST", "/login", "name=ann&password=ann+password", :form)
+    expect login.send().status() == 200
+    expect change_password(ann, "ann password", "a better one").status() == 204
+    expect login.send().status() == 401
+  })
+}
+
+test "a restart doesn't bring back the keeper's first password" {
+  with_server(() => {
+    expect change_password(log_in("keeper"), "keeper password", "a better one").status() == 204
+    start(["KEEPER_NAME={each("keeper", "Keeper")}", "KEEPER_PASSWORD=keeper password"])
+    expect not can_log_in("keeper")
+    keeper = as_user("keeper").with_login(send_login("keeper", "a better one"))
+    expect keeper.post("/species", emperor_json()).status() == 201
+  })
+}
+
 // ## Species
 
 test "only the keeper defines a species, and only once" {
@@ -871,6 +1002,13 @@ test "borrowing a whole family doesn't tell the notebook that they're related" {
   })
 }
 
+// two_worlds can't make up this route's body, so each outsider has to send one for it to copy.
+fn show_password_route(players: [TestClient]) {
+  for player in players {
+    expect change_password(player, "a wrong one", "a better one").status() == 403
+  }
+}
+
 // This runs in two worlds, and Bo pairs Ann's moth in only one. Then Ann and a guest try every
 // route, and the test fails if they're sent anything different.
 test "a lender can't tell that her moth has been paired" {
@@ -882,6 +1020,7 @@ test "a lender can't tell that her moth has been paired" {
     expect log_in("keeper").post("/species", plain_json.replace("plain", "emperor")).status() == 201
     (ann, bo) = (collector("ann"), collector("bo"))
     expect borrow(bo, lend(ann, 2)).status() == 201
+    show_password_route([ann])
     _ = worlds.secretly(owner: bo, outsiders: [ann, anonymous()], () => pair(bo, 1, 5))
   })
 }
@@ -1069,6 +1208,7 @@ fn part_worlds(edit worlds: two_worlds.Worlds, players: List<TestClient>) -> Boo
   keeper = log_in("keeper")
   expect keeper.post("/species", dark_json).status() == 201
   Dice.load(:crossover, [99])
+  show_password_route(players)
 
   var is_first = false
   _ = worlds.secretly(owner: keeper, outsiders: players + [anonymous()], () => {
@@ -1148,7 +1288,8 @@ test "nobody can tell what a moth carries and doesn't show" with Dice = DiceBox 
 
 // The next two tests find each route by themselves, including any that's added later.
 fn set_up_customer(name: Str) -> Customer {
-  (player, spare) = (collector(name), log_in(name))
+  expect change_password(collector(name), "{name} password", "{name} password").status() == 204
+  (player, spare) = (log_in(name), log_in(name))
   _ = pair(player, 1, 2)
   wait(hour * 7)
   _ = pair(player, 3, 2)
