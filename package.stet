@@ -12,3 +12,6 @@ limits src/main.stet
   only src/moths, src/hatching, src/lending may use src/state.State.add_moth
   only src/hatching may use saved_state.Tx.act_for
   nobody may use saved_state.Tx.skip_proof
+  // An account is only made by /join, which asks for an invitation, or for a keeper at the start.
+  only src/accounts may use members.sign_up_by_name, members.sign_up_and_log_in
+  nobody may use members.sign_up, members.add_account

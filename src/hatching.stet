@@ -36,6 +36,7 @@ fn hatch(edit state: State, tx: Tx, species: Str, number: Number) {
   for at, egg in clutch.eggs {
     invariant hatchlings.size == at and state.moths.has_same_origin((old state).moths)
     invariant state.are_hatched_from(viewer, species, hatchlings, number, clutch.eggs)
+    invariant state.has_borrowed_nothing_since(old state, viewer)
 
     hatchlings.push(state.add_moth(tx, of, egg, :bred(birth)))
   }

@@ -3,6 +3,7 @@ import error
 import json { Json }
 import settings
 import server/http { Created, Request, Response, SignedIn }
+import server/saved_state { Tx }
 import server/verbs { Verbs }
 import ./access { Viewer }
 import ./genetics { Looks, Sex }
@@ -90,16 +91,22 @@ fn catch_moths(caller: SignedIn<Text>, request: Request, species: Str) -> Respon
 
     next_catch_at = tx.now + wait
     state.traps.put((viewer.id(), of.name), next_catch_at)
-
-    var moths = List<MothView>()
-    for sex in catch_sexes {
-      genome_id = state.add_wild_genome(of, sex)
-      number = state.add_moth(tx, of, genome_id, :wild)
-      moths.push(view_by_number(state, viewer, of, number))
-    }
-
-    Created(Catch { moths, next_catch_at }).respond()
+    Created(Catch { moths: add_catch(edit state, tx, of), next_catch_at }).respond()
   })
+}
+
+fn add_catch(edit state: State, tx: Tx, of: Species) -> List<MothView> {
+  viewer = access.writer_for(tx)
+  var moths = List<MothView>()
+  for sex in catch_sexes {
+    invariant state.has_borrowed_nothing_since(old state, viewer)
+
+    genome_id = state.add_wild_genome(of, sex)
+    number = state.add_moth(tx, of, genome_id, :wild)
+    moths.push(view_by_number(state, viewer, of, number))
+  }
+
+  moths
 }
 
 // The newest come first.

@@ -292,3 +292,10 @@ fn State.is_own_or_lent(self, viewer: Viewer, species_name: Str, number: Int) ->
 fn State.has_place(self, player: Str, species_name: Str, place: Place) -> Bool {
   any number in 1..=borrowing_places { @places.get((player, species_name, number)) == some(place) }
 }
+
+pub spec fn State.has_borrowed_nothing_since(self, before: State, viewer: Viewer) -> Bool {
+  every key: RowKey {
+    identical(@moths.row(key), before.moths.row(key))
+      or viewer.try_open(@moths.row(key))?.origin is not some(:borrowed(_))
+  }
+}

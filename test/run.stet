@@ -5,7 +5,10 @@ import ./served
 const emperor: [u8] = embed "../examples/emperor.json"
 
 fn main() {
-  if served.try_start(joining: "") is not none { panic("it started with an empty JOINING") }
+  if served.try_start(joining: "") is some(unwanted) {
+    _ = exec.stop(unwanted, :kill, 0s)
+    panic("it started with an empty JOINING")
+  }
 
   var server = served.start()
   _ = served.keeper().post("/species", :bytes("application/json", emperor))
