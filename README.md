@@ -9,7 +9,7 @@ A breeding game, served as a JSON API. A keeper defines a species' chromosomes a
 
 | Setting | What it is |
 |-|-|
-| `KEEPER_NAME`, `KEEPER_PASSWORD` | The keeper's account, which is made at the first start with that name. A new password here later changes nothing, and a new name adds a second keeper |
+| `KEEPER_NAME`, `KEEPER_PASSWORD` | The keeper's account, which is made at the first start with that name. After that, the password here is ignored, and only `POST /password` changes it. A new name adds a second keeper |
 | `JOINING` | `open`, the default, or `invited`, under which a new player needs a code from the keeper. Existing accounts work under both. With any other value, even an empty one, the server doesn't start |
 | `GAME_HOUR` | How long an hour of the game takes, from `1ms` to `24h`. Leave it out for real hours |
 | `HOST`, `PORT` | Where it listens. The default is 127.0.0.1:8080 |
@@ -92,8 +92,11 @@ examples/emperor.json shows every field. A species has up to 32 chromosomes and 
 | A moth shows what dominance and masks say | **Proved** for the function that works out its looks: a gene is masked just when an allele that shows masks it, and otherwise shows its dominant allele. Each saved moth and loan is checked against that definition, which shares no code with the function |
 | Nobody breeds from a moth that isn't being lent | **Proved** for every route: a borrowed parent is on the lending board when its clutch is laid. That only its owner puts it there is checked on every change |
 | Only the keeper defines a species, and it never changes | The second is **proved** for every route, and the first is checked on every change |
+| Nobody borrows more than eight new moths of a species in a game day | **Proved** for every route and job: a newly borrowed moth takes one of its player's eight places for 24 game hours, and a place never changes before its time. That goes by the machine's clock. Retry-After is only tested, and so is that a free place can always be used |
+| In an invited circle, nobody joins without the keeper's code, and no code makes two accounts | **Proved** for every route: a saved invitation only changes by being used, once. That only the keeper makes one is checked on every change. That `/join` demands a code, and uses it up just when it makes an account, is only tested, with races and crashes |
+| After a password is changed, neither the old one nor an old token gets anyone in | Only tested, with races, crashes and restarts. Stet's server/members does the work |
 
-A server that refused everything would keep these rules too, and it's only tested that a valid request is accepted. The traits and descriptions in replies, points, the leaderboard and the limits on traps, cages, loans and moths are only tested. So is how much the notebook finds, since one that always said "might" would pass the proofs. Where each pairing brings in a newly caught moth, it's tested on small families to strike out all that trying every possibility does. With inbreeding it sometimes doesn't (see NOTES.md). The proofs take the store, sign-in and the writing of JSON on trust, and say nothing of a request that panics.
+A server that refused everything would keep these rules too, and it's only tested that a valid request is accepted. The traits and descriptions in replies, points, the leaderboard and the limits on traps, cages, lending and moths are only tested. So is how much the notebook finds, since one that always said "might" would pass the proofs. Where each pairing brings in a newly caught moth, it's tested on small families to strike out all that trying every possibility does. With inbreeding it sometimes doesn't (see NOTES.md). The proofs take the store, sign-in and the writing of JSON on trust, and say nothing of a request that panics.
 
 ## The code
 | In src/ | What's there |
@@ -103,6 +106,6 @@ A server that refused everything would keep these rules too, and it's only teste
 | rarity | Points and cabinets |
 | state, rules, access | The stored data, how it may change, and who may read it |
 | heredity, secrecy | The proofs that the saved genomes explain what players have seen, and that replies don't give them away |
-| accounts, field_guide, moths, clutches, lending, notebook_pages, standings, hatching | The routes, and the job that hatches eggs |
+| accounts, invitations, field_guide, moths, clutches, lending, notebook_pages, standings, hatching | The routes, and the job that hatches eggs |
 
 test/largest.stet fills a notebook with 10,000 moths of the largest species, heavily inbred. In the slowest such notebook that we've bred, one moth's page takes about 0.2 s, and a list of ten about 1.2 s. In a full notebook of the emperor, a page takes about 10 ms.
