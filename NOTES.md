@@ -1,7 +1,7 @@
 # Notes
 
 ## Open questions
-- **Should the keeper be able to withdraw an invitation?** They can't today, and a code never expires, so one that leaks stays good until someone joins with it.
+None.
 
 ## Rules that must always hold
 1. Every hatchling gets exactly one copy of each gene from each parent.
@@ -17,14 +17,25 @@
 11. I never borrow more than eight new moths of a species in a game day, however many requests I send at once.
 12. In an invited circle, nobody joins without a code from the keeper, and no code makes two accounts.
 13. Once I've changed my password, neither the old one nor an old token gets anyone in.
+14. Rounding aside, the true chance is never outside a forecast's range. So nothing with a `most` of 0 ever hatches from that pairing.
+15. A search finds just the moths whose pages match, and following `next` gives each of them once.
+16. Neither a search nor a forecast tells me anything that I haven't seen or can't work out.
 
 ## Other rules
 - Collectors compete on the ten rarest different patterns that each has bred, species by species. Rare means rare in the wild, so a score never depends on what others do. Caught and borrowed moths don't count.
 - Any player may borrow a moth that's on the lending board. There are no loans to one named player. The eggs belong to whoever arranged the pairing.
 - A borrower sees only the moth's sex and wings. They don't see its parents or its owner's notebook, and its owner doesn't see their hatchlings.
 - The leaderboard shows each player's rarest pattern, without its parents, and no notebook uses that.
-- The notebook gives no odds. Twelve dark hatchlings make a hidden pale allele unlikely, but prove nothing, so it still says "might".
+- A notebook page gives no odds. Twelve dark hatchlings make a hidden pale allele unlikely, but prove nothing, so it still says "might".
 - The notebook supposes each pair for a moth in turn, and follows that through every family. In an inbred family, what only a longer argument would settle stays "might".
+- A filtered reply stops short after a set amount of work, and not by the clock, so the same search of the same notebook always stops at the same moth. A list with no filter is never cut short for time.
+- A list of traits has no spaces and no empty items. A search may repeat an item, and one that no moth could meet just finds nothing. An empty `sex` gets 400.
+- A forecast's range is the lowest and highest chance over every pair on each parent's page, gene by gene, and either way around. For a moth that I bred, no allele came from a parent whose page says `cannot_carry`. Nothing else narrows it, not even wild shares or counts of hatchlings.
+- A chance is rounded to six significant digits. So it's 0 only if it can't happen, but 1 may be a hair short of certain.
+- Full cages, a full notebook and a loan that's been taken back don't stop a forecast.
+- A forecast's refusals come in this order: a `mother` or `father` that isn't a number from 1 up, `no_species`, a `want` that can't be read, `bad_want`, `no_moth` and `wrong_sex`. A want that repeats an item names its gene twice.
+- A want's `gain` goes by my cabinet as it is now, whether or not that pairing could hatch the pattern. Waiting eggs don't count.
+- A search or a forecast answers within two seconds in the largest notebook.
 - A player has eight borrowing places for each species. A moth that's new to them takes one for exactly 24 game hours, even if it's taken back. A refused request takes none, and nor does a moth that already has a number among theirs, including one that was borrowed before there were places.
 - With no place free, borrowing gets 429 `borrowed_enough`, with Retry-After for the first place to come free. Every other refusal comes before that one.
 - A player with 10,000 moths of a species, counting borrowed ones, can't catch, borrow or pair any more of it. Eggs that are already laid still hatch.
@@ -39,7 +50,7 @@
 - A pattern is the set of traits that show, whatever the moth's sex. Of two equal scores, the one that was reached first ranks higher. That goes by when the eggs were due, to the millisecond, even if the server was down then.
 - A player can have eight requests open at once, and the next gets 429.
 - In an invited circle, a code that's missing, unknown or used gets the same 403 `bad_invitation`, whatever the name and password are.
-- A code never expires, and is used up just when it makes an account. A refused join leaves it good, and so does a join in an open circle, which ignores it.
+- A code never expires and can't be withdrawn. It's used up just when it makes an account. A refused join leaves it good, and so does a join in an open circle, which ignores it.
 - A new password follows the rules for joining. A refused change leaves the password and the tokens as they were. Changing a password to itself is allowed, and just ends the tokens.
 - Names that look alike are allowed: "аnn" with a Cyrillic а can join beside "ann".
 - A keeper can't be removed. One who is named in the settings needs no invitation.
