@@ -1164,6 +1164,8 @@ table Die   | sides: Int {
   spots     | 11
   coin      | 2
   crossover | 100
+  duo_color | 26
+  duo_spots | 34
 }
 
 const dark = 0
@@ -1284,6 +1286,92 @@ test "nobody can tell what a moth carries and doesn't show" with Dice = DiceBox 
   })
 }
 
+// ## Searching
+
+const duo_json = `{"name":"duo","hatch_hours":1,"chromosomes":[{"name":"one","length":30}],`
+  + `"genes":[{"name":"color","chromosome":"one","position":10,"alleles":[`
+  + `{"name":"dark","look":"dark","wild_share":13},`
+  + `{"name":"pale","look":"pale","wild_share":13}]},`
+  + `{"name":"spots","chromosome":"one","position":20,"alleles":[`
+  + `{"name":"plain","look":"plain","wild_share":17},`
+  + `{"name":"dotted","look":"dotted","wild_share":17}]}]}`
+
+// A new player, with four wild duos. Each list has the ranks of the females' two alleles, and then
+// of the males'.
+fn duo_collector(name: Str, color: [Int], spots: [Int]) -> TestClient {
+  Dice.load(:duo_color, color.map(rank => 13 * rank))
+  Dice.load(:duo_spots, spots.map(rank => 17 * rank))
+  player = sign_up(name)
+  expect player.post("/species/duo/catches", "").status() == 201
+  player
+}
+
+// Ann's 1 and 3 are dark plain females who carry pale and dotted, and 2 and 4 pale dotted males.
+fn ann_with_duos() -> TestClient {
+  expect log_in("keeper").post("/species", duo_json).status() == 201
+  duo_collector("ann", [0, 1, 1, 1], [0, 1, 1, 1])
+}
+
+// Hatches moths 5 to 16 from 1 and 2. By turns, they're a female and a male with their mother's
+// maternal chromosome, and a female and a male with her other one.
+fn hatch_duos(player: TestClient) {
+  Dice.load(:crossover, [99])
+  Dice.load(:coin, [0, 0, 0, 0, 0, 1, 1, 0, 0, 1, 0, 1])
+  expect pair(player, 1, 2, "duo").status() == 201
+  wait(hour * 2)
+}
+
+// The numbers of the moths in each reply, following `next` to the end.
+fn search(player: TestClient, filter: Str, kind: Str = "duo") -> List<List<Int>> {
+  var replies = List<List<Int>>(), from = ""
+  loop {
+    reply = player.get("/species/{kind}/notebook?{filter}&from={from}")
+    numbers =
+      List.filled_by(reply.int_at("items.size"), at => reply.int_at("items.{at}.moth.number"))
+    for at, number in numbers {
+      expect reply.json_at("items.{at}") == player.get("/species/{kind}/notebook/{number}").body
+    }
+
+    replies.push(numbers)
+    if reply.json_at("next") == "null" { return replies }
+    from = reply.text_at("next")
+  }
+}
+
+test "a search by sex and looks comes in pages, newest first" with Dice = DiceBox {} {
+  with_loaded_dice(() => {
+    ann = ann_with_duos()
+    hatch_duos(ann)
+    expect search(ann, "sex=male&limit=4") == [[16, 14, 12, 10], [8, 6, 4, 2]]
+    expect search(ann, "shows=color:pale,spots:dotted") == [[16, 15, 12, 11, 8, 7, 4, 2]]
+    expect search(ann, "sex=female&shows=color%3Adark&limit=2") == [[13, 9], [5, 3], [1]]
+    expect search(ann, "shows=color:pale,color:dark") == [[]]
+    expect search(sign_up("bo"), "sex=male") == [[]]
+  })
+}
+
+test "an empty `from` still asks for the first page, and an empty `limit` is still refused" {
+  with_emperor(() => {
+    ann = collector("ann")
+    expect ann.get("/species/emperor/notebook?from=").int_at("items.size") == 4
+    expect ann.get("/species/emperor/notebook?limit=").status() == 400
+    expect ann.get("/species/emperor/moths?limit=").status() == 400
+  })
+}
+
+test "a bad filter is refused by name, even in an empty notebook" {
+  with_emperor(() => {
+    ann = sign_up("ann")
+    for field in ["sex", "shows"] {
+      for value in ["", "both", "fringe", "fringe:jade", "wings:gilt", "fringe:gilt&{field}=male"] {
+        refused = ann.get("/species/emperor/notebook?{field}={value}")
+        expect refused.status() == 400 and refused.text_at("error") == "bad_request"
+        expect refused.text_at("field") == field
+      }
+    }
+  })
+}
+
 // ## Every route
 
 // The next two tests find each route by themselves, including any that's added later.
@@ -1295,6 +1383,7 @@ fn set_up_customer(name: Str) -> Customer {
   _ = pair(player, 3, 2)
   _ = lend(player, 2)
   _ = borrow(player, lend(collector("friend-of-{name}"), 1))
+  _ = player.get("/species/emperor/notebook?shows=fringe:plain")
   Customer {
     people: [player],
     staff: [log_in("keeper")],

@@ -4,13 +4,15 @@ import server/http { Request, SignedIn }
 import server/verbs { Verbs }
 import ./access { Viewer }
 import ./deduction
-import ./genetics { Genome, Looks, Pair, Rank }
+import ./genetics { Genome, Looks, Pair, Rank, Sex }
 import ./moths { MothView }
 import ./notebook { Entry, Sighting, Verdict }
 import ./paging { Listing }
+import ./search { Candidate, Filter }
 import ./sightings
 import ./species { Gene, Species }
-import ./state { State, database }
+import ./state { MothTable, State, database }
+import ./traits { Trait }
 
 pub fn add_routes(edit router: http.Router<Text>) {
   router.read("GET /species/:species/notebook", list)
@@ -33,7 +35,19 @@ GeneView is Json { writes_null = true }
 
 // A page takes far more work than another list's item does.
 pub type PageCount = Int where 1 <= it <= 10
-pub data PagesQuery is http.Query { from: Text = "", limit: PageCount = 10 }
+
+pub data PagesQuery { from: Text = "", limit: PageCount = 10, sex: Sex?, shows: Text? }
+
+// An empty filter is refused, and isn't taken for one that was left out.
+pub PagesQuery is http.Query { null_is_none = false }
+
+fn PagesQuery.filter(self, of: Species) -> Filter {
+  Filter { sex: @sex, shows: traits_in(of, "shows", @shows) }
+}
+
+fn traits_in(of: Species, field: Str, given: Text?) -> List<Trait> {
+  traits.parse(of, field, given else return [])
+}
 
 // The newest come first.
 fn list(
@@ -47,9 +61,47 @@ fn list(
 
 pub fn listing(state: State, viewer: Viewer, species: Str, query: PagesQuery) -> Listing<Page> {
   of = state.species_named(species)
-  rows = state.moths.all().under((viewer.id(), of.name)).reversed()
-  numbers = rows.page(query.from, query.limit, ((_, _, number), _) => some(number))
+  filter = query.filter(of)
+  numbers = if filter == Filter {} {
+    newest(state.moths, viewer, of, query.from, query.limit)
+  } else {
+    matching(state.moths, viewer, of, sightings.read(state, viewer, of), filter, query)
+  }
+
   Listing { items: pages(state, viewer, of, numbers.items), next: numbers.next }
+}
+
+fn newest(
+  all_moths: MothTable,
+  viewer: Viewer,
+  of: Species,
+  from: Str,
+  limit: Int,
+) -> Listing<Int> {
+  rows = all_moths.all().under((viewer.id(), of.name)).reversed()
+  numbers = rows.page(from, limit, ((_, _, number), _) => some(number))
+  Listing { items: numbers.items, next: numbers.next }
+}
+
+// `next` comes after the last moth that was examined, whether or not that one matched.
+fn matching(
+  all_moths: MothTable,
+  viewer: Viewer,
+  of: Species,
+  seen: [Sighting],
+  filter: Filter,
+  query: PagesQuery,
+) -> Listing<Int> {
+  rows = all_moths.all().under((viewer.id(), of.name)).reversed()
+  candidates = rows.page(query.from, seen.size, ((_, _, number), stored) => {
+    some(Candidate { moth: number - 1, sex: viewer.open(stored).sex })
+  })
+
+  found = search.find(seen, filter, candidates.items, query.limit)
+  Listing {
+    items: found.moths.map(moth => moth + 1),
+    next: newest(all_moths, viewer, of, query.from, found.examined).next,
+  }
 }
 
 fn show(caller: SignedIn<Text>, request: Request, species: Str, number: Int) -> Page {
