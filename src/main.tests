@@ -1350,6 +1350,43 @@ test "a search by sex and looks comes in pages, newest first" with Dice = DiceBo
   })
 }
 
+test "a search finds the carriers that a clutch has proved" with Dice = DiceBox {} {
+  with_loaded_dice(() => {
+    ann = ann_with_duos()
+    expect search(ann, "must_carry=color:pale") == [[4, 2]]
+    hatch_duos(ann)
+    expect search(ann, "must_carry=color:pale")
+      == [[16, 15, 14, 13, 12, 11, 10, 9, 8, 7], [6, 5, 4, 2, 1]]
+    expect search(ann, "could_carry=color:pale")
+      == [[16, 15, 14, 13, 12, 11, 10, 9, 8, 7], [6, 5, 4, 3, 2, 1]]
+    expect search(ann, "sex=female&shows=color:dark&must_carry=color:pale") == [[13, 9, 5, 1]]
+    expect search(ann, "sex=female&must_carry=color:dark,color:pale") == [[13, 9, 5, 1]]
+    expect search(ann, "shows=color:pale&could_carry=color:dark") == [[]]
+  })
+}
+
+// A new player, whose wild females are ghosts and whose males are scaled and jade. All have round
+// eyespots, a plain fringe and rounded tails.
+fn ghost_and_jade_collector() -> TestClient {
+  expect log_in("keeper").post("/species", emperor_json()).status() == 201
+  ghost_female = [99, 99] + List.filled(12, 0)
+  jade_male = [0, 0, 99, 99] + List.filled(10, 0)
+
+  // Each of the emperor's genes has as many wild shares as this die has sides.
+  Dice.load(:crossover, ghost_female + jade_male)
+  collector("ann")
+}
+
+test "a masked gene shows nothing, and could carry anything" with Dice = DiceBox {} {
+  with_loaded_dice(() => {
+    ann = ghost_and_jade_collector()
+    expect search(ann, "could_carry=ground:jade", "emperor") == [[4, 3, 2, 1]]
+    expect search(ann, "shows=ground:jade", "emperor") == [[4, 2]]
+    expect search(ann, "must_carry=ground:jade", "emperor") == [[4, 2]]
+    expect search(ann, "shows=ground:soot", "emperor") == [[]]
+  })
+}
+
 test "an empty `from` still asks for the first page, and an empty `limit` is still refused" {
   with_emperor(() => {
     ann = collector("ann")
@@ -1362,7 +1399,7 @@ test "an empty `from` still asks for the first page, and an empty `limit` is sti
 test "a bad filter is refused by name, even in an empty notebook" {
   with_emperor(() => {
     ann = sign_up("ann")
-    for field in ["sex", "shows"] {
+    for field in ["sex", "shows", "must_carry", "could_carry"] {
       for value in ["", "both", "fringe", "fringe:jade", "wings:gilt", "fringe:gilt&{field}=male"] {
         refused = ann.get("/species/emperor/notebook?{field}={value}")
         expect refused.status() == 400 and refused.text_at("error") == "bad_request"
@@ -1384,6 +1421,7 @@ fn set_up_customer(name: Str) -> Customer {
   _ = lend(player, 2)
   _ = borrow(player, lend(collector("friend-of-{name}"), 1))
   _ = player.get("/species/emperor/notebook?shows=fringe:plain")
+  _ = player.get("/species/emperor/notebook?must_carry=fringe:plain&could_carry=tails:comet")
   Customer {
     people: [player],
     staff: [log_in("keeper")],

@@ -73,6 +73,22 @@ fn entries_for_gene(of: Species, seen: [Sighting], wanted: [Size], gene: Size) -
     }
   }
 
+  notes = GeneNotes(of, seen, gene)
+  wanted.map(moth => notes.entry(moth))
+}
+
+// The part of the work on one gene that all of the moths share.
+pub type GeneNotes { allele_count: deduction.AlleleCount, tree: Pedigree, possible: List<PairSet> }
+
+pub fn GeneNotes.new(of: Species, seen: [Sighting], gene: Size) -> GeneNotes {
+  require gene < of.genes.size
+  claim every truth: List<Genome> {
+    if could_be(truth, of, seen) {
+      deduction.allows(result.possible, pairs_at(truth, gene))
+        and deduction.explains_all(pairs_at(truth, gene), result.tree)
+    }
+  }
+
   allele_count = of.genes[gene].alleles.size
   tree = Pedigree(seen.map(sighting => sighting.parents))
   shown = seen.map(sighting => sighting.looks[gene])
@@ -85,7 +101,11 @@ fn entries_for_gene(of: Species, seen: [Sighting], wanted: [Size], gene: Size) -
     }
   }
 
-  wanted.map(moth => Entry(deduction.by_supposing(possible, tree, moth), allele_count))
+  GeneNotes { allele_count, tree, possible }
+}
+
+pub fn GeneNotes.entry(self, moth: Size) -> Entry {
+  Entry(deduction.by_supposing(@possible, @tree, moth), @allele_count)
 }
 
 spec fn pairs_at(truth: [Genome], gene: Size) -> [Pair] {

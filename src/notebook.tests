@@ -1,4 +1,4 @@
-import ./samples { emperor, emperor_genome, random_species }
+import ./samples { Brood, breed, emperor, emperor_genome, random_species }
 
 const ground = 1
 const bands = 2
@@ -37,17 +37,7 @@ test "the notebook is true of moths that were really bred" (seed: u64, couples: 
   kind = each(emperor(), random_species(seed))
   expect kind.validate() succeeds
 
-  var truth = List.filled_by(4, _ => genetics.wild_genome(kind, :female))
-  var seen = truth.map(genome => Sighting { looks: genome.looks(kind), parents: none })
-  for (one, other) in couples.first_items(8) {
-    (mother, father) = (Int(one) % truth.size, Int(other) % truth.size)
-    for _ in 0..3 {
-      child = meiosis.conceive(kind, truth[mother], truth[father])
-      seen.push(Sighting { looks: child.looks(kind), parents: Parents { mother, father } })
-      truth.push(child)
-    }
-  }
-
+  Brood { truth, seen } = breed(kind, couples.first_items(8))
   claim could_be(truth, kind, seen)
   columns = entries(kind, seen, List.filled_by(seen.size, moth => moth))
   for gene, column in columns {

@@ -36,17 +36,30 @@ GeneView is Json { writes_null = true }
 // A page takes far more work than another list's item does.
 pub type PageCount = Int where 1 <= it <= 10
 
-pub data PagesQuery { from: Text = "", limit: PageCount = 10, sex: Sex?, shows: Text? }
+pub data PagesQuery {
+  from: Text = "",
+  limit: PageCount = 10,
+  sex: Sex?,
+  shows: Text?,
+  must_carry: Text?,
+  could_carry: Text?,
+}
 
 // An empty filter is refused, and isn't taken for one that was left out.
 pub PagesQuery is http.Query { null_is_none = false }
 
 fn PagesQuery.filter(self, of: Species) -> Filter {
-  Filter { sex: @sex, shows: traits_in(of, "shows", @shows) }
+  Filter {
+    sex: @sex,
+    shows: traits_in(of, "shows", @shows),
+    must_carry: traits_in(of, "must_carry", @must_carry),
+    could_carry: traits_in(of, "could_carry", @could_carry),
+  }
 }
 
+// Repeats are dropped, so that a long list is no more work than a short one.
 fn traits_in(of: Species, field: Str, given: Text?) -> List<Trait> {
-  traits.parse(of, field, given else return [])
+  Set.of(traits.parse(of, field, given else return [])).keys()
 }
 
 // The newest come first.
@@ -97,7 +110,7 @@ fn matching(
     some(Candidate { moth: number - 1, sex: viewer.open(stored).sex })
   })
 
-  found = search.find(seen, filter, candidates.items, query.limit)
+  found = search.find(of, seen, filter, candidates.items, query.limit)
   Listing {
     items: found.moths.map(moth => moth + 1),
     next: newest(all_moths, viewer, of, query.from, found.examined).next,

@@ -2,6 +2,9 @@
 import json
 import random
 import ./genetics { Genome, Pair, Rank, Sex }
+import ./meiosis
+import ./notebook { Sighting }
+import ./pedigree { Parents }
 import ./species { Allele, Chromosome, Gene, Name, Species }
 
 const emperor_file: [u8] = embed "../examples/emperor.json"
@@ -50,4 +53,23 @@ pub fn random_species(seed: u64) -> Species {
 
   chromosomes = [Chromosome { name: "long", length: 200 }, Chromosome { name: "short", length: 5 }]
   Species { name: "random", hatch_hours: 1, chromosomes, genes }
+}
+
+// Some moths' true genes, and what their breeder has seen of them.
+pub data Brood { truth: List<Genome>, seen: List<Sighting> }
+
+// Catches four moths, and then has three eggs from each couple, whatever their sex or kinship.
+pub fn breed(kind: Species, couples: [(u8, u8)]) -> Brood {
+  var truth = [Sex.female, :male, :female, :male][..].map(sex => genetics.wild_genome(kind, sex))
+  var seen = truth.map(genome => Sighting { looks: genome.looks(kind), parents: none })
+  for (one, other) in couples {
+    (mother, father) = (Int(one) % truth.size, Int(other) % truth.size)
+    for _ in 0..3 {
+      child = meiosis.conceive(kind, truth[mother], truth[father])
+      seen.push(Sighting { looks: child.looks(kind), parents: Parents { mother, father } })
+      truth.push(child)
+    }
+  }
+
+  Brood { truth, seen }
 }
