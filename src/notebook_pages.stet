@@ -110,7 +110,7 @@ fn matching(
     some(Candidate { moth: number - 1, sex: viewer.open(stored).sex })
   })
 
-  found = search.find(of, seen, filter, candidates.items, query.limit)
+  found = search.find(of, seen, filter, candidates.items, query.limit, search.work_per_reply)
   Listing {
     items: found.moths.map(moth => moth + 1),
     next: newest(all_moths, viewer, of, query.from, found.examined).next,

@@ -18,28 +18,54 @@ pub data Candidate { moth: Size, sex: Sex }
 // `moths` has all the matches among the first `examined` candidates.
 pub data Found { moths: List<Size>, examined: Size }
 
-// Goes through the candidates in order, and stops before a match that's over the limit.
+// How much work one reply may start, in `work_on`'s units. It's enough to try all ten pairs of one
+// gene on 800 of 2,000 emperors, and takes about half a second in the slowest notebook.
+pub const work_per_reply = 16_000_000
+
+// Goes through the candidates in order. It stops before a match that's over the limit, or once it
+// has used up the budget, which also pays for the matches' pages.
 pub fn find(
   of: Species,
   seen: [Sighting],
   filter: Filter,
   candidates: [Candidate],
   limit: Int,
+  budget: Int,
 ) -> Found {
   genes = filter.carried_genes(of)
   notes = genes.map(gene => GeneNotes(of, seen, gene))
-  var moths = List<Size>()
-  for examined, candidate in candidates {
-    if not filter.fits_looks(candidate.sex, seen[candidate.moth]) { continue }
-    if any at, gene in genes { not filter.fits_entry(gene, notes[at].entry(candidate.moth)) } {
-      continue
+  var moths = List<Size>(), work = 0
+  for examined, Candidate { moth, sex } in candidates {
+    if work >= budget { return Found { moths, examined } }
+    if not filter.fits_looks(sex, seen[moth]) { continue }
+
+    var fits = true
+    for at, gene in genes {
+      work += work_on(of, seen, moth, gene)
+      fits = filter.fits_entry(gene, notes[at].entry(moth))
+      if not fits { break }
     }
 
+    if not fits { continue }
     if moths.size == limit { return Found { moths, examined } }
-    moths.push(candidate.moth)
+    moths.push(moth)
+    for gene in 0..of.genes.size { work += work_on(of, seen, moth, gene) }
   }
 
   Found { moths, examined: candidates.size }
+}
+
+// For one entry, the notebook may suppose each pair that fits the moth's looks, and follow it
+// through every other moth.
+fn work_on(of: Species, seen: [Sighting], moth: Size, gene: Size) -> Int {
+  alleles = of.genes[gene].alleles.size
+  pairs = if seen[moth].looks[gene] is some(shown) {
+    alleles - shown
+  } else {
+    alleles * (alleles + 1) / 2
+  }
+
+  pairs * seen.size
 }
 
 fn Filter.fits_looks(self, sex: Sex, sighting: Sighting) -> Bool {

@@ -1,7 +1,7 @@
 import random
 import ./genetics { Rank }
 import ./pedigree { Parents }
-import ./samples { Brood, breed, emperor, random_species }
+import ./samples { Brood, breed, emperor, emperor_genome, random_species }
 
 fn random_traits(of: Species, edit rng: random.Rng) -> List<Trait> {
   var list = List<Trait>()
@@ -38,11 +38,11 @@ test "going on from each stop finds each match once" (seed: u64, couples: List<(
   Brood { truth, seen } = breed(kind, couples.first_items(8))
   candidates = List.filled_by(seen.size, moth => Candidate { moth, sex: truth[moth].sex })
   filter = random_filter(kind, seed)
-  limit = each(1, 10)
+  (limit, budget) = each((1, work_per_reply), (10, work_per_reply), (10, 1), (2, 500))
 
   var moths = List<Size>(), from = 0
   while from < candidates.size {
-    found = find(kind, seen, filter, candidates[from..], limit)
+    found = find(kind, seen, filter, candidates[from..], limit, budget)
     expect found.moths.size <= limit and found.examined > 0
     moths.extend(found.moths)
     from += found.examined
@@ -63,6 +63,18 @@ test "a search finds what only supposing each pair can prove" {
 
   first = [Candidate { moth: 0, sex: :female }]
   (zigzag, marbled) = (Trait { gene: 0, allele: 1 }, Trait { gene: 0, allele: 2 })
-  expect find(bands_only, seen, Filter { must_carry: [marbled] }, first, 1).moths == [0]
-  expect find(bands_only, seen, Filter { could_carry: [zigzag] }, first, 1).moths == []
+  expect find(bands_only, seen, Filter { must_carry: [marbled] }, first, 1, work_per_reply).moths
+    == [0]
+  expect find(bands_only, seen, Filter { could_carry: [zigzag] }, first, 1, work_per_reply).moths
+    == []
+}
+
+// A ghost's ground could be any of ten pairs, which is the most that an emperor's gene can.
+test "a search on one gene gets through a third of 2,000 emperors, at the least" {
+  looks = emperor_genome(:female, "veil=ghost/ghost").looks(emperor())
+  seen = List.filled(2_000, Sighting { looks, parents: none })
+  candidates = List.filled_by(seen.size, moth => Candidate { moth, sex: :female })
+  filter = Filter { must_carry: [Trait { gene: 1, allele: 3 }] }
+  expect find(emperor(), seen, filter, candidates, 10, work_per_reply)
+    == Found { moths: [], examined: 800 }
 }

@@ -1,4 +1,5 @@
-// Fills a notebook of the largest species on the built server, and reads its longest pages.
+// Fills a notebook of the largest species on the built server, and reads its longest pages and
+// searches.
 import exec
 import json { Json }
 import web
@@ -20,7 +21,7 @@ fn largest_species() -> Species {
       chromosome: "c{at}",
       position: 200,
       alleles: List.filled_by(max_alleles, rank => Allele {
-        name: "{rank}".pad_start(32, 'a'),
+        name: allele_name(rank),
         look: "{rank}".pad_start(80, 'a'),
         wild_share: if rank == 0 { 1_000 } else if at == 0 or at % 2 == 1 { 1 } else { 400 },
         masks: if at == 0 and rank == 0 { copy masked } else { [] },
@@ -30,6 +31,8 @@ fn largest_species() -> Species {
 }
 
 fn gene_name(at: Int) -> Name { "{at}".pad_start(32, 'g') }
+
+fn allele_name(rank: Int) -> Name { "{rank}".pad_start(32, 'a') }
 
 // Breeds until the notebook is full. Every clutch has one father, who is paired with his daughters
 // and theirs, so whatever is supposed about one moth bears on every family.
@@ -70,10 +73,53 @@ fn check_refuses_more(player: web.Client) {
   }
 }
 
+// A script is given a development build, which is several times slower than a release, so the times
+// are only printed.
 fn timed<E>(label: Str, work: fn() fails E) {
   start = Clock.monotonic()
   work()
   Console.print("{label}: {(Clock.monotonic() - start).ms()} ms")
+}
+
+// One trait for each of these genes.
+fn trait_list(genes: [Int], rank: Int) -> Text {
+  genes.map(at => "{gene_name(at)}:{allele_name(rank)}").join(",")
+}
+
+data Moths is Json { items: List<served.Moth> }
+data Page { moth: served.Moth }
+data Pages is Json { items: List<Page>, next: Text? }
+
+// Follows `next` for up to this many replies. Returns the moths' numbers, and whether that's all.
+fn search(player: web.Client, field: Literal, list: Str, replies: Int) -> (List<Int>, Bool) {
+  var numbers = List<Int>(), from: Text? = ""
+  for _ in 0..replies {
+    path = Url.add_query_param("/species/giant/notebook?from={from else break}", field, list)
+    timed("a search by {field}", () => {
+      reply = player.get_json<Pages>(path)
+      numbers.extend(reply.items.map(page => page.moth.number))
+      from = reply.next
+    })
+  }
+
+  (numbers, from is none)
+}
+
+fn check_searches(player: web.Client) {
+  every_gene = List.filled_by(max_genes, at => at)
+  _ = search(player, "could_carry", trait_list(every_gene[1..], 5), 2)
+  _ = search(player, "must_carry", trait_list([31], 5), 2)
+
+  // The pages are so much work that each reply stops short of ten.
+  (numbers, _) = search(player, "sex", "male", 3)
+  if numbers.size is not 3..=27 { panic("the replies weren't cut short, or were empty") }
+
+  newest = player.get_json<Moths>("/species/giant/moths?limit=100").items
+  males = newest.filter(moth => moth.sex == "male").map(moth => moth.number)
+  if numbers != males.first_items(numbers.size) { panic("a search skipped or repeated a moth") }
+
+  both = "{trait_list([1], 0)},{trait_list([1], 1)}"
+  if search(player, "shows", both, 1) != ([], true) { panic("a search by looks stopped short") }
 }
 
 fn main() {
@@ -87,5 +133,6 @@ fn main() {
   timed("10 pages", () => _ = ann.get("/species/giant/notebook?limit=10"))
   timed("100 moths", () => _ = ann.get("/species/giant/moths?limit=100"))
   timed("100 clutches", () => _ = ann.get("/species/giant/clutches?limit=100"))
+  check_searches(ann)
   if exec.stop(server, :term, 10s) is not :exited(0) { panic("the server didn't stop cleanly") }
 }
