@@ -7,6 +7,7 @@ import server/private_rows { Private }
 import server/saved_state { Tx }
 import server/verbs { Verbs }
 import ./access { Viewer }
+import ./genetics { Sex }
 import ./moths { MothView }
 import ./pace { Pace }
 import ./paging { Listing, PageQuery }
@@ -75,8 +76,7 @@ fn lay(edit state: State, tx: Tx, of: Species, couple: Couple, wait: Duration) -
   viewer = access.writer_for(tx)
   mother = viewer.parent(state, of.name, couple.mother)
   father = viewer.parent(state, of.name, couple.father)
-  if mother.sex != :female { fail wrong_sex("mother") }
-  if father.sex != :male { fail wrong_sex("father") }
+  check_sexes(mother.sex, father.sex)
 
   state.check_room(viewer, of.name)
   if state.clutches.count_by(it => it.unhatched, (viewer.id(), of.name)) >= cages {
@@ -103,6 +103,11 @@ fn lay(edit state: State, tx: Tx, of: Species, couple: Couple, wait: Duration) -
     laid_at: tx.now,
     hatches_at: tx.now + wait,
   }
+}
+
+pub fn check_sexes(mother: Sex, father: Sex) {
+  if mother != :female { fail wrong_sex("mother") }
+  if father != :male { fail wrong_sex("father") }
 }
 
 fn wrong_sex(field: Str) -> error.Error {

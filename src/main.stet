@@ -14,6 +14,7 @@ import ./access
 import ./accounts
 import ./clutches
 import ./field_guide
+import ./forecasts
 import ./hatching
 import ./invitations { Joining }
 import ./lending
@@ -36,6 +37,7 @@ fn add_routes(edit router: http.Router<Text>) {
   clutches.add_routes(edit router)
   lending.add_routes(edit router)
   notebook_pages.add_routes(edit router)
+  forecasts.add_routes(edit router)
   standings.add_routes(edit router)
   hatching.add_job(edit router)
   router.health("/healthz", () => true)

@@ -1409,6 +1409,58 @@ test "a bad filter is refused by name, even in an empty notebook" {
   })
 }
 
+// ## Forecasts
+
+fn forecast(player: TestClient, mother: Int, father: Int, kind: Str = "duo") -> Reply {
+  player.get("/species/{kind}/forecast?mother={mother}&father={father}")
+}
+
+test "a forecast narrows when a clutch hatches, and not while it waits" with Dice = DiceBox {} {
+  with_loaded_dice(() => {
+    ann = ann_with_duos()
+    before = forecast(ann, 1, 2)
+    expect before.json_at("genes")
+      == `[{"gene":"color","alleles":[{"allele":"dark","least":0.5,"most":1},`
+        + `{"allele":"pale","least":0,"most":0.5}]},`
+        + `{"gene":"spots","alleles":[{"allele":"plain","least":0.5,"most":1},`
+        + `{"allele":"dotted","least":0,"most":0.5}]}]`
+
+    Dice.load(:crossover, [99])
+    Dice.load(:coin, [0, 0, 0, 1, 0, 1])
+    for _ in 0..3 { expect pair(ann, 1, 2, "duo").status() == 201 }
+    expect forecast(ann, 1, 2).body == before.body
+
+    wait(hour * 2)
+    expect forecast(ann, 1, 2).body.count(`"least":0.5,"most":0.5`) == 4
+    expect forecast(ann, 3, 2).body == before.body
+  })
+}
+
+test "a forecast covers a masked gene too" with Dice = DiceBox {} {
+  with_loaded_dice(() => {
+    ground = forecast(ghost_and_jade_collector(), 1, 2, "emperor").json_at("genes.1.alleles")
+    expect ground.count(`"least":0,"most":1`) == 4
+  })
+}
+
+test "a forecast refuses the parents that a pairing does, in the same words" {
+  with_emperor(() => {
+    ann = collector("ann")
+    for (mother, father, status) in [(99, 2, 404), (2, 99, 404), (2, 1, 409), (1, 1, 409)] {
+      refused = forecast(ann, mother, father, "emperor")
+      expect refused.status() == status and refused.body == pair(ann, mother, father).body
+    }
+
+    for query in ["mother=99", "mother=0&father=99", "mother=99&father=two", "mother=&father=2"] {
+      expect ann.get("/species/emperor/forecast?{query}").text_at("error") == "bad_request"
+    }
+
+    expect forecast(ann, 1, 2, "atlas").text_at("error") == "no_species"
+    expect forecast(sign_up("bo"), 1, 2, "emperor").text_at("error") == "no_moth"
+    expect forecast(anonymous(), 1, 2, "emperor").status() == 401
+  })
+}
+
 // ## Every route
 
 // The next two tests find each route by themselves, including any that's added later.
@@ -1422,6 +1474,7 @@ fn set_up_customer(name: Str) -> Customer {
   _ = borrow(player, lend(collector("friend-of-{name}"), 1))
   _ = player.get("/species/emperor/notebook?shows=fringe:plain")
   _ = player.get("/species/emperor/notebook?must_carry=fringe:plain&could_carry=tails:comet")
+  _ = forecast(player, 1, 2, "emperor")
   Customer {
     people: [player],
     staff: [log_in("keeper")],

@@ -4,6 +4,7 @@ import error
 import server/saved_state { Tx }
 import ./access { Viewer }
 import ./clutches { Couple }
+import ./forecasts { ForecastQuery }
 import ./lending
 import ./moths
 import ./notebook_pages { PagesQuery }
@@ -20,6 +21,7 @@ pub type Get =
   | clutch(number: Int)
   | notebook(PagesQuery)
   | notebook_page(number: Int)
+  | forecast(ForecastQuery)
   | loans(PageQuery)
   | cabinet
   | leaderboard(PageQuery)
@@ -42,6 +44,7 @@ pub fn genes_change_no_get(
     :notebook(query) => agree(one, other, it => notebook_pages.listing(it, viewer, species, query))
     :notebook_page(number) =>
       agree(one, other, it => notebook_pages.look_up(it, viewer, species, number))
+    :forecast(query) => agree(one, other, it => forecasts.look_up(it, viewer, species, query))
     :loans(query) => agree(one, other, it => lending.listing(it, species, query))
     :cabinet => agree(one, other, it => standings.cabinet_of(it, viewer, species))
     :leaderboard(query) => agree(one, other, it => standings.leaders(it, species, query))
