@@ -8,22 +8,33 @@ import ./genetics { Pair }
 import ./notebook { Sighting }
 import ./odds { Range }
 import ./pedigree { Parents }
+import ./rarity { Cabinet }
 import ./sightings
 import ./species { Gene, Species }
 import ./state { Number, State, database }
+import ./traits
+import ./wants { Want }
 
 pub fn add_routes(edit router: http.Router<Text>) {
   router.read("GET /species/:species/forecast", show)
 }
 
-pub data ForecastQuery { mother: Number, father: Number }
-pub ForecastQuery is http.Query
+pub data ForecastQuery { mother: Number, father: Number, want: Text? }
 
-pub data Forecast is Json { genes: List<GeneOdds> }
+// An empty want is refused, and isn't taken for one that was left out.
+pub ForecastQuery is http.Query { null_is_none = false }
+
+pub data Forecast { genes: List<GeneOdds>, want: WantOdds? }
+pub Forecast is Json { writes_null = true }
+
 pub data GeneOdds { gene: Text, alleles: List<AlleleOdds> }
 
 // The chance that the allele is an egg's dominant copy, masked or not.
 pub data AlleleOdds { allele: Text, least: F64, most: F64 }
+
+// `gain` is null unless the want is a whole pattern.
+pub data WantOdds { points: Int, gain: Int? }
+WantOdds is Json { writes_null = true }
 
 fn show(caller: SignedIn<Text>, request: Request, species: Str, query: ForecastQuery) -> Forecast {
   database.read(request, state => look_up(state, access.viewer_for(caller), species, query))
@@ -31,20 +42,29 @@ fn show(caller: SignedIn<Text>, request: Request, species: Str, query: ForecastQ
 
 pub fn look_up(state: State, viewer: Viewer, species: Str, query: ForecastQuery) -> Forecast {
   of = state.species_named(species)
+  want = query.want.map(list => Want(of, traits.parse(of, "want", list)))
   mother = viewer.moth(state, of.name, query.mother)
   father = viewer.moth(state, of.name, query.father)
   clutches.check_sexes(mother.sex, father.sex)
 
   parents = Parents { mother: query.mother - 1, father: query.father - 1 }
-  forecast(of, sightings.read(state, viewer, of), parents)
+  cabinet = state.cabinets.get((viewer.id(), of.name))
+  forecast(of, sightings.read(state, viewer, of), parents, want, cabinet)
 }
 
 // It's given no State, for the sake of secrecy.stet's proof.
-fn forecast(of: Species, seen: [Sighting], parents: Parents) -> Forecast {
+fn forecast(
+  of: Species,
+  seen: [Sighting],
+  parents: Parents,
+  want: Want?,
+  cabinet: Cabinet?,
+) -> Forecast {
   hers = odds.ways_to_be(of, seen, parents.mother)
   his = odds.ways_to_be(of, seen, parents.father)
   Forecast {
     genes: List.filled_by(of.genes.size, at => gene_odds(of.genes[at], hers[at], his[at])),
+    want: want.map(it => want_odds(of, it, cabinet)),
   }
 }
 
@@ -55,4 +75,11 @@ fn gene_odds(gene: Gene, mothers: [Pair], fathers: [Pair]) -> GeneOdds {
   })
 
   GeneOdds { gene: gene.name, alleles }
+}
+
+// A player has no cabinet until their first clutch hatches.
+fn want_odds(of: Species, want: Want, cabinet: Cabinet?) -> WantOdds {
+  points = rarity.points(of, want.looks)
+  gain = cabinet.map(it => it.gain(want.looks, points)) else points
+  WantOdds { points, gain: if want.is_whole_pattern { gain } else { none } }
 }

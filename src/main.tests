@@ -1419,6 +1419,7 @@ test "a forecast narrows when a clutch hatches, and not while it waits" with Dic
   with_loaded_dice(() => {
     ann = ann_with_duos()
     before = forecast(ann, 1, 2)
+    expect before.json_at("want") == "null"
     expect before.json_at("genes")
       == `[{"gene":"color","alleles":[{"allele":"dark","least":0.5,"most":1},`
         + `{"allele":"pale","least":0,"most":0.5}]},`
@@ -1461,6 +1462,55 @@ test "a forecast refuses the parents that a pairing does, in the same words" {
   })
 }
 
+fn wanting(player: TestClient, mother: Int, father: Int, want: Str, kind: Str = "duo") -> Reply {
+  player.get("/species/{kind}/forecast?mother={mother}&father={father}&want={want}")
+}
+
+const pale_dotted = "color:pale,spots:dotted"
+
+fn worth(reply: Reply) -> (Int, Text) { (reply.int_at("want.points"), reply.json_at("want.gain")) }
+
+test "a pattern is a gain until it has hatched" with Dice = DiceBox {} {
+  with_loaded_dice(() => {
+    ann = ann_with_duos()
+    expect worth(wanting(ann, 1, 2, pale_dotted)) == (40, "40")
+    hatch_duos(ann)
+    expect worth(wanting(ann, 1, 2, pale_dotted)) == (40, "0")
+    expect worth(wanting(ann, 5, 2, "color:pale,spots:plain")) == (24, "24")
+    expect worth(wanting(ann, 5, 2, "color:pale")) == (20, "null")
+    expect worth(wanting(duo_collector("bob", [0], [0]), 1, 2, pale_dotted)) == (40, "40")
+  })
+}
+
+test "a bad want is refused before the parents are" {
+  with_emperor(() => {
+    ann = collector("ann")
+    for (mother, father) in [(1, 2), (99, 2), (2, 1)] {
+      for (want, gene) in [
+        ("ground:jade", "veil"),
+        ("veil:scaled,eyespots:round", "ground"),
+        ("veil:ghost,ground:jade", "ground"),
+        ("fringe:gilt,fringe:plain", "fringe"),
+      ] {
+        refused = wanting(ann, mother, father, want, "emperor")
+        expect refused.status() == 400 and refused.text_at("error") == "bad_want"
+        expect refused.text_at("message").contains(gene)
+      }
+
+      for want in ["fringe", "fringe:jade", "", "fringe:gilt,fringe:gilt,wings:gilt"] {
+        refused = wanting(ann, mother, father, want, "emperor")
+        expect refused.status() == 400 and refused.text_at("error") == "bad_request"
+        expect refused.text_at("field") == "want"
+      }
+    }
+
+    expect wanting(ann, 1, 2, "fringe:gilt", "emperor").status() == 200
+    expect wanting(ann, 99, 2, "fringe:gilt", "emperor").text_at("error") == "no_moth"
+    expect wanting(ann, 2, 1, "fringe:gilt", "emperor").text_at("error") == "wrong_sex"
+    expect wanting(anonymous(), 1, 2, "fringe:gilt", "emperor").status() == 401
+  })
+}
+
 // ## Every route
 
 // The next two tests find each route by themselves, including any that's added later.
@@ -1474,7 +1524,7 @@ fn set_up_customer(name: Str) -> Customer {
   _ = borrow(player, lend(collector("friend-of-{name}"), 1))
   _ = player.get("/species/emperor/notebook?shows=fringe:plain")
   _ = player.get("/species/emperor/notebook?must_carry=fringe:plain&could_carry=tails:comet")
-  _ = forecast(player, 1, 2, "emperor")
+  _ = wanting(player, 1, 2, "fringe:gilt", "emperor")
   Customer {
     people: [player],
     staff: [log_in("keeper")],

@@ -33,6 +33,13 @@ pub data Cabinet { player_name: Text, specimens: List<Specimen> = [], since: Mom
 
 pub fn Cabinet.score(self) -> Int { @specimens.sum(specimen => specimen.points) }
 
+// How much hatching this pattern would raise the score.
+pub fn Cabinet.gain(self, looks: Looks, worth: Size) -> Int {
+  var after = copy self
+  after.offer(Specimen { moth: 0, looks, points: worth }, @since)
+  after.score() - @score()
+}
+
 // Keeps the specimen if its pattern is new to the cabinet, and among the rarest.
 pub fn Cabinet.offer(edit self, take new: Specimen, due: Moment) {
   if @specimens.any(kept => kept.looks == new.looks) { return }

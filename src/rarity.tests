@@ -39,6 +39,7 @@ test "a cabinet's score is that of the ten rarest different patterns" (bred: Lis
   for at, pattern in bred {
     (before, now) = (copy cabinet, Moment.epoch() + 1s * (at + 1))
     cabinet.offer(Specimen { moth: at, looks: [pattern.0, pattern.1], points: worth(pattern) }, now)
+    expect before.gain([pattern.0, pattern.1], worth(pattern)) == cabinet.score() - before.score()
 
     best = Set.of(bred[..at + 1]).keys().map(worth).sorted().reversed()
     expect cabinet.specimens.map(specimen => specimen.points) == best.first_items(10)
