@@ -5,13 +5,14 @@ import server/verbs { Verbs }
 import ./access { Viewer }
 import ./clutches
 import ./genetics { Pair }
+import ./linkage
 import ./notebook { Sighting }
-import ./odds { Range }
+import ./odds { Range, Ways }
 import ./pedigree { Parents }
 import ./rarity { Cabinet }
 import ./sightings
 import ./species { Gene, Species }
-import ./state { Number, State, database }
+import ./state { Number, State, database, eggs_per_clutch }
 import ./traits
 import ./wants { Want }
 
@@ -33,7 +34,7 @@ pub data GeneOdds { gene: Text, alleles: List<AlleleOdds> }
 pub data AlleleOdds { allele: Text, least: F64, most: F64 }
 
 // `gain` is null unless the want is a whole pattern.
-pub data WantOdds { points: Int, gain: Int? }
+pub data WantOdds { egg: Range, clutch: Range, points: Int, gain: Int? }
 WantOdds is Json { writes_null = true }
 
 fn show(caller: SignedIn<Text>, request: Request, species: Str, query: ForecastQuery) -> Forecast {
@@ -64,7 +65,7 @@ fn forecast(
   his = odds.ways_to_be(of, seen, parents.father)
   Forecast {
     genes: List.filled_by(of.genes.size, at => gene_odds(of.genes[at], hers[at], his[at])),
-    want: want.map(it => want_odds(of, it, cabinet)),
+    want: want.map(it => want_odds(of, hers, his, it, cabinet)),
   }
 }
 
@@ -78,8 +79,14 @@ fn gene_odds(gene: Gene, mothers: [Pair], fathers: [Pair]) -> GeneOdds {
 }
 
 // A player has no cabinet until their first clutch hatches.
-fn want_odds(of: Species, want: Want, cabinet: Cabinet?) -> WantOdds {
+fn want_odds(of: Species, hers: Ways, his: Ways, want: Want, cabinet: Cabinet?) -> WantOdds {
+  egg = linkage.of_egg(of, hers, his, want.looks)
   points = rarity.points(of, want.looks)
   gain = cabinet.map(it => it.gain(want.looks, points)) else points
-  WantOdds { points, gain: if want.is_whole_pattern { gain } else { none } }
+  WantOdds {
+    egg: egg.rounded(),
+    clutch: egg.of_any(eggs_per_clutch).rounded(),
+    points,
+    gain: if want.is_whole_pattern { gain } else { none },
+  }
 }

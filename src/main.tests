@@ -9,7 +9,7 @@ import server/scenarios {
 }
 import server/two_worlds
 import ./samples { emperor, emperor_json, random_species }
-import ./species { Species }
+import ./species { Chromosome, Gene, Species }
 
 with scenarios
 
@@ -1418,7 +1418,7 @@ fn forecast(player: TestClient, mother: Int, father: Int, kind: Str = "duo") -> 
 test "a forecast narrows when a clutch hatches, and not while it waits" with Dice = DiceBox {} {
   with_loaded_dice(() => {
     ann = ann_with_duos()
-    before = forecast(ann, 1, 2)
+    (before, wanted) = (forecast(ann, 1, 2), wanting(ann, 1, 2, pale_dotted))
     expect before.json_at("want") == "null"
     expect before.json_at("genes")
       == `[{"gene":"color","alleles":[{"allele":"dark","least":0.5,"most":1},`
@@ -1430,6 +1430,7 @@ test "a forecast narrows when a clutch hatches, and not while it waits" with Dic
     Dice.load(:coin, [0, 0, 0, 1, 0, 1])
     for _ in 0..3 { expect pair(ann, 1, 2, "duo").status() == 201 }
     expect forecast(ann, 1, 2).body == before.body
+    expect wanting(ann, 1, 2, pale_dotted).body == wanted.body
 
     wait(hour * 2)
     expect forecast(ann, 1, 2).body.count(`"least":0.5,"most":0.5`) == 4
@@ -1479,6 +1480,76 @@ test "a pattern is a gain until it has hatched" with Dice = DiceBox {} {
     expect worth(wanting(ann, 5, 2, "color:pale,spots:plain")) == (24, "24")
     expect worth(wanting(ann, 5, 2, "color:pale")) == (20, "null")
     expect worth(wanting(duo_collector("bob", [0], [0]), 1, 2, pale_dotted)) == (40, "40")
+  })
+}
+
+fn chance(reply: Reply, of: Str = "egg") -> Text {
+  "{reply.json_at("want.{of}.least")} to {reply.json_at("want.{of}.most")}"
+}
+
+test "a want's chance narrows as the parents become known" with Dice = DiceBox {} {
+  with_loaded_dice(() => {
+    ann = ann_with_duos()
+    expect wanting(ann, 1, 2, pale_dotted).json_at("want")
+      == `{"egg":{"least":0,"most":0.454268},"clutch":{"least":0,"most":0.999302},`
+        + `"points":40,"gain":40}`
+
+    // Moth 1 is now a proved carrier of both, but they might be on either side.
+    hatch_duos(ann)
+    expect chance(wanting(ann, 1, 2, pale_dotted)) == "0.0457318 to 0.454268"
+    expect chance(wanting(ann, 1, 2, pale_dotted), "clutch") == "0.429776 to 0.999302"
+
+    // Her daughter had both from her father, so they lie together.
+    expect chance(wanting(ann, 5, 2, pale_dotted)) == "0.454268 to 0.454268"
+    expect chance(wanting(ann, 5, 2, "color:pale,spots:plain")) == "0.0457318 to 0.0457318"
+    expect chance(wanting(ann, 5, 2, "color:pale")) == "0.5 to 0.5"
+    expect chance(wanting(ann, 5, 2, "color:pale"), "clutch") == "0.999756 to 0.999756"
+  })
+}
+
+test "a borrower's forecast knows nothing of the moth's parents" with Dice = DiceBox {} {
+  with_loaded_dice(() => {
+    expect log_in("keeper").post("/species", duo_json).status() == 201
+
+    // Moth 1 is dark and dotted, 2 pale and plain, and 4 pale and dotted.
+    ann = duo_collector("ann", [0, 0, 1, 1], [1, 1, 0, 0, 1, 1, 1, 1])
+    hatch_duos(ann)
+    expect chance(wanting(ann, 5, 4, pale_dotted)) == "0.0457318 to 0.0457318"
+    expect chance(wanting(ann, 5, 4, pale_dotted), "clutch") == "0.429776 to 0.429776"
+
+    bob = duo_collector("bob", [1], [1])
+    expect borrow(bob, lend(ann, 5, "duo"), "duo").int_at("number") == 5
+    lent = wanting(bob, 5, 2, pale_dotted)
+    expect chance(lent) == "0 to 0.454268"
+    expect search(bob, "must_carry=color:dark,color:pale") == [[]]
+
+    expect ann.delete("/species/duo/moths/5/loan").status() == 204
+    expect wanting(bob, 5, 2, pale_dotted).body == lent.body
+  })
+}
+
+test "a want may span chromosomes and masked genes" with Dice = DiceBox {} {
+  with_loaded_dice(() => {
+    ann = ghost_and_jade_collector()
+    jade = wanting(ann, 1, 2, "veil:scaled,ground:jade", "emperor")
+    expect chance(jade) == "0 to 1" and worth(jade) == (61, "null")
+
+    ghost = wanting(ann, 1, 2, "veil:ghost,eyespots:blind,fringe:gilt,tails:comet", "emperor")
+    expect chance(ghost) == "0 to 0.0139431" and chance(ghost, "clutch") == "0 to 0.155064"
+    expect worth(ghost) == (166, "166")
+  })
+}
+
+test "a tiny chance isn't taken for none" with Dice = DiceBox {} {
+  color = json.decode<Species>(duo_json).genes[0]
+  genes = List.filled_by(32, at => Gene { ..color, name: "g{at}", chromosome: "c{at}" })
+  chromosomes = genes.map(gene => Chromosome { name: gene.chromosome, length: 10 })
+  wide = Species { name: "duo", hatch_hours: 1, chromosomes, genes }
+  with_loaded_dice(() => {
+    expect log_in("keeper").post("/species", json.encode(wide)).status() == 201
+    all_pale = genes.map(gene => "{gene.name}:pale").join(",")
+    reply = wanting(duo_collector("ann", [0], [0]), 1, 2, all_pale)
+    expect chance(reply) == "0 to 5.42101e-20" and chance(reply, "clutch") == "0 to 6.50521e-19"
   })
 }
 

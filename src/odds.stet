@@ -63,3 +63,30 @@ pub fn of_dominance(mothers: [Pair], fathers: [Pair], allele: Rank) -> Range {
 
   Range { least: F64(least) / 4.0, most: F64(most) / 4.0 }
 }
+
+// The chance that at least one of so many eggs has what each has with this chance.
+pub fn Range.of_any(self, eggs: Int) -> Range {
+  Range { least: at_least_once(@least, eggs), most: at_least_once(@most, eggs) }
+}
+
+// This adds up the chances that each try is the first to succeed. 1 - (1 - chance)^tries would lose
+// the digits of a tiny chance.
+fn at_least_once(chance: F64, tries: Int) -> F64 {
+  var sum = 0.0
+  for failures in 0..tries { sum += chance * (1.0 - chance).powi(failures) }
+  sum
+}
+
+// To six significant digits. Twelve come first, which drops the error of the arithmetic. Otherwise
+// two equal chances that end in a 5 might round apart.
+pub fn Range.rounded(self) -> Range {
+  Range { least: to_digits(to_digits(@least, 12), 6), most: to_digits(to_digits(@most, 12), 6) }
+}
+
+fn to_digits(chance: F64, count: Int) -> F64 {
+  (digits, exponent) = chance.decimal_digits() else panic("a chance is a finite number")
+  extra = "{digits}".size - count
+  if extra <= 0 { return chance }
+  unit = Int(10).pow(extra)
+  F64.from_decimal((digits + unit / 2) / unit, exponent + extra)
+}

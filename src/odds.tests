@@ -39,3 +39,22 @@ test "a parent's page counts, and not just its looks" {
 
   expect ways_to_be(ground_only(), seen, child) == [[Pair { maternal: jade, paternal: soot }]]
 }
+
+fn rounded(chance: F64) -> F64 { Range { least: chance, most: 1.0 }.rounded().least }
+
+test "a chance is rounded to six significant digits" {
+  expect rounded(0.0) == 0.0
+  expect rounded(0.25) == 0.25
+  expect rounded(0.999755859375) == 0.999756
+  expect rounded(0.9999996) == 1.0
+  expect rounded(1.0000000000000002) == 1.0
+  expect rounded(0.12132449999999999) == 0.121325
+  expect rounded(0.1213244999) == 0.121324
+  expect rounded(5.421010862427522e-20) == 5.42101e-20
+}
+
+test "a clutch's chance keeps its digits, however small" {
+  expect Range { least: 0.0, most: 1.0 }.of_any(12) == Range { least: 0.0, most: 1.0 }
+  expect Range { least: 1e-100, most: 0.5 }.of_any(12).rounded()
+    == Range { least: 1.2e-99, most: 0.999756 }
+}
