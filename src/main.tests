@@ -1203,6 +1203,20 @@ fn with_loaded_dice(scene: fn()) {
   scenarios.run(() => with Random = LoadedRandom {} { main() }, settings: keeper_settings, scene)
 }
 
+// two_worlds changes one input at a time, so it wouldn't make these up. Moth 5 is a hatchling of
+// Ann's, and Bo's borrowed male.
+fn searches_and_forecasts() -> List<Text> {
+  var paths = List<Text>()
+  for list in ["ground:pale", "ground:pale,spots:blind"] {
+    for field in ["shows", "must_carry", "could_carry"] { paths.push("notebook?{field}={list}") }
+    for (mother, father) in [(1, 2), (1, 5), (5, 2)] {
+      paths.push("forecast?mother={mother}&father={father}&want={list}")
+    }
+  }
+
+  paths.map(path => "/species/emperor/{path}")
+}
+
 // Returns whether this is the first world. From here on, the players and a guest have to be sent
 // the same in both. The library wants someone who can tell the two apart, so the keeper makes a
 // catch in only one.
@@ -1211,6 +1225,7 @@ fn part_worlds(edit worlds: two_worlds.Worlds, players: List<TestClient>) -> Boo
   expect keeper.post("/species", dark_json).status() == 201
   Dice.load(:crossover, [99])
   show_password_route(players)
+  worlds.also_get(searches_and_forecasts())
 
   var is_first = false
   _ = worlds.secretly(owner: keeper, outsiders: players + [anonymous()], () => {
@@ -1312,12 +1327,12 @@ fn ann_with_duos() -> TestClient {
   duo_collector("ann", [0, 1, 1, 1], [0, 1, 1, 1])
 }
 
-// Hatches moths 5 to 16 from 1 and 2. By turns, they're a female and a male with their mother's
-// maternal chromosome, and a female and a male with her other one.
-fn hatch_duos(player: TestClient) {
+// Hatches a clutch of moth 2's. By turns, they're a female and a male with their mother's maternal
+// chromosome, and a female and a male with her other one.
+fn hatch_duos(player: TestClient, mother: Int = 1) {
   Dice.load(:crossover, [99])
   Dice.load(:coin, [0, 0, 0, 0, 0, 1, 1, 0, 0, 1, 0, 1])
-  expect pair(player, 1, 2, "duo").status() == 201
+  expect pair(player, mother, 2, "duo").status() == 201
   wait(hour * 2)
 }
 
@@ -1525,6 +1540,18 @@ test "a borrower's forecast knows nothing of the moth's parents" with Dice = Dic
 
     expect ann.delete("/species/duo/moths/5/loan").status() == 204
     expect wanting(bob, 5, 2, pale_dotted).body == lent.body
+  })
+}
+
+test "a lender's forecast learns nothing from a borrower's clutch" with Dice = DiceBox {} {
+  with_loaded_dice(() => {
+    (ann, bob) = (ann_with_duos(), duo_collector("bob", [1], [1]))
+    expect borrow(bob, lend(ann, 1, "duo"), "duo").int_at("number") == 5
+    before = wanting(ann, 1, 2, pale_dotted)
+    hatch_duos(bob, mother: 5)
+    expect chance(wanting(bob, 5, 2, pale_dotted)) == "0.0457318 to 0.454268"
+    expect wanting(ann, 1, 2, pale_dotted).body == before.body
+    expect search(ann, "sex=female&must_carry=color:pale") == [[]]
   })
 }
 

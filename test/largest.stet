@@ -1,5 +1,5 @@
-// Fills a notebook of the largest species on the built server, and reads its longest pages and
-// searches.
+// Fills a notebook of the largest species on the built server, and reads its longest pages,
+// searches and forecasts.
 import exec
 import json { Json }
 import web
@@ -9,7 +9,8 @@ import ./served
 const max_moths = 10_000
 
 // The first gene's commonest allele masks the last 16 genes, so the notebook has those wide open,
-// and the others mostly show their dominant allele, which says the least.
+// and the others mostly show their dominant allele, which says the least. Six genes share a
+// chromosome, which is the most that a want may name.
 fn largest_species() -> Species {
   masked = List.filled_by(16, at => gene_name(max_genes - 1 - at))
   Species {
@@ -18,8 +19,8 @@ fn largest_species() -> Species {
     chromosomes: List.filled_by(32, at => Chromosome { name: "c{at}", length: 200 }),
     genes: List.filled_by(max_genes, at => Gene {
       name: gene_name(at),
-      chromosome: "c{at}",
-      position: 200,
+      chromosome: "c{at / 6}",
+      position: at % 6 * 40,
       alleles: List.filled_by(max_alleles, rank => Allele {
         name: allele_name(rank),
         look: "{rank}".pad_start(80, 'a'),
@@ -122,6 +123,27 @@ fn check_searches(player: web.Client) {
   if search(player, "shows", both, 1) != ([], true) { panic("a search by looks stopped short") }
 }
 
+data Range { least: F64, most: F64 }
+data Want { egg: Range, clutch: Range, points: Int, gain: Int }
+data Forecast is Json { want: Want }
+
+// Pairs two of the newest moths, and wants all 32 genes. Each has a bred parent, so that takes six
+// pages.
+fn check_forecast(player: web.Client) {
+  newest = player.get_json<Moths>("/species/giant/moths?limit=100").items
+  mother = newest.first_where(moth => moth.sex == "female") else panic("there's no female")
+  father = newest.last_where(moth => moth.sex == "male") else panic("there's no male")
+  pattern = "{trait_list([0], 1)},{trait_list(List.filled_by(max_genes - 1, at => at + 1), 0)}"
+  timed("a forecast for a whole pattern", () => {
+    path: Url =
+      "/species/giant/forecast?mother={mother.number}&father={father.number}&want={pattern}"
+    want = player.get_json<Forecast>(path).want
+    if not (0.0 <= want.egg.least <= want.egg.most <= want.clutch.most <= 1.0) {
+      panic("the ranges are out of order")
+    }
+  })
+}
+
 fn main() {
   server = served.start()
   _ = served.keeper().post("/species", :json(json.encode(largest_species())))
@@ -134,5 +156,6 @@ fn main() {
   timed("100 moths", () => _ = ann.get("/species/giant/moths?limit=100"))
   timed("100 clutches", () => _ = ann.get("/species/giant/clutches?limit=100"))
   check_searches(ann)
+  check_forecast(ann)
   if exec.stop(server, :term, 10s) is not :exited(0) { panic("the server didn't stop cleanly") }
 }
