@@ -4,14 +4,15 @@ import server/http { Request, SignedIn }
 import server/verbs { Verbs }
 import ./access { Viewer }
 import ./clutches
-import ./genetics { Pair }
+import ./genetics { Genome, Pair }
 import ./linkage
+import ./meiosis { inherits }
 import ./notebook { Sighting }
 import ./odds { Range, Ways }
 import ./pedigree { Parents }
 import ./rarity { Cabinet }
 import ./sightings
-import ./species { Gene, Species }
+import ./species { Gene, Species, max_alleles }
 import ./state { Number, State, database, eggs_per_clutch }
 import ./traits
 import ./wants { Want }
@@ -42,6 +43,13 @@ fn show(caller: SignedIn<Text>, request: Request, species: Str, query: ForecastQ
 }
 
 pub fn look_up(state: State, viewer: Viewer, species: Str, query: ForecastQuery) -> Forecast {
+  // The ranges for each gene are true of the genes that are saved for the parents.
+  claim if succeeds and state.is_explained() {
+    state.genome_at(viewer.key(species, query.mother)) is some(mother)
+      and state.genome_at(viewer.key(species, query.father)) is some(father)
+      and are_true_of(result.genes, mother, father)
+  }
+
   of = state.species_named(species)
   want = query.want.map(list => Want(of, traits.parse(of, "want", list)))
   mother = viewer.moth(state, of.name, query.mother)
@@ -50,7 +58,29 @@ pub fn look_up(state: State, viewer: Viewer, species: Str, query: ForecastQuery)
 
   parents = Parents { mother: query.mother - 1, father: query.father - 1 }
   cabinet = state.cabinets.get((viewer.id(), of.name))
-  forecast(of, sightings.read(state, viewer, of), parents, want, cabinet)
+  seen = sightings.read(state, viewer, of)
+  spec truth = sightings.true_genomes(state, viewer, of, seen.size)
+  prove if state.is_explained() { notebook.could_be(truth, of, seen) }
+  forecast(of, seen, parents, want, cabinet)
+}
+
+spec fn are_true_of(genes: [GeneOdds], mother: Genome, father: Genome) -> Bool {
+  genes.size == mother.pairs.size == father.pairs.size
+    and every at, gene in genes { gene.is_true_of(mother.pairs[at], father.pairs[at]) }
+}
+
+// Each allele's range has its true chance. And whichever copies an egg gets, the one that's
+// dominant wasn't called impossible.
+spec fn GeneOdds.is_true_of(self, mother: Pair, father: Pair) -> Bool {
+  (every rank, it in @alleles {
+    rank < max_alleles
+      and Range { least: it.least, most: it.most }.has_quarters(odds.quarters(mother, father, rank))
+  })
+    and every egg: Pair {
+      if inherits(egg, mother, father) {
+        @alleles.get(egg.dominant()) is some(it) and it.most > 0.0
+      }
+    }
 }
 
 // It's given no State, for the sake of secrecy.stet's proof.
@@ -61,6 +91,13 @@ fn forecast(
   want: Want?,
   cabinet: Cabinet?,
 ) -> Forecast {
+  require parents.mother < seen.size, parents.father < seen.size
+  claim every truth: List<Genome> {
+    if notebook.could_be(truth, of, seen) {
+      are_true_of(result.genes, truth[parents.mother], truth[parents.father])
+    }
+  }
+
   hers = odds.ways_to_be(of, seen, parents.mother)
   his = odds.ways_to_be(of, seen, parents.father)
   Forecast {
@@ -70,6 +107,15 @@ fn forecast(
 }
 
 fn gene_odds(gene: Gene, mothers: [Pair], fathers: [Pair]) -> GeneOdds {
+  claim every mother in mothers {
+    every father in fathers {
+      if max(max(mother.maternal, mother.paternal), max(father.maternal, father.paternal))
+          < gene.alleles.size {
+        result.is_true_of(mother, father)
+      }
+    }
+  }
+
   alleles = List.filled_by(gene.alleles.size, rank => {
     Range { least, most } = odds.of_dominance(mothers, fathers, rank)
     AlleleOdds { allele: gene.alleles[rank].name, least, most }

@@ -1580,6 +1580,91 @@ test "a tiny chance isn't taken for none" with Dice = DiceBox {} {
   })
 }
 
+fn sent_pages(player: TestClient, kind: Str, count: Int) -> List<SentPage> {
+  List.filled_by(count, at => {
+    json.decode<SentPage>(player.get("/species/{kind}/notebook/{at + 1}").body)
+  })
+}
+
+// The model: a moth's maternal and paternal alleles, read from the pages as the ticket says.
+fn ways_from_pages(pages: [SentPage], number: Int, gene: Size) -> NamedPairs {
+  page = pages[number - 1]
+  var ways = NamedPairs()
+  for pair_name in page.genes[gene].possible_pairs {
+    [one, other] = pair_name.split('/').list() else panic("a pair has two alleles")
+    for (maternal, paternal) in [(one, other), (other, one)] {
+      is_ruled_out = page.moth.origin is :bred(birth)
+        and (pages[birth.mother - 1].genes[gene].cannot_carry.has(maternal)
+          or pages[birth.father - 1].genes[gene].cannot_carry.has(paternal))
+      if not is_ruled_out { ways.push((maternal, paternal)) }
+    }
+  }
+
+  ways
+}
+
+fn check_forecast(player: TestClient, of: Species, pages: [SentPage], mother: Int, father: Int) {
+  sent = json.decode<forecasts.Forecast>(forecast(player, mother, father, of.name).body)
+  expect sent.genes.map(it => it.gene) == of.genes.map(it => Text(it.name))
+  for at, gene in of.genes {
+    dominants = ways_from_pages(pages, mother, at).flat_map(((a, b)) => {
+      ways_from_pages(pages, father, at).map(((c, d)) => {
+        [(a, c), (a, d), (b, c), (b, d)].map(((one, other)) => {
+          gene.alleles.find_where(it => it.name == one or it.name == other)
+        })
+      })
+    })
+
+    expect sent.genes[at].alleles == List.filled_by(gene.alleles.size, rank => {
+      chances = dominants.map(eggs => F64(eggs.count(it => it == some(rank))) / 4.0)
+      forecasts.AlleleOdds {
+        allele: gene.alleles[rank].name,
+        least: chances.min() else panic("there's a way"),
+        most: chances.max() else panic("there's a way"),
+      }
+    })
+  }
+}
+
+fn check_searches(player: TestClient, of: Species, pages: [SentPage], gene: Size, allele: Str) {
+  (item, newest) = ("{of.genes[gene].name}:{allele}", pages.reversed())
+  for field in ["shows", "must_carry", "could_carry"] {
+    matches = newest.filter(page => {
+      SentGene { shows, must_carry, might_carry, .. } = page.genes[gene]
+      match field {
+        "shows" => shows == some(allele)
+        "must_carry" => must_carry.has(allele)
+        else => must_carry.has(allele) or might_carry.has(allele)
+      }
+    })
+
+    expect search(player, "{field}={item}", of.name).flat_map(numbers => numbers)
+      == matches.map(page => page.moth.number)
+  }
+}
+
+test "after inbreeding, searches and forecasts follow from the pages alone" (seed: u64) {
+  set_time_limit(5m)
+  kind = random_species(seed)
+  with_server(() => {
+    var rng = random.new(seed)
+    expect log_in("keeper").post("/species", json.encode(kind)).status() == 201
+    ann = sign_up("ann")
+    expect ann.post("/species/random/catches", "").status() == 201
+    for generation in 1..=3 {
+      mother = pick_moth(ann, "female", u8(rng.below(256)), "random")
+      father = pick_moth(ann, "male", u8(rng.below(256)), "random")
+      expect pair(ann, mother, father, "random").status() == 201
+      check_forecast(ann, kind, sent_pages(ann, "random", generation * 12 - 8), mother, father)
+      wait(hour * 2)
+    }
+
+    gene = rng.below(kind.genes.size)
+    allele = kind.genes[gene].alleles[rng.below(kind.genes[gene].alleles.size)]
+    check_searches(ann, kind, sent_pages(ann, "random", 40), gene, allele.name)
+  })
+}
+
 test "a bad want is refused before the parents are" {
   with_emperor(() => {
     ann = collector("ann")

@@ -50,6 +50,9 @@ pub spec fn Entry.is_true_of(self, pair: Pair) -> Bool {
 pub fn entries(of: Species, seen: [Sighting], wanted: [Size]) -> List<List<Entry>> {
   require every moth in wanted { moth < seen.size }
   claim result.size == of.genes.size and every column in result { column.size == wanted.size }
+  claim every gene, column in result {
+    every entry in column { entry.verdicts.size == of.genes[gene].alleles.size }
+  }
 
   // The notebook never rules out a moth's true genes. Nor does it rule out any others that would
   // have given the same sightings, so it says only what those prove.
@@ -67,6 +70,7 @@ pub fn entries(of: Species, seen: [Sighting], wanted: [Size]) -> List<List<Entry
 fn entries_for_gene(of: Species, seen: [Sighting], wanted: [Size], gene: Size) -> List<Entry> {
   require gene < of.genes.size, every moth in wanted { moth < seen.size }
   claim result.size == wanted.size
+  claim every entry in result { entry.verdicts.size == of.genes[gene].alleles.size }
   claim every truth: List<Genome> {
     if could_be(truth, of, seen) {
       every at, moth in wanted { result[at].is_true_of(truth[moth].pairs[gene]) }
@@ -82,6 +86,7 @@ pub type GeneNotes { allele_count: deduction.AlleleCount, tree: Pedigree, possib
 
 pub fn GeneNotes.new(of: Species, seen: [Sighting], gene: Size) -> GeneNotes {
   require gene < of.genes.size
+  claim result.allele_count == of.genes[gene].alleles.size
   claim every truth: List<Genome> {
     if could_be(truth, of, seen) {
       deduction.allows(result.possible, pairs_at(truth, gene))

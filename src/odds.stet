@@ -9,6 +9,16 @@ import ./species { Species }
 pub type Ways = List<List<Pair>>
 
 pub fn ways_to_be(of: Species, seen: [Sighting], moth: Size) -> Ways {
+  require moth < seen.size
+  claim result.size == of.genes.size
+
+  // The way that the moth really is can't be left out.
+  claim every truth: List<Genome> {
+    if notebook.could_be(truth, of, seen) {
+      every gene, pairs in result { pairs.has(truth[moth].pairs[gene]) }
+    }
+  }
+
   parents = seen[moth].parents
     else return notebook.entries(of, seen, [moth]).map(column => either_way_around(column[0]))
 
@@ -23,9 +33,24 @@ pub fn ways_to_be(of: Species, seen: [Sighting], moth: Size) -> Ways {
 // An entry may know which allele came from which parent, but its page doesn't say. A forecast goes
 // by the page.
 fn either_way_around(entry: Entry) -> List<Pair> {
+  claim every pair: Pair {
+    if entry.pairs.has(pair) and max(pair.maternal, pair.paternal) < entry.verdicts.size {
+      result.has(pair)
+    }
+  }
+
   var pairs = List<Pair>()
   for maternal in 0..entry.verdicts.size {
     for paternal in 0..entry.verdicts.size {
+      invariant every done: Pair {
+        if entry.pairs.has(done)
+            and done.paternal < entry.verdicts.size
+            and (done.maternal < maternal
+              or (done.maternal == maternal and done.paternal < paternal)) {
+          pairs.has(done)
+        }
+      }
+
       pair = Pair { maternal, paternal }
       if entry.pairs.has(pair) or entry.pairs.has(Pair { maternal: paternal, paternal: maternal }) {
         pairs.push(pair)
@@ -52,16 +77,49 @@ pub fn eggs_of(mother: Pair, father: Pair) -> [Pair; 4] {
 
 // The chance that the allele is an egg's dominant copy.
 pub fn of_dominance(mothers: [Pair], fathers: [Pair], allele: Rank) -> Range {
-  var least = 4, most = 0
-  for mother in mothers {
+  claim every mother in mothers {
+    every father in fathers { result.has_quarters(quarters(mother, father, allele)) }
+  }
+
+  var least: Quarters = 4, most: Quarters = 0
+  for at, mother in mothers {
+    invariant every done in mothers[..at] {
+      every father in fathers { least <= quarters(done, father, allele) <= most }
+    }
+
     for father in fathers {
-      quarters = eggs_of(mother, father).count(egg => egg.dominant() == allele)
-      least = min(least, quarters)
-      most = max(most, quarters)
+      count = eggs_of(mother, father).count(egg => egg.dominant() == allele)
+      least = min(least, count)
+      most = max(most, count)
     }
   }
 
+  Range.of_quarters(least, most)
+}
+
+type Quarters = Int where 0 <= it <= 4
+
+fn Range.of_quarters(least: Quarters, most: Quarters) -> Range {
+  claim every count in least..=most { result.has_quarters(count) }
+
   Range { least: F64(least) / 4.0, most: F64(most) / 4.0 }
+}
+
+pub spec fn Range.has_quarters(self, count: Int) -> Bool {
+  0 <= count <= 4 and @least <= [0.0, 0.25, 0.5, 0.75, 1.0][count] <= @most
+}
+
+// In how many quarters of these parents' eggs the allele is the dominant copy. This is what
+// `of_dominance` is judged by, so keep the two from sharing any code.
+pub spec fn quarters(mother: Pair, father: Pair, allele: Rank) -> Int {
+  one_if(min(mother.maternal, father.maternal) == allele)
+    + one_if(min(mother.maternal, father.paternal) == allele)
+    + one_if(min(mother.paternal, father.maternal) == allele)
+    + one_if(min(mother.paternal, father.paternal) == allele)
+}
+
+spec fn one_if(is_so: Bool) -> Int {
+  if is_so { 1 } else { 0 }
 }
 
 // The chance that at least one of so many eggs has what each has with this chance.
