@@ -54,6 +54,11 @@ pub fn entries(of: Species, seen: [Sighting], wanted: [Size]) -> List<List<Entry
     every entry in column { entry.verdicts.size == of.genes[gene].alleles.size }
   }
 
+  // A search works out one entry at a time, and relies on getting the same.
+  claim every gene, column in result {
+    every at, moth in wanted { column[at] == GeneNotes(of, seen, gene).entry(moth) }
+  }
+
   // The notebook never rules out a moth's true genes. Nor does it rule out any others that would
   // have given the same sightings, so it says only what those prove.
   claim every truth: List<Genome> {
@@ -71,6 +76,7 @@ fn entries_for_gene(of: Species, seen: [Sighting], wanted: [Size], gene: Size) -
   require gene < of.genes.size, every moth in wanted { moth < seen.size }
   claim result.size == wanted.size
   claim every entry in result { entry.verdicts.size == of.genes[gene].alleles.size }
+  claim every at, moth in wanted { result[at] == GeneNotes(of, seen, gene).entry(moth) }
   claim every truth: List<Genome> {
     if could_be(truth, of, seen) {
       every at, moth in wanted { result[at].is_true_of(truth[moth].pairs[gene]) }

@@ -1,7 +1,7 @@
 // Finds the moths whose notebook pages meet a filter. Like the notebook, it's given only what one
 // player has seen.
 import ./genetics { Sex }
-import ./notebook { Entry, GeneNotes, Sighting }
+import ./notebook { Entry, GeneNotes, Sighting, Verdict }
 import ./species { Species }
 import ./traits { Trait }
 
@@ -32,27 +32,79 @@ pub fn find(
   limit: Int,
   budget: Int,
 ) -> Found {
+  require filter.is_of(of)
+  claim result.examined <= candidates.size
+
+  // It finds just the matches among the candidates that it examined.
+  claim every moth in result.moths {
+    any it in candidates[..result.examined] { it.moth == moth and matches(of, seen, filter, it) }
+  }
+
+  claim every it in candidates[..result.examined] {
+    if matches(of, seen, filter, it) { result.moths.has(it.moth) }
+  }
+
+  // So going on from each stop comes to an end.
+  claim if candidates.size > 0 and limit > 0 and budget > 0 { result.examined > 0 }
+
   genes = filter.carried_genes(of)
   notes = genes.map(gene => GeneNotes(of, seen, gene))
   var moths = List<Size>(), work = 0
   for examined, Candidate { moth, sex } in candidates {
+    invariant examined > 0 or (work == 0 and moths.is_empty())
+    invariant every found in moths {
+      any it in candidates[..examined] { it.moth == found and matches(of, seen, filter, it) }
+    }
+
+    invariant every it in candidates[..examined] {
+      if matches(of, seen, filter, it) { moths.has(it.moth) }
+    }
+
     if work >= budget { return Found { moths, examined } }
     if not filter.fits_looks(sex, seen[moth]) { continue }
 
     var fits = true
     for at, gene in genes {
+      invariant fits and every done in genes[..at] {
+        filter.fits_entry(done, GeneNotes(of, seen, done).entry(moth))
+      }
+
       work += work_on(of, seen, moth, gene)
       fits = filter.fits_entry(gene, notes[at].entry(moth))
       if not fits { break }
     }
 
     if not fits { continue }
+    prove every item in filter.must_carry { verdict(of, seen, moth, item) is some(:must) }
+    prove every item in filter.could_carry { verdict(of, seen, moth, item) is some(:must | :might) }
+    prove matches(of, seen, filter, candidates[examined])
     if moths.size == limit { return Found { moths, examined } }
     moths.push(moth)
     for gene in 0..of.genes.size { work += work_on(of, seen, moth, gene) }
   }
 
   Found { moths, examined: candidates.size }
+}
+
+// Whether the moth's page meets every item. `find` is judged by this, so keep the two from sharing
+// any code.
+spec fn matches(of: Species, seen: [Sighting], filter: Filter, it: Candidate) -> Bool {
+  (filter.sex else it.sex) == it.sex
+    and (every item in filter.shows {
+      seen.get(it.moth)?.looks.get(item.gene) == some(some(item.allele))
+    })
+    and (every item in filter.must_carry { verdict(of, seen, it.moth, item) is some(:must) })
+    and every item in filter.could_carry {
+      verdict(of, seen, it.moth, item) is some(:must | :might)
+    }
+}
+
+fn verdict(of: Species, seen: [Sighting], moth: Size, item: Trait) -> Verdict? {
+  GeneNotes(of, seen, item.gene).entry(moth).verdicts.get(item.allele)
+}
+
+fn Filter.is_of(self, of: Species) -> Bool {
+  @must_carry.all(it => it.gene < of.genes.size) and @could_carry.all(it => it.gene < of.genes.size)
 }
 
 // For one entry, the notebook may suppose each pair that fits the moth's looks, and follow it
@@ -75,6 +127,10 @@ fn Filter.fits_looks(self, sex: Sex, sighting: Sighting) -> Bool {
 
 // The genes whose entries are needed.
 fn Filter.carried_genes(self, of: Species) -> List<Size> {
+  claim every gene in result { gene < of.genes.size }
+  claim every it in @must_carry { it.gene >= of.genes.size or result.has(it.gene) }
+  claim every it in @could_carry { it.gene >= of.genes.size or result.has(it.gene) }
+
   List.filled_by(of.genes.size, gene => Size(gene)).filter(gene => {
     @must_carry.any(it => it.gene == gene) or @could_carry.any(it => it.gene == gene)
   })
