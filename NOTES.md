@@ -28,7 +28,7 @@ None.
 - The leaderboard shows each player's rarest pattern, without its parents, and no notebook uses that.
 - A notebook page gives no odds. Twelve dark hatchlings make a hidden pale allele unlikely, but prove nothing, so it still says "might".
 - The notebook supposes each pair for a moth in turn, and follows that through every family. In an inbred family, what only a longer argument would settle stays "might".
-- A filtered reply stops short after a set amount of work, and not by the clock, so the same search of the same notebook always stops at the same moth. A list with no filter is never cut short for time.
+- A filtered reply stops short after a set amount of work, and not by the clock, so the same search of the same notebook always stops at the same moth. The pages that it sends count as work, so in the largest notebook it may have only two or three. A list with no filter is never cut short for time.
 - A list of traits has no spaces and no empty items. A search may repeat an item, and one that no moth could meet just finds nothing. An empty `sex` gets 400.
 - A forecast's range is the lowest and highest chance over every pair on each parent's page, gene by gene, and either way around. For a moth that I bred, no allele came from a parent whose page says `cannot_carry`. Nothing else narrows it, not even wild shares or counts of hatchlings.
 - A chance is rounded to six significant digits. So it's 0 only if it can't happen, but 1 may be a hair short of certain.

@@ -43,6 +43,38 @@ Each moth is described, as in "A female with velvety wings, a dusky rose ground,
      "must_carry": ["russet"], "might_carry": ["rose", "jade"], "cannot_carry": ["soot"],
      "possible_pairs": ["russet/rose", "russet/jade"]}
 
+## Choosing a pairing
+Say that Ann wants a gilded fringe, which is recessive. She searches her notebook for a female and a male that must carry it:
+
+    curl -s "$EMPEROR/notebook?sex=female&must_carry=fringe:gilt" --oauth2-bearer "$ANN"
+    curl -s "$EMPEROR/notebook?sex=male&must_carry=fringe:gilt" --oauth2-bearer "$ANN"
+
+If either finds nothing yet, `could_carry` lists the moths that are worth trying. Suppose that they find 7 and 12. She asks what those two might hatch, likes the answer, and pairs them:
+
+    curl -s "$EMPEROR/forecast?mother=7&father=12&want=fringe:gilt" --oauth2-bearer "$ANN"
+    curl -s $EMPEROR/clutches --oauth2-bearer "$ANN" --json '{"mother": 7, "father": 12}'
+
+For two carriers with plain fringes, the forecast is:
+
+    {"genes": […, {"gene": "fringe", "alleles": [{"allele": "plain", "least": 0.75, "most": 0.75},
+                                                 {"allele": "gilt", "least": 0.25, "most": 0.25}]}, …],
+     "want": {"egg": {"least": 0.25, "most": 0.25}, "clutch": {"least": 0.968324, "most": 0.968324},
+              "points": 40, "gain": null}}
+
+**`least` is the number to rely on.** Each chance is a range, from the worst to the best way that the parents could be, going by your notebook's pages. The true chance is never below `least`. `most` is only what you'd get if everything that you don't know went your way, however unlikely that is. Two plain-fringed moths that merely might carry gilt give an `egg` of 0 to 0.25, and for most such couples the truth is 0. A `most` of 0 means that it can't hatch.
+
+**A search** takes any of `sex` and the lists `shows`, `must_carry` and `could_carry` (must or might), and lists the moths whose pages meet every item. A list looks like `ground:jade,bands:marbled`. A masked gene shows nothing. To save time a reply may stop short, even empty, so follow `next` until it's null.
+
+**A forecast's** `genes` has the chance that each allele is an egg's dominant copy, masked or not. Its `want` is null unless you send that list:
+
+| In `want` | What it is |
+|-|-|
+| `egg`, `clutch` | The chance that one egg shows all of those traits, and that at least one of twelve does |
+| `points` | What those traits are worth |
+| `gain` | How much hatching that pattern would raise your score now. It's null unless the want names or masks every gene |
+
+A want has to name or mask each gene that could mask one of its own, so `ground:jade` needs `veil:scaled`. It can't name a gene twice, a gene that it masks, or over six genes of one chromosome. Otherwise it gets 400 `bad_want`.
+
 ## Routes
 | Route | What it does |
 |-|-|
@@ -62,7 +94,8 @@ The rest are under `/species/NAME`. Each player's moths and clutches of a specie
 | `GET /moths`, `/moths/N` | The moths that you've caught, bred or borrowed. A masked gene's trait is null |
 | `POST /clutches` | Pairs a `mother` and a `father`, who lay twelve eggs. Three clutches can wait at once |
 | `GET /clutches`, `/clutches/N` | Your clutches, with their `hatchlings` once they've hatched |
-| `GET /notebook`, `/notebook/N` | Your notebook's page for each moth |
+| `GET /notebook`, `/notebook/N` | Your notebook's page for each moth. The list can be searched |
+| `GET /forecast?mother=N&father=N` | What a pairing might hatch. It changes nothing |
 | `PUT`, `DELETE /moths/N/loan` | Puts your moth on the lending board, or takes it back |
 | `GET /loans` | The lending board |
 | `POST /loans/ID/borrow` | Gives a lent moth a number among yours. You can pair it until it's taken back. You can borrow eight new moths in any 24 hours |
@@ -86,7 +119,10 @@ examples/emperor.json shows every field. A species has up to 32 chromosomes and 
 | The notebook never rules out a moth's true genes | **Proved:** on each page, the moth's saved genome has every `must_carry` allele and no `cannot_carry` one, and its pair is among the `possible_pairs`. The proof follows the saved rows from an empty store, and relies on two checks that run on every change: that a new moth looks as its genes say, and that a hatchling was an egg of its clutch. A page's `shows` and `might_carry` are only tested, and so is that a gene's alleles have different names |
 | The notebook uses nothing that its owner hasn't seen | **Proved:** a player's moths and clutches can only be opened for that player. The sightings that the notebook is given are just those moths' looks and parents, and no page depends on a genome. That a player is only given a moth that they caught, hatched or borrowed is checked on every change. It's tested that others' crosses change nothing in it |
 | Asking again never changes an egg | **Proved** for every route and job: a saved genome or moth never changes, and a clutch only changes by hatching, once. Retries and crashes are tested |
-| No reply gives away an egg's genes, or those that a moth doesn't show | **Proved** for a pairing and for the nine GETs that need a token: the answer or the refusal is the same whatever genomes are saved or drawn. src/secrecy.stet lists them by hand, and stops just short of their handlers. For the other routes, and for genes that a write might copy to another table, it's only tested, by comparing replies in two worlds. Neither covers how long a reply takes |
+| No reply gives away an egg's genes, or those that a moth doesn't show | **Proved** for a pairing and for the ten GETs that need a token: the answer or the refusal is the same whatever genomes are saved or drawn. src/secrecy.stet lists them by hand, and stops just short of their handlers. For the other routes, and for genes that a write might copy to another table, it's only tested, by comparing replies in two worlds. Neither covers how long a reply takes |
+| The true chance is never outside a forecast's range | **Proved** for `genes`, just short of the handler: each allele's range has its chance for the parents' saved genomes, and no allele that an egg could have as its dominant copy gets a `most` of 0. That takes a parent's two copies as equally likely, and relies on the same checks as the notebook's proof. A want's `egg` and `clutch` are only tested: `egg` against adding up every ovum and sperm, and against the game's own eggs. So is that a range is no wider than the pages allow |
+| A search finds just the moths whose pages match | **Proved** for the function that picks them: of the moths that it examines, it returns all that match and no others, going by the same verdicts as their pages, and it examines at least one. Reading the filter, the order, and that `next` gives each match once are only tested |
+| A search or a forecast tells a player nothing that they can't work out | **Proved:** neither depends on a genome, and both are given the same sightings as the notebook. A forecast also reads the player's own cabinet. It's tested that a search's matches and a forecast's `genes` follow from the pages alone, and that others' crosses change neither |
 | A clutch is twelve new eggs from a female and a male | **Proved** for every route. That a new egg isn't also in a second clutch, or shown as a moth, is checked on every change |
 | A clutch hatches into its own eggs, and not early | **Proved** for every route and job: it's laid unhatched and due after its species' hours at the game's pace. It's marked as hatched only when due, and with a saved moth for each egg. That no egg hatches apart from its clutch is checked on every change. That a due clutch does hatch is only tested |
 | A moth shows what dominance and masks say | **Proved** for the function that works out its looks: a gene is masked just when an allele that shows masks it, and otherwise shows its dominant allele. Each saved moth and loan is checked against that definition, which shares no code with the function |
@@ -96,16 +132,18 @@ examples/emperor.json shows every field. A species has up to 32 chromosomes and 
 | In an invited circle, nobody joins without the keeper's code, and no code makes two accounts | **Proved** for every route: a saved invitation only changes by being used, once. That only the keeper makes one is checked on every change. That `/join` demands a code, and uses it up just when it makes an account, is only tested, with races and crashes |
 | After a password is changed, neither the old one nor an old token gets anyone in | Only tested, with races, crashes and restarts. Stet's server/members does the work |
 
-A server that refused everything would keep these rules too, and it's only tested that a valid request is accepted. The traits and descriptions in replies, points, the leaderboard and the limits on traps, cages, lending and moths are only tested. So is how much the notebook finds, since one that always said "might" would pass the proofs. Where each pairing brings in a newly caught moth, it's tested on small families to strike out all that trying every possibility does. With inbreeding it sometimes doesn't (see NOTES.md). The proofs take the store, sign-in and the writing of JSON on trust, and say nothing of a request that panics.
+A server that refused everything would keep these rules too, and it's only tested that a valid request is accepted. The traits and descriptions in replies, points, a want's `gain` and refusals, the leaderboard and the limits on traps, cages, lending and moths are only tested. So is how much the notebook finds, since one that always said "might" would pass the proofs. Where each pairing brings in a newly caught moth, it's tested on small families to strike out all that trying every possibility does. With inbreeding it sometimes doesn't (see NOTES.md). The proofs take the store, sign-in and the writing of JSON on trust, and say nothing of a request that panics.
 
 ## The code
 | In src/ | What's there |
 |-|-|
 | species, genetics, meiosis | A species' definition, what shows, and how an egg is made |
 | sightings, notebook, deduction, pedigree, pair_sets | What a player's sightings prove |
+| traits, search | Lists of traits, and the moths that match them |
+| odds, wants, linkage | The ways that a parent could be, what may be wanted, and its chance |
 | rarity | Points and cabinets |
 | state, rules, access | The stored data, how it may change, and who may read it |
 | heredity, secrecy | The proofs that the saved genomes explain what players have seen, and that replies don't give them away |
-| accounts, invitations, field_guide, moths, clutches, lending, notebook_pages, standings, hatching | The routes, and the job that hatches eggs |
+| accounts, invitations, field_guide, moths, clutches, lending, notebook_pages, forecasts, standings, hatching | The routes, and the job that hatches eggs |
 
-test/largest.stet fills a notebook with 10,000 moths of the largest species, heavily inbred. In the slowest such notebook that we've bred, one moth's page takes about 0.2 s, and a list of ten about 1.2 s. In a full notebook of the emperor, a page takes about 10 ms.
+test/largest.stet fills a notebook with 10,000 moths of the largest species, heavily inbred. In the slowest such notebook that we've bred, one moth's page takes about 0.2 s, and a list of ten about 1.2 s. A reply of a search takes up to about 0.6 s there, and a forecast 0.8 s. Those times were measured by hand on `stet build`, and no test holds them. In a full notebook of the emperor, a page takes about 10 ms.
