@@ -1,5 +1,4 @@
 // The chance that one egg has several traits at once, as its parents' chromosomes cross over.
-import arrays
 import ./genetics { Looks, Pair, Rank }
 import ./odds { Range, Ways }
 import ./species { Species }
@@ -41,9 +40,9 @@ fn options(mothers: [Pair], fathers: [Pair], allele: Rank) -> List<Hits> {
   var found = List<Hits>()
   for mother in mothers {
     for father in fathers {
-      _ = found.push_unique(
-        arrays.map(odds.eggs_of(mother, father), egg => egg.dominant() == allele)
-      )
+      var hits = [false; 4]
+      for at, egg in odds.eggs_of(mother, father) { hits[at] = egg.dominant() == allele }
+      _ = found.push_unique(hits)
     }
   }
 
