@@ -1643,8 +1643,9 @@ fn check_searches(player: TestClient, of: Species, pages: [SentPage], gene: Size
   }
 }
 
-test "after inbreeding, searches and forecasts follow from the pages alone" (seed: u64) {
+test "after inbreeding, searches and forecasts follow from the pages alone" {
   set_time_limit(5m)
+  seed = u64(each(0..16))
   kind = random_species(seed)
   with_server(() => {
     var rng = random.new(seed)
