@@ -122,7 +122,7 @@ examples/emperor.json shows every field. A species has up to 32 chromosomes and 
 | No reply gives away an egg's genes, or those that a moth doesn't show | **Proved** for a pairing and for the ten GETs that need a token: the answer or the refusal is the same whatever genomes are saved or drawn. src/secrecy.stet lists them by hand, and stops just short of their handlers. For the other routes, and for genes that a write might copy to another table, it's only tested, by comparing replies in two worlds. Neither covers how long a reply takes |
 | The true chance is never outside a forecast's range | **Proved** for `genes`, just short of the handler: each allele's range has its chance for the parents' saved genomes, and no allele that an egg could have as its dominant copy gets a `most` of 0. That takes a parent's two copies as equally likely, and relies on the same checks as the notebook's proof. A want's `egg` and `clutch` are only tested: `egg` against adding up every ovum and sperm, and against the game's own eggs. So is that a range is no wider than the pages allow |
 | A search finds just the moths whose pages match | **Proved** for the function that picks them: of the moths that it examines, it returns all that match and no others, going by the same verdicts as their pages, and it examines at least one. Reading the filter, the order, and that `next` gives each match once are only tested |
-| A search or a forecast tells a player nothing that they can't work out | **Proved:** neither depends on a genome, and both are given the same sightings as the notebook. A forecast also reads the player's own cabinet. It's tested that a search's matches and a forecast's `genes` follow from the pages alone, and that others' crosses change neither |
+| A search or a forecast tells a player nothing that they can't work out | **Proved:** neither depends on a genome, or can open another player's moths. It's only tested that a search's matches and a forecast's `genes` follow from the pages alone, and that others' crosses change neither |
 | A clutch is twelve new eggs from a female and a male | **Proved** for every route. That a new egg isn't also in a second clutch, or shown as a moth, is checked on every change |
 | A clutch hatches into its own eggs, and not early | **Proved** for every route and job: it's laid unhatched and due after its species' hours at the game's pace. It's marked as hatched only when due, and with a saved moth for each egg. That no egg hatches apart from its clutch is checked on every change. That a due clutch does hatch is only tested |
 | A moth shows what dominance and masks say | **Proved** for the function that works out its looks: a gene is masked just when an allele that shows masks it, and otherwise shows its dominant allele. Each saved moth and loan is checked against that definition, which shares no code with the function |
