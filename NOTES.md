@@ -1,7 +1,7 @@
 # Notes
 
 ## Open questions
-None.
+- Should a pairing go on repeating after a borrowed parent has been taken back? The ticket for repeats ends them only at a full notebook, but going on would break rule 6. So they end there too.
 
 ## Rules that must always hold
 1. Every hatchling gets exactly one copy of each gene from each parent.
@@ -20,6 +20,8 @@ None.
 14. Rounding aside, the true chance is never outside a forecast's range. So nothing with a `most` of 0 ever hatches from that pairing.
 15. A search finds just the moths whose pages match, and following `next` gives each of them once.
 16. Neither a search nor a forecast tells me anything that I haven't seen or can't work out.
+17. A pairing never lays more clutches than I asked for, even with retries and crashes.
+18. I never have more than three clutches of a species waiting.
 
 ## Other rules
 - Collectors compete on the ten rarest different patterns that each has bred, species by species. Rare means rare in the wild, so a score never depends on what others do. Caught and borrowed moths don't count.
@@ -41,12 +43,14 @@ None.
 - A player with 10,000 moths of a species, counting borrowed ones, can't catch, borrow or pair any more of it. Eggs that are already laid still hatch.
 - A player can lend 50 moths of a species at once. A borrowed moth can't be lent on. Loans made in the same millisecond may be listed in either order.
 - A moth can be in any number of pairings at once, for its owner and for its borrowers, and with any relative.
-- Taking a moth back stops new pairings. Eggs that are already laid still hatch, and borrowers keep its page. If it's lent again, they can pair it under the same number.
-- Moths never die or change hands, a clutch can't be canceled, and an account can't be deleted.
+- Taking a moth back stops new pairings and repeats. Eggs that are already laid still hatch, and borrowers keep its page. If it's lent again, they can pair it under the same number.
+- A pairing's repeats end if, once one of its clutches has hatched, the notebook is full or a borrowed parent isn't being lent. Only that moment counts: a moth that's lent again before it goes on breeding, and lending it afterward restarts nothing. The last clutch keeps the `repeat` that it was laid with.
+- A `repeat` that's null gets 400, like any other that isn't a whole number from 0 to 3.
+- Moths never die or change hands, a clutch or its repeats can't be canceled, and an account can't be deleted.
 - An egg's sex is a fair coin, and no gene is tied to it. Both parents' chromosomes cross over.
 - The trap and the three cages are for each player and species. Catching too soon gets 429, with Retry-After.
-- A new `GAME_HOUR` doesn't change when a waiting clutch hatches, an emptied trap is ready or a borrowing place comes free.
-- A clutch that comes due while the server is down hatches when it starts. Setting the clock back doesn't undo a hatch.
+- A new `GAME_HOUR` doesn't change when a waiting clutch hatches, an emptied trap is ready or a borrowing place comes free. A repeat goes at the pace that's set when it's laid.
+- A clutch that comes due while the server is down hatches when it starts, and its repeat is laid then. Setting the clock back doesn't undo a hatch.
 - A pattern is the set of traits that show, whatever the moth's sex. Of two equal scores, the one that was reached first ranks higher. That goes by when the eggs were due, to the millisecond, even if the server was down then.
 - A player can have eight requests open at once, and the next gets 429.
 - In an invited circle, a code that's missing, unknown or used gets the same 403 `bad_invitation`, whatever the name and password are.
