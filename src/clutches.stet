@@ -12,10 +12,7 @@ import ./moths { MothView }
 import ./pace { Pace }
 import ./paging { Listing, PageQuery }
 import ./species { Species }
-import ./state { Clutch, Number, State, database, eggs_per_clutch }
-
-// How many clutches of one species a player can have waiting to hatch.
-const cages = 3
+import ./state { Clutch, Number, State, cages, database, eggs_per_clutch }
 
 pub fn add_routes(edit router: http.Router<Text>) {
   router.write("POST /species/:species/clutches", pair)

@@ -100,6 +100,14 @@ pub State is saved_state.Stored {
 
     tx.guard_rule("a new egg is in one clutch and nowhere else", is_sealed)
 
+    // A hatched clutch never waits again, so only a new one can add to the count.
+    has_cage = after.all_laid(before, viewer, ((player, name, _), _) => {
+      clutches.count_by(it => it.unhatched, (player, name)) <= cages
+    })
+
+    kept_cages = tx.keeps_rule("at most three clutches of a species wait at once", has_cage)
+    proved require kept_cages
+
     eggs_inherit = after.all_breed_true(before, viewer)
     kept_genes = tx.keeps_rule("an egg has one copy of each gene from each parent", eggs_inherit)
     proved require kept_genes

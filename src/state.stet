@@ -18,6 +18,9 @@ pub const keeper_role = 1
 
 pub const eggs_per_clutch = 12
 
+// How many clutches of one species a player can have waiting to hatch.
+pub const cages = 3
+
 // A quota on each player's moths of one species, which also bounds the work of their notebook.
 pub const max_moths = 10_000
 

@@ -276,6 +276,33 @@ test "an egg can't hatch while its clutch stays unhatched" {
   }) == "an egg hatches only with its whole clutch"
 }
 
+// Ann lays twelve more eggs from moths 1 and 2, under her next number, once `change` has edited the
+// clutch.
+fn lay_another(edit state: State, now: Moment, change: fn(edit Clutch)) {
+  number = state.clutches.count_under(("ann", "emperor")) + 1
+  eggs: List<Text> = List.filled_by(12, at => "egg {at} of clutch {number}")
+  for egg in eggs {
+    state.genomes.insert(egg, emperor_genome(:male, "ground=jade/russet"))
+  }
+
+  var clutch = Clutch { mother: 1, father: 2, eggs, laid_at: now, hatches_at: now + 1h }
+  change(edit clutch)
+  state.clutches.insert(("ann", "emperor", number), Private("ann", clutch))
+}
+
+test "a fourth clutch can't wait beside three others, but a hatched one takes no cage" {
+  var state = with_egg()
+  lay_another(edit state, Moment.epoch(), _ => {})
+  expect broken_by_ann(state, it => lay_another(edit it, Moment.epoch(), _ => {})) == ""
+
+  lay_another(edit state, Moment.epoch(), _ => {})
+  expect broken_by_ann(state, it => lay_another(edit it, Moment.epoch(), _ => {}))
+    == "at most three clutches of a species wait at once"
+
+  hatch(edit state)
+  expect broken_by_ann(state, it => lay_another(edit it, Moment.epoch(), _ => {})) == ""
+}
+
 fn lend(edit state: State, lender_id: Str, genome_id: Str) {
   genome = state.genome(genome_id)
   (sex, looks) = (genome.sex, genome.looks(emperor()))
