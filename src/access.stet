@@ -53,11 +53,15 @@ pub fn Viewer.moth(self, state: State, species: Str, number: Int) -> Moth {
 // A moth that the viewer may breed from: their own, or a borrowed one that's still being lent.
 pub fn Viewer.parent(self, state: State, species: Str, number: Int) -> Moth {
   moth = @moth(state, species, number)
-  if moth.origin is :borrowed(_) and not state.loans.has((species, moth.genome_id)) {
+  if is_taken_back(state, species, moth) {
     fail error.conflict("That moth's owner has taken it back.", code: "taken_back")
   }
 
   moth
+}
+
+pub fn is_taken_back(state: State, species: Str, moth: Moth) -> Bool {
+  moth.origin is :borrowed(_) and not state.loans.has((species, moth.genome_id))
 }
 
 // A moth that the viewer caught or bred.

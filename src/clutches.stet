@@ -12,7 +12,7 @@ import ./moths { MothView }
 import ./pace { Pace }
 import ./paging { Listing, PageQuery }
 import ./species { Species }
-import ./state { Clutch, Number, State, cages, database, eggs_per_clutch }
+import ./state { Clutch, Number, Repeat, State, cages, database, eggs_per_clutch }
 
 pub fn add_routes(edit router: http.Router<Text>) {
   router.write("POST /species/:species/clutches", pair)
@@ -25,6 +25,7 @@ pub data ClutchView {
   number: Int,
   mother: Int,
   father: Int,
+  repeat: Int,
   eggs: Int,
   laid_at: Moment,
   hatches_at: Moment,
@@ -38,6 +39,7 @@ fn view(state: State, viewer: Viewer, of: Species, number: Int, clutch: Clutch) 
     number,
     mother: clutch.mother,
     father: clutch.father,
+    repeat: clutch.repeat,
     eggs: clutch.eggs.size,
     laid_at: clutch.laid_at,
     hatches_at: clutch.hatches_at,
@@ -47,32 +49,32 @@ fn view(state: State, viewer: Viewer, of: Species, number: Int, clutch: Clutch) 
   }
 }
 
-pub data Couple is Json { mother: Number, father: Number }
+pub data Pairing is Json { mother: Number, father: Number, repeat: Repeat = 0 }
 
-fn pair(caller: SignedIn<Text>, request: Request, species: Str, couple: Couple) -> Response {
+fn pair(caller: SignedIn<Text>, request: Request, species: Str, pairing: Pairing) -> Response {
   database.write(request, caller, (state, tx) => {
-    Created(add(edit state, tx, species, couple, settings.Given<Pace>.get())).respond()
+    Created(add(edit state, tx, species, pairing, settings.Given<Pace>.get())).respond()
   })
 }
 
-pub fn add(edit state: State, tx: Tx, species: Str, couple: Couple, speed: Pace) -> ClutchView {
+pub fn add(edit state: State, tx: Tx, species: Str, pairing: Pairing, speed: Pace) -> ClutchView {
   viewer = access.writer_for(tx)
   of = state.species_named(species)
-  clutch = lay(edit state, tx, of, couple, speed.hours(of.hatch_hours))
+  clutch = lay(edit state, tx, of, pairing, speed.hours(of.hatch_hours))
   number = state.clutches.count_under((viewer.id(), of.name)) + 1
   state.clutches.insert(viewer.key(of.name, number), Private(viewer.id(), clutch))
   view(state, viewer, of, number, clutch)
 }
 
 // Every egg's genes are drawn and saved here, so nothing that's done later can change them.
-fn lay(edit state: State, tx: Tx, of: Species, couple: Couple, wait: Duration) -> Clutch {
+fn lay(edit state: State, tx: Tx, of: Species, pairing: Pairing, wait: Duration) -> Clutch {
   claim if succeeds {
     result.eggs.size == eggs_per_clutch and (old state).are_unused(result.eggs)
   }
 
   viewer = access.writer_for(tx)
-  mother = viewer.parent(state, of.name, couple.mother)
-  father = viewer.parent(state, of.name, couple.father)
+  mother = viewer.parent(state, of.name, pairing.mother)
+  father = viewer.parent(state, of.name, pairing.father)
   check_sexes(mother.sex, father.sex)
 
   state.check_room(viewer, of.name)
@@ -94,11 +96,12 @@ fn lay(edit state: State, tx: Tx, of: Species, couple: Couple, wait: Duration) -
   }
 
   Clutch {
-    mother: couple.mother,
-    father: couple.father,
+    mother: pairing.mother,
+    father: pairing.father,
     eggs,
     laid_at: tx.now,
     hatches_at: tx.now + wait,
+    repeat: pairing.repeat,
   }
 }
 

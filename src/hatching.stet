@@ -1,12 +1,16 @@
-// The job that hatches each clutch when its time comes.
+// The job that hatches each clutch when its time comes, and lays the next one if its pairing
+// repeats.
+import settings
 import server/http
 import server/jobs
 import server/private_rows { Private }
 import server/saved_state { Tx }
 import ./access
+import ./clutches { Pairing }
+import ./pace { Pace }
 import ./rarity { Cabinet, Specimen }
 import ./species { Species }
-import ./state { Birth, Number, State, database }
+import ./state { Birth, Clutch, Number, State, database }
 
 pub fn add_job(edit router: http.Router<Text>) {
   database.background(edit router, operator => {
@@ -22,7 +26,7 @@ pub fn add_job(edit router: http.Router<Text>) {
   })
 }
 
-// Nothing is drawn here. The player just gets to see what has been in the eggs all along.
+// Nothing is drawn for these eggs. The player just gets to see what has been in them all along.
 fn hatch(edit state: State, tx: Tx, species: Str, number: Number) {
   viewer = access.writer_for(tx)
   of = state.species_named(species)
@@ -44,6 +48,21 @@ fn hatch(edit state: State, tx: Tx, species: Str, number: Number) {
   add_to_cabinet(edit state, tx, of, hatchlings, clutch.hatches_at)
   clutch.hatchlings = hatchlings
   state.clutches.put(viewer.key(species, number), Private(viewer.id(), clutch))
+  lay_repeat(edit state, tx, of, clutch)
+}
+
+// This is in the hatch's own change, so a crash can't lose or double it, and no request can take
+// the cage in between. A refusal would undo the hatch, so whatever ends the repeats is tested here.
+fn lay_repeat(edit state: State, tx: Tx, of: Species, hatched: Clutch) {
+  viewer = access.writer_for(tx)
+  if hatched.repeat == 0 or not state.has_room(viewer, of.name) { return }
+
+  for parent in [hatched.mother, hatched.father] {
+    if access.is_taken_back(state, of.name, viewer.moth(state, of.name, parent)) { return }
+  }
+
+  pairing = Pairing { mother: hatched.mother, father: hatched.father, repeat: hatched.repeat - 1 }
+  _ = clutches.add(edit state, tx, of.name, pairing, settings.Given<Pace>.get())
 }
 
 // Hatchlings count from when they were due, since after an outage many clutches hatch at once.

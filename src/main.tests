@@ -397,7 +397,7 @@ test "a pairing lays a clutch that shows nothing of its eggs" {
     laid = pair(ann, 3, 2)
     expect laid.status() == 201 and laid.is_time_near("hatches_at", 6h)
     expect laid.body
-      == `{"number":1,"mother":3,"father":2,"eggs":12,`
+      == `{"number":1,"mother":3,"father":2,"repeat":0,"eggs":12,`
         + `"laid_at":`
         + laid.json_at("laid_at")
         + `,"hatches_at":`
@@ -508,6 +508,119 @@ test "whatever fails, a clutch hatches once, with the genes that it was laid wit
     wait(120s)
     expect ann.get("/species/emperor/moths").int_at("items.size") == 4 + 12
     expect scenarios.stored_rows("genomes") == laid
+  })
+}
+
+// ## Repeats
+
+fn pair_repeating(player: TestClient, mother: Int, father: Int, repeat: Int) -> Reply {
+  body = json.object().put("mother", mother).put("father", father).put("repeat", repeat)
+  player.post("/species/emperor/clutches", body.finish())
+}
+
+// The player's clutches, oldest first.
+fn clutches_of(player: TestClient) -> List<clutches.ClutchView> {
+  listed = player.get("/species/emperor/clutches?limit=100").json_at("items")
+  json.decode<List<clutches.ClutchView>>(listed).reversed()
+}
+
+fn repeats_of(player: TestClient) -> List<Int> { clutches_of(player).map(it => it.repeat) }
+
+fn moth_count_of(player: TestClient) -> Int {
+  player.get("/species/emperor/moths?limit=1").int_at("items.0.number")
+}
+
+test "a pairing repeats as each clutch hatches, with fresh eggs, as often as was asked" {
+  with_emperor(() => {
+    ann = collector("ann")
+    laid = pair_repeating(ann, 1, 2, 2)
+    expect laid.status() == 201 and laid.int_at("number") == 1 and laid.int_at("repeat") == 2
+
+    wait(hour * 6 - 5s)
+    expect repeats_of(ann) == [2] and moth_count_of(ann) == 4
+    expect scenarios.stored_rows("genomes").size == 4 + 12
+
+    wait(10s)
+    [first, second] = clutches_of(ann) else panic("there should be two clutches")
+    expect moth_count_of(ann) == 16 and second.hatchlings is none
+    expect (second.number, second.mother, second.father, second.repeat) == (2, 1, 2, 1)
+    expect first.hatches_at <= second.laid_at < first.hatches_at + 5s
+    expect second.hatches_at == second.laid_at + 6h
+
+    wait(hour * 48)
+    expect repeats_of(ann) == [2, 1, 0] and moth_count_of(ann) == 40
+    expect clutches_of(ann).all(it => it.hatchlings is not none)
+    expect ann.get("/species/emperor/moths/40").json_at("origin")
+      == `{"kind":"bred","clutch":3,"mother":1,"father":2}`
+    expect scenarios.stored_rows("genomes").size == 40
+  })
+}
+
+test "a pairing with no repeat, or with 0, lays one clutch" {
+  with_emperor(() => {
+    ann = collector("ann")
+    expect pair(ann, 1, 2).int_at("repeat") == 0
+    expect pair_repeating(ann, 1, 2, 0).int_at("repeat") == 0
+    wait(hour * 24)
+    expect repeats_of(ann) == [0, 0] and moth_count_of(ann) == 28
+  })
+}
+
+test "a bad repeat is refused by name, before the parents are" {
+  with_emperor(() => {
+    ann = collector("ann")
+    for repeat in ["4", "-1", "1.5", `"two"`, `"2"`, "null", "true", "99999999999999999999"] {
+      for mother in ["1", "99", "2"] {
+        body = `{"mother":` + mother + `,"father":2,"repeat":` + repeat + "}"
+        refused = ann.post("/species/emperor/clutches", body)
+        expect refused.status() == 400 and refused.text_at("error") == "bad_request"
+        expect refused.text_at("field") == "repeat"
+      }
+    }
+
+    (missing, swapped) = (pair_repeating(ann, 99, 2, 3), pair_repeating(ann, 2, 1, 3))
+    expect missing.status() == 404 and missing.text_at("error") == "no_moth"
+    expect swapped.status() == 409 and swapped.text_at("error") == "wrong_sex"
+    expect repeats_of(ann) == []
+  })
+}
+
+test "a pairing that's sent twice repeats once, while its player is logged out" {
+  with_emperor(() => {
+    ann = collector("ann")
+    retrying = ann.with_header("idempotency-key", "overnight")
+    expect pair_repeating(retrying, 1, 2, 1).body == pair_repeating(retrying, 1, 2, 1).body
+    expect ann.post("/logout", "").status() == 204
+
+    wait(hour * 24)
+    back = log_in("ann")
+    expect repeats_of(back) == [1, 0] and moth_count_of(back) == 28
+  })
+}
+
+test "repeats end if a borrowed parent isn't being lent when a clutch hatches" {
+  lent = each(1, 2)
+  with_emperor(() => {
+    (ann, bo) = (collector("ann"), collector("bo"))
+    expect borrow(bo, lend(ann, lent)).int_at("number") == 5
+    (mother, father) = if lent == 1 { (5, 2) } else { (1, 5) }
+    expect pair_repeating(bo, mother, father, 3).status() == 201
+
+    // It's lent again in time for the first hatch.
+    expect ann.delete("/species/emperor/moths/{lent}/loan").status() == 204
+    wait(hour)
+    _ = lend(ann, lent)
+    wait(hour * 6)
+    expect repeats_of(bo) == [3, 2]
+
+    expect ann.delete("/species/emperor/moths/{lent}/loan").status() == 204
+    wait(hour * 6)
+    expect repeats_of(bo) == [3, 2] and moth_count_of(bo) == 5 + 24
+
+    _ = lend(ann, lent)
+    wait(hour * 24)
+    expect repeats_of(bo) == [3, 2]
+    for _ in 0..3 { expect pair(bo, mother, father).status() == 201 }
   })
 }
 

@@ -3,7 +3,7 @@
 import error
 import server/saved_state { Tx }
 import ./access { Viewer }
-import ./clutches { Couple }
+import ./clutches { Pairing }
 import ./forecasts { ForecastQuery }
 import ./lending
 import ./moths
@@ -57,14 +57,14 @@ pub fn genes_change_no_pairing(
   edit other: State,
   tx: Tx,
   species: Str,
-  couple: Couple,
+  pairing: Pairing,
   speed: Pace,
 ) -> ProofOnly<Bool> fails nothing {
   proved require one.differs_only_in_genes(other)
   claim result
 
-  first = outcome(() => clutches.add(edit one, tx, species, couple, speed))
-  second = outcome(() => clutches.add(edit other, tx, species, couple, speed))
+  first = outcome(() => clutches.add(edit one, tx, species, pairing, speed))
+  second = outcome(() => clutches.add(edit other, tx, species, pairing, speed))
 
   // The prover needs the reply a few fields at a time.
   prove if first is :refused(_) { identical(first, second) }

@@ -52,7 +52,11 @@ pub MothIndexes is store.Indexes<RowKey, Private<Moth>> {
 
 pub type MothTable = store.Table<RowKey, Private<Moth>, store.InMemory, MothIndexes>
 
-// The eggs of one pairing. `eggs` has the ids of their genomes, which are drawn as they're laid.
+// How many more clutches of its pairing are to follow a clutch.
+pub type Repeat = Int where 0 <= it <= 3
+
+// Eggs that were laid together. `eggs` has the ids of their genomes, which are drawn as they're
+// laid.
 pub data Clutch {
   mother: Number,
   father: Number,
@@ -60,6 +64,7 @@ pub data Clutch {
   laid_at: Moment,
   hatches_at: Moment,
   hatchlings: List<Number>? = none,  // none until they hatch
+  repeat: Repeat = 0,
 }
 
 pub data ClutchIndexes { unhatched: store.Index<(Text, Text)>, hatching: store.Due }
@@ -141,8 +146,12 @@ pub fn State.moth_count(self, viewer: Viewer, species: Str) -> Int {
   @moths.count_under((viewer.id(), species))
 }
 
+pub fn State.has_room(self, viewer: Viewer, species: Str) -> Bool {
+  @moth_count(viewer, species) < max_moths
+}
+
 pub fn State.check_room(self, viewer: Viewer, species: Str) {
-  if @moth_count(viewer, species) >= max_moths {
+  if not @has_room(viewer, species) {
     fail error.conflict("Your notebook for this species is full.", code: "notebook_full")
   }
 }
