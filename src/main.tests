@@ -598,6 +598,97 @@ test "a pairing that's sent twice repeats once, while its player is logged out" 
   })
 }
 
+test "repeats keep their cages, however often a fourth pairing is tried as they hatch" {
+  set_time_limit(5m)
+  with_emperor(() => {
+    ann = collector("ann")
+    expect tasks.map_index(3, _ => pair_repeating(ann, 1, 2, 1).status()) == [201, 201, 201]
+    due = clutches_of(ann)[0].hatches_at
+
+    wait(hour * 6 - 1s)
+    wait(Duration.from_ms(due.ms() - scenarios.checkpoint().at) - 2ms)
+    expect repeats_of(ann) == [1, 1, 1]
+    _ = simulate(only: [], () => tasks.map_index(4, _ => {
+      for _ in 0..4 {
+        refused = pair(ann, 3, 4)
+        expect refused.status() == 409 and refused.text_at("error") == "cages_full"
+        wait(1ms)
+      }
+    }))
+
+    expect repeats_of(ann) == [1, 1, 1, 0, 0, 0]
+    wait(hour * 6 - 1m)
+    expect pair(ann, 3, 4).text_at("error") == "cages_full"
+
+    wait(hour * 24)
+    expect repeats_of(ann) == [1, 1, 1, 0, 0, 0] and moth_count_of(ann) == 76
+    expect pair(ann, 3, 4).int_at("number") == 7
+  })
+}
+
+test "hours that pass while the server is down aren't made up" {
+  game_hour = each(1h, 2h)  // after the restart
+  with_emperor(() => {
+    ann = collector("ann")
+    expect pair_repeating(ann, 1, 2, 3).status() == 201
+    kill()
+    wait(hour * 48)
+    started = Moment.from_ms(scenarios.checkpoint().at)
+    start(["GAME_HOUR={game_hour.seconds()}s"])
+
+    wait(5s)
+    expect repeats_of(ann) == [3, 2] and moth_count_of(ann) == 16
+    second = clutches_of(ann)[1]
+    expect started <= second.laid_at < started + 5s
+    expect second.hatches_at == second.laid_at + game_hour * 6
+
+    wait(hour * 48)
+    expect repeats_of(ann) == [3, 2, 1, 0] and moth_count_of(ann) == 52
+  })
+}
+
+test "whatever fails, a retried pairing and its hatch lay just the clutches that were asked for" {
+  set_time_limit(5m)
+  fails_at_hatch = each(false, true)
+  with_emperor(() => {
+    ann = collector("ann").with_header("idempotency-key", "overnight")
+    if not fails_at_hatch { _ = simulate(() => pair_repeating(ann, 1, 2, 1)) }
+    expect pair_repeating(ann, 1, 2, 1).int_at("number") == 1
+
+    wait(Duration.from_ms(clutches_of(ann)[0].hatches_at.ms() - scenarios.checkpoint().at) - 1s)
+    expect repeats_of(ann) == [1]
+    if fails_at_hatch { simulate(() => wait(2s)) }
+    wait(120s)
+    expect repeats_of(ann) == [1, 0] and moth_count_of(ann) == 16
+    expect pair_repeating(ann, 1, 2, 1).int_at("number") == 1
+
+    wait(hour * 13)
+    expect repeats_of(ann) == [1, 0] and moth_count_of(ann) == 28
+    expect scenarios.stored_rows("genomes").size == 28
+  })
+}
+
+test "a hatch that races a loan's end still hatches, and repeats only if it came first" {
+  set_time_limit(5m)
+  with_emperor(() => {
+    (ann, bo) = (collector("ann"), collector("bo"))
+    expect borrow(bo, lend(ann, 2)).status() == 201
+    expect pair_repeating(bo, 1, 5, 3).status() == 201
+
+    due = clutches_of(bo)[0].hatches_at
+    wait(hour * 6 - 1s)
+    wait(Duration.from_ms(due.ms() - scenarios.checkpoint().at) + 1ms * each(-1, 0, 1))
+    at_return = simulate(only: [], () => {
+      expect ann.delete("/species/emperor/moths/2/loan").status() == 204
+      repeats_of(bo)
+    })
+
+    wait(hour * 13)
+    expect at_return == [3] or at_return == [3, 2]
+    expect repeats_of(bo) == at_return and moth_count_of(bo) == 5 + 12 * at_return.size
+  })
+}
+
 test "repeats end if a borrowed parent isn't being lent when a clutch hatches" {
   lent = each(1, 2)
   with_emperor(() => {
