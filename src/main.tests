@@ -689,6 +689,51 @@ test "a hatch that races a loan's end still hatches, and repeats only if it came
   })
 }
 
+// A new player with 9,940 moths, which leaves room for five clutches, and with empty cages.
+fn nearly_full_collector() -> TestClient {
+  start(["GAME_HOUR=2ms"])
+  ann = collector("ann")
+  for _ in 0..69 {
+    for _ in 0..3 { expect pair_repeating(ann, 1, 2, 3).status() == 201 }
+    wait(120ms)
+  }
+
+  start(["GAME_HOUR=1h"])
+  expect moth_count_of(ann) == 9_940
+  ann
+}
+
+test "repeats end once the notebook is full" {
+  set_time_limit(5m)
+  with_emperor(() => {
+    ann = nearly_full_collector()
+    for _ in 0..3 { expect pair(ann, 1, 2).status() == 201 }
+    wait(hour * 7)
+    expect moth_count_of(ann) == 9_976 and pair_repeating(ann, 1, 2, 3).status() == 201
+
+    for count in [9_988, 10_000, 10_000] {
+      wait(hour * 6 + 1m)
+      expect moth_count_of(ann) == count
+    }
+
+    expect repeats_of(ann).last_items(3) == [0, 3, 2]
+    expect clutches_of(ann).all(it => it.hatchlings is not none)
+  })
+}
+
+test "repeats that were laid before the notebook filled still hatch" {
+  set_time_limit(5m)
+  with_emperor(() => {
+    ann = nearly_full_collector()
+    for _ in 0..3 { expect pair_repeating(ann, 1, 2, 3).status() == 201 }
+    wait(hour * 30)
+
+    // Just the first four to hatch repeat.
+    expect repeats_of(ann).last_items(7) == [3, 3, 3, 2, 2, 2, 1]
+    expect moth_count_of(ann) == 10_024 and clutches_of(ann).all(it => it.hatchlings is not none)
+  })
+}
+
 test "repeats end if a borrowed parent isn't being lent when a clutch hatches" {
   lent = each(1, 2)
   with_emperor(() => {

@@ -40,13 +40,23 @@ fn allele_name(rank: Int) -> Name { "{rank}".pad_start(32, 'a') }
 fn fill_notebook(player: web.Client) {
   _ = player.post("/species/giant/catches", :empty)
   var females: List<Int> = [1, 3], moth_count = 4
-  while moth_count < max_moths {
+  while moth_count < max_moths - 2 * 12 {
     mother = females.swap_remove(Random.below(females.size))
     for moth in served.hatchlings(player, "giant", served.pair(player, "giant", mother, 2)) {
       if moth.sex == "female" { females.push(moth.number) }
       moth_count += 1
     }
   }
+
+  // The last pairing asks for four clutches, and the notebook is full after two.
+  first = served.pair(player, "giant", females[Random.below(females.size)], 2, repeat: 3)
+  for (clutch, total) in [(first, 9_988), (first + 1, 10_000)] {
+    if served.hatchlings(player, "giant", clutch).last()?.number != total {
+      panic("a repeat didn't bring twelve moths")
+    }
+  }
+
+  if served.newest_repeats(player, "giant") != [2, 3] { panic("a full notebook laid a repeat") }
 }
 
 data Loan is Json { id: Text }

@@ -36,7 +36,9 @@ pub fn try_start(joining: system.Setting) -> exec.Child? {
   server
 }
 
-pub fn keeper() -> web.Client { signed_in("/login", "keeper") }
+pub fn keeper() -> web.Client { log_in("keeper") }
+
+pub fn log_in(name: Str) -> web.Client { signed_in("/login", name) }
 
 pub fn new_player(name: Str) -> web.Client { signed_in("/join", name) }
 
@@ -52,13 +54,25 @@ fn signed_in(path: Url, name: Str) -> web.Client {
 pub data Moth { number: Int, sex: Text, description: Text }
 pub Moth is Json
 
-data Couple is Json { mother: Int, father: Int }
-data Clutch is Json { number: Int, hatchlings: List<Moth>? }
+data Pairing is Json { mother: Int, father: Int, repeat: Int? }
+data Clutch is Json { number: Int, repeat: Int, hatchlings: List<Moth>? }
+data Clutches is Json { items: List<Clutch> }
 
 // Returns the clutch's number.
-pub fn pair(player: web.Client, species: Str, mother: Int, father: Int) -> Int {
-  couple = json.encode(Couple { mother, father })
-  player.post_json<Clutch>("/species/{species}/clutches", couple).number
+pub fn pair(
+  player: web.Client,
+  species: Str,
+  mother: Int,
+  father: Int,
+  repeat: Int? = none,
+) -> Int {
+  pairing = json.encode(Pairing { mother, father, repeat })
+  player.post_json<Clutch>("/species/{species}/clutches", pairing).number
+}
+
+// The `repeat` of each of the player's last two clutches, newest first.
+pub fn newest_repeats(player: web.Client, species: Str) -> List<Int> {
+  player.get_json<Clutches>("/species/{species}/clutches?limit=2").items.map(it => it.repeat)
 }
 
 // Waits for a clutch to hatch.
