@@ -58,18 +58,46 @@ fn pair(caller: SignedIn<Text>, request: Request, species: Str, pairing: Pairing
 }
 
 pub fn add(edit state: State, tx: Tx, species: Str, pairing: Pairing, speed: Pace) -> ClutchView {
+  // One clutch is saved, with the parents and the `repeat` that were asked for.
+  spec player = access.writer_for(tx)
+  claim if succeeds {
+    key = player.key(species, result.number)
+    player.try_open(state.clutches.row(key)) is some(laid)
+      and state.has_laid_since(old state, player, key, laid)
+      and (laid.mother, laid.father, laid.repeat)
+        == (pairing.mother, pairing.father, pairing.repeat)
+      and (old state).species.row(species) is some(kind)
+      and (laid.laid_at, laid.hatches_at) == (tx.now, tx.now + speed.hour * kind.hatch_hours)
+      and laid.hatchlings is none
+  }
+
   viewer = access.writer_for(tx)
   of = state.species_named(species)
   clutch = lay(edit state, tx, of, pairing, speed.hours(of.hatch_hours))
   number = state.clutches.count_under((viewer.id(), of.name)) + 1
   state.clutches.insert(viewer.key(of.name, number), Private(viewer.id(), clutch))
+  prove state.has_laid_since(old state, viewer, viewer.key(of.name, number), clutch)
   view(state, viewer, of, number, clutch)
 }
 
 // Every egg's genes are drawn and saved here, so nothing that's done later can change them.
 fn lay(edit state: State, tx: Tx, of: Species, pairing: Pairing, wait: Duration) -> Clutch {
+  spec player = access.writer_for(tx)
   claim if succeeds {
     result.eggs.size == eggs_per_clutch and (old state).are_unused(result.eggs)
+  }
+
+  claim if succeeds {
+    state.has_only_gained_genomes_since(old state)
+      and (old state).lets_pair(player, of.name, result)
+      and state.is_bred_true(player, of.name, result)
+  }
+
+  claim if succeeds {
+    (result.mother, result.father, result.repeat)
+        == (pairing.mother, pairing.father, pairing.repeat)
+      and (result.laid_at, result.hatches_at) == (tx.now, tx.now + wait)
+      and result.hatchlings is none
   }
 
   viewer = access.writer_for(tx)
@@ -85,6 +113,7 @@ fn lay(edit state: State, tx: Tx, of: Species, pairing: Pairing, wait: Duration)
   var eggs = List<Text>()
   for count in 0..eggs_per_clutch {
     invariant eggs.size == count and (old state).are_unused(eggs)
+    invariant state.has_only_gained_genomes_since(old state)
     invariant state.are_eggs_of(eggs, mother, father)
     invariant count == 0
       or (state.has_genome(mother.genome_id) and state.has_genome(father.genome_id))

@@ -108,6 +108,19 @@ pub State is saved_state.Stored {
     kept_cages = tx.keeps_rule("at most three clutches of a species wait at once", has_cage)
     proved require kept_cages
 
+    // A clutch hatches once and its `repeat` never changes, so a pairing's count only goes down.
+    counts_down = after.all_laid(before, viewer, (key, clutch) => {
+      clutches.all_changes(before.clutches, (other_key, old_row, _) => {
+        hatched = viewer.try_open(old_row) else return other_key == key
+        other_key.1 == key.1
+          and (clutch.mother, clutch.father) == (hatched.mother, hatched.father)
+          and clutch.repeat == hatched.repeat - 1
+      })
+    })
+
+    kept_count = tx.keeps_rule("a change lays one clutch, and a hatch only its repeat", counts_down)
+    proved require kept_count
+
     eggs_inherit = after.all_breed_true(before, viewer)
     kept_genes = tx.keeps_rule("an egg has one copy of each gene from each parent", eggs_inherit)
     proved require kept_genes
@@ -276,7 +289,7 @@ fn State.all_breed_true(self, before: State, viewer: Viewer) -> Bool {
   @all_laid(before, viewer, ((_, name, _), clutch) => @is_bred_true(viewer, name, clutch))
 }
 
-fn State.is_bred_true(self, viewer: Viewer, species_name: Str, clutch: Clutch) -> Bool {
+pub fn State.is_bred_true(self, viewer: Viewer, species_name: Str, clutch: Clutch) -> Bool {
   mother = @genome_of(viewer, species_name, clutch.mother) else return false
   father = @genome_of(viewer, species_name, clutch.father) else return false
   clutch.eggs.all(id => @genomes.get(id) is some(egg) and meiosis.is_child_of(egg, mother, father))

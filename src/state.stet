@@ -1,5 +1,5 @@
 // The stored data. rules.stet says how it may change, and access.stet who may read it.
-part rules, heredity
+part rules, heredity, breeding
 
 import codec
 import error

@@ -214,8 +214,9 @@ test "an egg can't be shown as a catch, or put in a second clutch, even as it's 
   }) == "a new egg is in one clutch and nowhere else"
 }
 
-test "a clutch's eggs, parents and time never change" {
+test "a clutch's eggs, parents, time and repeat never change" {
   rule = "a clutch changes only by hatching, once"
+  expect broken_by_ann(with_egg(), state => change_clutch(edit state, it => it.repeat = 1)) == rule
   expect broken_by_ann(with_egg(), state => change_clutch(edit state, it => it.eggs = ["him"]))
     == rule
   expect broken_by_ann(with_egg(), state => change_clutch(edit state, it => it.father = 1)) == rule
@@ -301,6 +302,40 @@ test "a fourth clutch can't wait beside three others, but a hatched one takes no
 
   hatch(edit state)
   expect broken_by_ann(state, it => lay_another(edit it, Moment.epoch(), _ => {})) == ""
+}
+
+test "a hatch lays at most one clutch, from the same parents and with one repeat less" {
+  (asked, next, count, (mother, father), is_allowed): (
+    Repeat,
+    Repeat,
+    Int,
+    (Number, Number),
+    Bool,
+  ) = each(
+    (2, 1, 1, (1, 2), true),
+    (1, 0, 1, (1, 2), true),
+    (2, 1, 0, (1, 2), true),
+    (0, 0, 1, (1, 2), false),
+    (2, 2, 1, (1, 2), false),
+    (2, 0, 1, (1, 2), false),
+    (2, 1, 2, (1, 2), false),
+    (2, 1, 1, (3, 2), false),
+    (2, 1, 1, (1, 4), false),
+  )
+
+  var before = with_egg()
+  change_clutch(edit before, it => it.repeat = asked)
+  for id in ["her", "him"] {
+    before.genomes.insert("{id} twin", before.genome(id))
+    _ = before.add_moth(as_player("ann"), emperor(), "{id} twin", :wild)
+  }
+
+  expect broken_by(before, saved_state.fake_tx("ann", due), state => {
+    hatch(edit state)
+    for _ in 0..count {
+      lay_another(edit state, due, it => it = Clutch { ..it, mother, father, repeat: next })
+    }
+  }) == if is_allowed { "" } else { "a change lays one clutch, and a hatch only its repeat" }
 }
 
 fn lend(edit state: State, lender_id: Str, genome_id: Str) {
