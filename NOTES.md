@@ -45,7 +45,7 @@
 - A moth can be in any number of pairings at once, for its owner and for its borrowers, and with any relative.
 - Taking a moth back stops new pairings and repeats. Eggs that are already laid still hatch, and borrowers keep its page. If it's lent again, they can pair it under the same number.
 - A pairing's repeats end if, once one of its clutches has hatched, the notebook is full or a borrowed parent isn't being lent. Only that moment counts: a moth that's lent again before it goes on breeding, and lending it afterward restarts nothing. The last clutch keeps the `repeat` that it was laid with.
-- A `repeat` that's null gets 400, like any other that isn't a whole number from 0 to 3.
+- A `repeat` that's null gets 400, like any other that isn't a whole number from 0 to 3. That comes before `no_moth`, `taken_back` and `wrong_sex`. If a `mother` or `father` isn't a number from 1 up either, the 400 names whichever was sent first.
 - Moths never die or change hands, a clutch or its repeats can't be canceled, and an account can't be deleted.
 - An egg's sex is a fair coin, and no gene is tied to it. Both parents' chromosomes cross over.
 - The trap and the three cages are for each player and species. Catching too soon gets 429, with Retry-After.

@@ -578,6 +578,9 @@ test "a bad repeat is refused by name, before the parents are" {
       }
     }
 
+    both_bad = ann.post("/species/emperor/clutches", `{"repeat":4,"mother":0,"father":2}`)
+    expect both_bad.text_at("field") == "repeat"
+
     (missing, swapped) = (pair_repeating(ann, 99, 2, 3), pair_repeating(ann, 2, 1, 3))
     expect missing.status() == 404 and missing.text_at("error") == "no_moth"
     expect swapped.status() == 409 and swapped.text_at("error") == "wrong_sex"
@@ -1546,7 +1549,7 @@ test "nobody can tell what a moth carries and doesn't show" with Dice = DiceBox 
     wait(hour * 7)
     for hatchling in [5, 6] { expect borrow(bo, lend(ann, hatchling)).status() == 201 }
     _ = lend(ann, 7)
-    expect pair(ann, 5, 2).status() == 201
+    expect pair_repeating(ann, 5, 2, 1).status() == 201
   })
 }
 
@@ -1977,9 +1980,18 @@ test "each route keeps players apart" {
   ])
 }
 
+// The test above can't use this. The hatching job draws everyone's repeats from one simulated
+// stream of random numbers, so it would take another player's draws for a leak.
+fn set_up_repeater(name: Str) -> Customer {
+  customer = set_up_customer(name)
+  borrowed = 17
+  expect pair_repeating(customer.people[0], borrowed, 2, 2).status() == 201
+  customer
+}
+
 // This sends thousands of generated requests, and fails if one breaks a rule in rules.stet, causes
 // a panic or gets a 500.
 test "no sequence of requests breaks a rule" (seed: request_search.Seed) {
   set_time_limit(10m)
-  request_search.run(with_emperor, seed, set_up_customer)
+  request_search.run(with_emperor, seed, set_up_repeater)
 }
