@@ -75,6 +75,17 @@ For two carriers with plain fringes, the forecast is:
 
 A want has to name or mask each gene that could mask one of its own, so `ground:jade` needs `veil:scaled`. It can't name a gene twice, a gene that it masks, or over six genes of one chromosome. Otherwise it gets 400 `bad_want`.
 
+## Repeating a pairing
+If one clutch isn't likely to be enough, Ann can ask for up to three more with `repeat`, and go to bed:
+
+    curl -s $EMPEROR/clutches --oauth2-bearer "$ANN" --json '{"mother": 1, "father": 2, "repeat": 3}'
+    sleep 25
+    curl -s $EMPEROR/clutches --oauth2-bearer "$ANN"
+
+As each clutch hatches, the same parents lay twelve fresh eggs in the same cage. That's a new clutch, with her next number and a `repeat` of one less, and it takes the species' full hours. So she comes back to four clutches, whose `repeat`s are 3, 2, 1 and 0, and 48 hatchlings. Hours that pass while the server is down aren't made up.
+
+Repeats can't be called off. They end early if, once a clutch has hatched, the notebook is full or **a borrowed parent has been taken back**.
+
 ## Routes
 | Route | What it does |
 |-|-|
@@ -92,8 +103,8 @@ The rest are under `/species/NAME`. Each player's moths and clutches of a specie
 |-|-|
 | `POST /catches` | Catches two wild females and two males, once every 24 hours |
 | `GET /moths`, `/moths/N` | The moths that you've caught, bred or borrowed. A masked gene's trait is null |
-| `POST /clutches` | Pairs a `mother` and a `father`, who lay twelve eggs. Three clutches can wait at once |
-| `GET /clutches`, `/clutches/N` | Your clutches, with their `hatchlings` once they've hatched |
+| `POST /clutches` | Pairs a `mother` and a `father`, who lay twelve eggs, and do so `repeat` more times, from 0 (the default) to 3. Three clutches can wait at once |
+| `GET /clutches`, `/clutches/N` | Your clutches, with their `repeat`, and their `hatchlings` once they've hatched |
 | `GET /notebook`, `/notebook/N` | Your notebook's page for each moth. The list can be searched |
 | `GET /forecast?mother=N&father=N` | What a pairing might hatch. It changes nothing |
 | `PUT`, `DELETE /moths/N/loan` | Puts your moth on the lending board, or takes it back |
@@ -123,16 +134,18 @@ examples/emperor.json shows every field. A species has up to 32 chromosomes and 
 | The true chance is never outside a forecast's range | **Proved** for `genes`, just short of the handler: each allele's range has its chance for the parents' saved genomes, and no allele that an egg could have as its dominant copy gets a `most` of 0. That takes a parent's two copies as equally likely, and relies on the same checks as the notebook's proof. A want's `egg` and `clutch` are only tested: `egg` against adding up every ovum and sperm, and against the game's own eggs. So is that a range is no wider than the pages allow |
 | A search finds just the moths whose pages match | **Proved** for the function that picks them: of the moths that it examines, it returns all that match and no others, going by the same verdicts as their pages, and it examines at least one. Reading the filter, the order, and that `next` gives each match once are only tested |
 | A search or a forecast tells a player nothing that they can't work out | **Proved:** neither depends on a genome, or can open another player's moths. It's only tested that a search's matches and a forecast's `genes` follow from the pages alone, and that others' crosses change neither |
-| A clutch is twelve new eggs from a female and a male | **Proved** for every route. That a new egg isn't also in a second clutch, or shown as a moth, is checked on every change |
+| A clutch is twelve new eggs from a female and a male | **Proved** for every route and job. That a new egg isn't also in a second clutch, or shown as a moth, is checked on every change |
 | A clutch hatches into its own eggs, and not early | **Proved** for every route and job: it's laid unhatched and due after its species' hours at the game's pace. It's marked as hatched only when due, and with a saved moth for each egg. That no egg hatches apart from its clutch is checked on every change. That a due clutch does hatch is only tested |
+| A pairing never lays more clutches than were asked for | **Proved,** just short of the handler: a pairing saves one clutch with the `repeat` that it was given, and the job lays nothing unless it hatches a waiting clutch. For every route and job, a clutch hatches once and keeps its `repeat`, and a hatch lays at most one clutch, with the same parents and a `repeat` of one less. Retries and crashes are only tested. So is that a repeat is laid when it should be, and not in a full notebook |
+| Nobody has more than three clutches of a species waiting | **Proved** for every route and job: once a clutch is laid, its player has at most three in the index of waiting clutches, and a hatched one never waits again. That the index has just the unhatched ones is only tested, and so is that a repeat keeps its cage |
 | A moth shows what dominance and masks say | **Proved** for the function that works out its looks: a gene is masked just when an allele that shows masks it, and otherwise shows its dominant allele. Each saved moth and loan is checked against that definition, which shares no code with the function |
-| Nobody breeds from a moth that isn't being lent | **Proved** for every route: a borrowed parent is on the lending board when its clutch is laid. That only its owner puts it there is checked on every change |
+| Nobody breeds from a moth that isn't being lent | **Proved** for every route and job: a borrowed parent is on the lending board when its clutch is laid, even by a repeat. That only its owner puts it there is checked on every change |
 | Only the keeper defines a species, and it never changes | The second is **proved** for every route, and the first is checked on every change |
 | Nobody borrows more than eight new moths of a species in a game day | **Proved** for every route and job: a newly borrowed moth takes one of its player's eight places for 24 game hours, and a place never changes before its time. That goes by the machine's clock. Retry-After is only tested, and so is that a free place can always be used |
 | In an invited circle, nobody joins without the keeper's code, and no code makes two accounts | **Proved** for every route: a saved invitation only changes by being used, once. That only the keeper makes one is checked on every change. That `/join` demands a code, and uses it up just when it makes an account, is only tested, with races and crashes |
 | After a password is changed, neither the old one nor an old token gets anyone in | Only tested, with races, crashes and restarts. Stet's server/members does the work |
 
-A server that refused everything would keep these rules too, and it's only tested that a valid request is accepted. The traits and descriptions in replies, points, a want's `gain` and refusals, the leaderboard and the limits on traps, cages, lending and moths are only tested. So is how much the notebook finds, since one that always said "might" would pass the proofs. Where each pairing brings in a newly caught moth, it's tested on small families to strike out all that trying every possibility does. With inbreeding it sometimes doesn't (see NOTES.md). The proofs take the store, sign-in and the writing of JSON on trust, and say nothing of a request that panics.
+A server that refused everything would keep these rules too, and it's only tested that a valid request is accepted. The traits and descriptions in replies, points, a want's `gain` and refusals, the leaderboard and the limits on traps, lending and moths are only tested. So is how much the notebook finds, since one that always said "might" would pass the proofs. Where each pairing brings in a newly caught moth, it's tested on small families to strike out all that trying every possibility does. With inbreeding it sometimes doesn't (see NOTES.md). The proofs take the store, sign-in and the writing of JSON on trust, and say nothing of a request that panics.
 
 ## The code
 | In src/ | What's there |
@@ -143,7 +156,10 @@ A server that refused everything would keep these rules too, and it's only teste
 | odds, wants, linkage | The ways that a parent could be, what may be wanted, and its chance |
 | rarity | Points and cabinets |
 | state, rules, access | The stored data, how it may change, and who may read it |
+| breeding | What laying and hatching change, for the proofs of those rules |
 | heredity, secrecy | The proofs that the saved genomes explain what players have seen, and that replies don't give them away |
-| accounts, invitations, field_guide, moths, clutches, lending, notebook_pages, forecasts, standings, hatching | The routes, and the job that hatches eggs |
+| accounts, invitations, field_guide, moths, clutches, lending, notebook_pages, forecasts, standings, hatching | The routes, and the job that hatches eggs and lays repeats |
 
 test/largest.stet fills a notebook with 10,000 moths of the largest species, heavily inbred. In the slowest such notebook that we've bred, one moth's page takes about 0.2 s, and a list of ten about 1.2 s. A reply of a search takes up to about 0.6 s there, and a forecast 0.8 s. Those times were measured by hand on `stet build`, and no test holds them. In a full notebook of the emperor, a page takes about 10 ms.
+
+test/upgrade.stet starts the server on data from before a pairing could repeat. Going the other way needs a backup, since an older build refuses data that has a `repeat` in it.
