@@ -113,7 +113,7 @@ The rest are under `/species/NAME`. Each player's moths and clutches of a specie
 | `GET /cabinet` | The ten rarest patterns that you've bred, whose points are your score |
 | `GET /leaderboard` | Every breeder's score and rarest pattern |
 
-A list is `{"items": […], "next": …}`. Pass `next` as `?from=` for more, until it's null. `?limit=` is the most items to send, up to 100, or 10 for the notebook, and long items may come fewer at a time. A refusal is `{"error": CODE, "message": …}`. To retry a write safely, send it with an `Idempotency-Key` header. There are three exceptions. A repeat of `/join` finds its name taken or its code used, and one of `/password` finds its token ended, so log in instead. A repeat of `/invitations` gets 409 `already_done`, so make another.
+A list is `{"items": […], "next": …}`. Pass `next` as `?from=` for more, until it's null. `?limit=` is the most items to send, up to 100, or 10 for the notebook, and long items may come fewer at a time. A refusal is `{"error": CODE, "message": …}`. To retry a write safely, send it with an `Idempotency-Key` header, and retry within one real day. After that it's done again, even if the server was down in between. There are three exceptions. A repeat of `/join` finds its name taken or its code used, and one of `/password` finds its token ended, so log in instead. A repeat of `/invitations` gets 409 `already_done`, so make another.
 
 ## Defining a species
 examples/emperor.json shows every field. A species has up to 32 chromosomes and 32 genes, and its eggs take `hatch_hours`, from 1 to 168.
@@ -124,28 +124,36 @@ examples/emperor.json shows every field. A species has up to 32 chromosomes and 
 - **Rarity.** `wild_share`, from 1 to 1,000, is how common an allele is next to its gene's others. A trait earns ten points each time that its chance of showing in the wild halves, among moths in which its gene isn't masked.
 
 ## What's proved, and what isn't
+What's **proved** holds for every input. What's *checked on every change* is looked at as the server runs, and a change that breaks it isn't saved. What's *only tested* has been tried on examples.
+
 | Rule | How it's held |
 |-|-|
 | A hatchling gets one copy of each gene from each parent | **Proved** for every route and job: each saved egg has that from its clutch's parents. That a hatchling is one of those eggs, and is recorded with those parents, is checked on every change. The crossover rates and the fair coins are only tested |
-| The notebook never rules out a moth's true genes | **Proved:** on each page, the moth's saved genome has every `must_carry` allele and no `cannot_carry` one, and its pair is among the `possible_pairs`. The proof follows the saved rows from an empty store, and relies on two checks that run on every change: that a new moth looks as its genes say, and that a hatchling was an egg of its clutch. A page's `shows` and `might_carry` are only tested, and so is that a gene's alleles have different names |
-| The notebook uses nothing that its owner hasn't seen | **Proved:** a player's moths and clutches can only be opened for that player. The sightings that the notebook is given are just those moths' looks and parents, and no page depends on a genome. That a player is only given a moth that they caught, hatched or borrowed is checked on every change. It's tested that others' crosses change nothing in it |
+| The notebook never rules out a moth's true genes | **Proved:** on each page, the moth's saved genome has every `must_carry` allele and no `cannot_carry` one, and its pair is among the `possible_pairs`. The proof relies on two things that are checked on every change: that a new moth looks as its genes say, and that a hatchling was an egg of its clutch. A page's `shows` and `might_carry` are only tested, and so is that a gene's alleles have different names |
+| The notebook uses nothing that its owner hasn't seen | **Proved:** a player's moths and clutches can only be opened for that player. The notebook is given just those moths' looks and parents, and no page depends on a genome. That a player is only given a moth that they caught, hatched or borrowed is checked on every change. It's only tested that others' crosses change nothing in it |
 | Asking again never changes an egg | **Proved** for every route and job: a saved genome or moth never changes, and a clutch only changes by hatching, once. Retries and crashes are tested |
-| No reply gives away an egg's genes, or those that a moth doesn't show | **Proved** for a pairing and for the ten GETs that need a token: the answer or the refusal is the same whatever genomes are saved or drawn. src/secrecy.stet lists them by hand, and stops just short of their handlers. For the other routes, and for genes that a write might copy to another table, it's only tested, by comparing replies in two worlds. Neither covers how long a reply takes |
-| The true chance is never outside a forecast's range | **Proved** for `genes`, just short of the handler: each allele's range has its chance for the parents' saved genomes, and no allele that an egg could have as its dominant copy gets a `most` of 0. That takes a parent's two copies as equally likely, and relies on the same checks as the notebook's proof. A want's `egg` and `clutch` are only tested: `egg` against adding up every ovum and sperm, and against the game's own eggs. So is that a range is no wider than the pages allow |
-| A search finds just the moths whose pages match | **Proved** for the function that picks them: of the moths that it examines, it returns all that match and no others, going by the same verdicts as their pages, and it examines at least one. Reading the filter, the order, and that `next` gives each match once are only tested |
+| No reply gives away an egg's genes, or those that a moth doesn't show | **Proved** for a pairing and for the ten GETs that need a token, which src/secrecy.stet lists by hand: the answer or the refusal is the same whatever genomes are saved or drawn. For the other routes, and for genes that a write might copy to another table, it's only tested, by comparing replies in two worlds. Neither covers how long a reply takes |
+| The true chance is never outside a forecast's range | **Proved** for `genes`: each allele's true chance, from the parents' saved genomes, is in its range, and its `most` is 0 only if it can't be an egg's dominant copy. That takes a parent's two copies as equally likely, and relies on the same checks as the notebook's proof. A want's `egg` and `clutch` are only tested: `egg` against adding up every ovum and sperm, and against the game's own eggs. It's also only tested that a range is no wider than the pages allow, and has the right gene's and allele's names |
+| A search finds just the moths whose pages match | **Proved:** of the moths that one reply examines, it picks all that match and no others, going by the same reasoning as their pages. It's only tested that the filter is read correctly, and that following `next` examines each of your moths once, newest first |
 | A search or a forecast tells a player nothing that they can't work out | **Proved:** neither depends on a genome, or can open another player's moths. It's only tested that a search's matches and a forecast's `genes` follow from the pages alone, and that others' crosses change neither |
 | A clutch is twelve new eggs from a female and a male | **Proved** for every route and job. That a new egg isn't also in a second clutch, or shown as a moth, is checked on every change |
 | A clutch hatches into its own eggs, and not early | **Proved** for every route and job: it's laid unhatched and due after its species' hours at the game's pace. It's marked as hatched only when due, and with a saved moth for each egg. That no egg hatches apart from its clutch is checked on every change. That a due clutch does hatch is only tested |
-| A pairing never lays more clutches than were asked for | **Proved,** just short of the handler: a pairing saves one clutch with the `repeat` that it was given, and the job lays nothing unless it hatches a waiting clutch. For every route and job, a clutch hatches once and keeps its `repeat`, and a hatch lays at most one clutch, with the same parents and a `repeat` of one less. Retries and crashes are only tested. So is that a repeat is laid when it should be, and not in a full notebook |
-| Nobody has more than three clutches of a species waiting | **Proved** for every route and job: once a clutch is laid, its player has at most three in the index of waiting clutches, and a hatched one never waits again. That the index has just the unhatched ones is only tested, and so is that a repeat keeps its cage |
-| A moth shows what dominance and masks say | **Proved** for the function that works out its looks: a gene is masked just when an allele that shows masks it, and otherwise shows its dominant allele. Each saved moth and loan is checked against that definition, which shares no code with the function |
-| Nobody breeds from a moth that isn't being lent | **Proved** for every route and job: a borrowed parent is on the lending board when its clutch is laid, even by a repeat. That only its owner puts it there is checked on every change |
-| Only the keeper defines a species, and it never changes | The second is **proved** for every route, and the first is checked on every change |
-| Nobody borrows more than eight new moths of a species in a game day | **Proved** for every route and job: a newly borrowed moth takes one of its player's eight places for 24 game hours, and a place never changes before its time. That goes by the machine's clock. Retry-After is only tested, and so is that a free place can always be used |
-| In an invited circle, nobody joins without the keeper's code, and no code makes two accounts | **Proved** for every route: a saved invitation only changes by being used, once. That only the keeper makes one is checked on every change. That `/join` demands a code, and uses it up just when it makes an account, is only tested, with races and crashes |
+| A pairing never lays more clutches than were asked for | **Proved:** a pairing lays one clutch, with the `repeat` that was asked for, and a repeat is only laid as a clutch hatches. Each clutch hatches once, and is followed by at most one, with the same parents and a `repeat` of one less. Retries and crashes are only tested, and **a retry after more than a real day is a new pairing,** even with the same key. It's also only tested that a repeat is laid when it should be, and not in a full notebook |
+| Nobody has more than three clutches of a species waiting | **Proved** for every route and job: laying never takes the server's count of a player's waiting clutches past three, and a hatched one never waits again. It's only tested that the count is right, and that a repeat keeps its cage |
+| A moth shows what dominance and masks say | **Proved** for the function that works out its looks: a gene is masked just when an allele that shows masks it, and otherwise shows its dominant allele. That each saved moth and loan has those looks is checked on every change |
+| Nobody breeds from a moth that isn't being lent | **Proved** for every route and job: a borrowed parent is on the lending board when its clutch is laid, even by a repeat. That only its owner puts it there, and that someone else's moth is recorded as borrowed, are checked on every change |
+| Only the keeper defines a species, and it never changes | **Proved** for every route: a species never changes. That only the keeper defines one is checked on every change |
+| Nobody borrows more than eight new moths of a species in a game day | **Proved** for every route and job: a newly borrowed moth takes one of its player's eight places for 24 game hours, and a place never changes before its time. Retry-After is only tested, and so is that a free place can always be used |
+| In an invited circle, nobody joins without the keeper's code, and no code makes two accounts | Mostly only tested, with races and crashes: that `/join` demands a code, and uses it up just when it makes an account. It's **proved** that a used code stays used, and checked on every change that only the keeper makes one |
 | After a password is changed, neither the old one nor an old token gets anyone in | Only tested, with races, crashes and restarts. Stet's server/members does the work |
 
-A server that refused everything would keep these rules too, and it's only tested that a valid request is accepted. The traits and descriptions in replies, points, a want's `gain` and refusals, the leaderboard and the limits on traps, lending and moths are only tested. So is how much the notebook finds, since one that always said "might" would pass the proofs. Where each pairing brings in a newly caught moth, it's tested on small families to strike out all that trying every possibility does. With inbreeding it sometimes doesn't (see NOTES.md). The proofs take the store, sign-in and the writing of JSON on trust, and say nothing of a request that panics.
+These gaps are shared by several rules:
+- A server that refused everything would keep them too. It's only tested that a valid request is accepted.
+- The proofs about pages, searches, forecasts, secrecy and what a pairing lays are of the functions that do the work. The few lines that hand each one its request, and send its answer, are only tested.
+- The proofs take the numbers from the code: twelve eggs, three cages, and eight places for 24 hours. Only tests hold them to those values. Times go by the machine's clock.
+- The proofs take the store, sign-in and the writing of JSON on trust, and say nothing of a request that panics.
+
+The traits and descriptions in replies, points, a want's `gain` and refusals, the leaderboard and the limits on traps, lending and moths are only tested. So is how much the notebook finds, since one that always said "might" would pass the proofs. In small families where each pairing brings in a newly caught moth, tests show that it rules out all that can be ruled out. With inbreeding it sometimes doesn't (see NOTES.md).
 
 ## The code
 | In src/ | What's there |
