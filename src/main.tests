@@ -318,6 +318,97 @@ test "a restart doesn't bring back the keeper's first password" {
   })
 }
 
+// ## Open requests
+
+fn new_token(name: Str, password: Str) -> Text { send_login(name, password).text_at("token") }
+
+fn bearer_of(token: Str) -> TestClient {
+  anonymous().with_header("authorization", "Bearer {token}")
+}
+
+const pairing_route = "POST /species/emperor/clutches"
+const padded_pairing: Text = " ".repeat(40) + `{"mother":1,"father":2}`
+
+// A request whose body comes a byte at a time. `route` is a method and a path.
+data SlowRequest { connection: Text, token: Text, route: Text, sent: Size = 0 }
+
+fn slow_requests(count: Size, token: Str, route: Str) -> List<SlowRequest> {
+  List.filled_by(count, at => SlowRequest { connection: "{route} {token} {at}", token, route })
+}
+
+// Sends the next byte, and returns whether the request is still open. If it isn't, the next call
+// opens it again.
+fn SlowRequest.go_on(edit self) -> Bool {
+  head = "{@route} HTTP/1.1\r\nhost: 127.0.0.1\r\nauthorization: Bearer {@token}\r\n"
+    + "content-type: application/json\r\ncontent-length: {padded_pairing.size}\r\n\r\n"
+  reply = scenarios.write_bytes(@connection, if @sent == 0 { head + " " } else { " " }, 10ms)
+  is_open = reply.end is :gave_up and not reply.is_closed()
+  if not is_open { scenarios.close(@connection) }
+  @sent = if is_open { @sent + 1 } else { 0 }
+  is_open
+}
+
+fn SlowRequest.finish(self) -> Reply {
+  scenarios.write(@connection, padded_pairing[@sent..], 2s)[0]
+}
+
+// Sends each of them a byte every 15 seconds.
+fn keep_sending(edit requests: List<SlowRequest>, time: Duration) {
+  for turn in 0..=time.seconds() / 15 {
+    if turn > 0 { wait(15s) }
+    for edit request in requests { _ = request.go_on() or request.go_on() }
+  }
+}
+
+test "a thief's eight open pairings stop neither a new password nor the next login" {
+  with_emperor(() => {
+    _ = collector("ann")
+    var held = slow_requests(8, new_token("ann", "ann password"), pairing_route)
+    keep_sending(edit held, 105s)
+    expect change_password(log_in("ann"), "ann password", "a better one").status() == 204
+
+    keep_sending(edit held, 60s)
+    ann = bearer_of(new_token("ann", "a better one"))
+    expect ann.get("/species/emperor/moths/1").status() == 200
+    for request in held { expect request.finish().status() == 401 }
+    expect clutches_of(ann).is_empty()
+  })
+}
+
+test "a thief's open password changes don't stop the player's own" {
+  with_emperor(() => {
+    _ = collector("ann")
+    var held = slow_requests(20, new_token("ann", "ann password"), "POST /password")
+    keep_sending(edit held, 105s)
+    expect held.count(request => request.sent > 0) == 8
+    expect change_password(log_in("ann"), "ann password", "a better one").status() == 204
+  })
+}
+
+test "a player has eight open requests, however many tokens they hold" {
+  has_changed_password = each(false, true)
+  with_emperor(() => {
+    (ann, bo) = (collector("ann"), collector("bo"))
+    if has_changed_password {
+      expect change_password(ann, "ann password", "ann password").status() == 204
+    }
+
+    tokens = List.filled_by(3, _ => new_token("ann", "ann password"))
+    var held = tokens[..2].flat_map(token => slow_requests(4, token, pairing_route))
+    for edit request in held {
+      expect is_signed_in(bearer_of(tokens[2])) and request.go_on()
+    }
+
+    for token in tokens {
+      refused = bearer_of(token).get("/species/emperor/moths/1")
+      expect refused.status() == 429 and refused.text_at("error") == "too_many"
+    }
+
+    expect is_signed_in(bo) and held[0].finish().status() == 201
+    expect is_signed_in(bearer_of(tokens[2]))
+  })
+}
+
 // ## Species
 
 test "only the keeper defines a species, and only once" {
