@@ -409,6 +409,57 @@ test "a player has eight open requests, however many tokens they hold" {
   })
 }
 
+// Each route's method, and a path for it with the emperor and moth 1.
+fn every_route() -> List<Text> {
+  scenarios.served_routes().map(((method, pattern)) => {
+    path = pattern.replace(":species", "emperor").replace(":number", "1").replace(":id", "made-up")
+    "{method} {path}"
+  })
+}
+
+// The thief gets new tokens after the first change, and still holds what he opened before it.
+test "whatever a player's tokens hold open, a fresh login can shut them out" (seed: u64) {
+  set_time_limit(5m)
+  var rng = random.new(seed)
+  with_emperor(() => {
+    _ = collector("ann")
+    var held = List<SlowRequest>()
+    for _ in 0..2 {
+      stolen = List.filled_by(rng.between(1, 3), _ => new_token("ann", "ann password"))
+      for token in stolen {
+        for route in rng.sample(every_route(), 3) { held += slow_requests(9, token, route) }
+      }
+
+      keep_sending(edit held, 15s * rng.below(3))
+      expect change_password(log_in("ann"), "ann password", "ann password").status() == 204
+
+      keep_sending(edit held, 15s * rng.below(3))
+      expect is_signed_in(log_in("ann")) and not stolen.any(token => is_signed_in(bearer_of(token)))
+    }
+  })
+}
+
+test "replies that a thief leaves unread don't outlast a new password either" {
+  with_emperor(() => {
+    start(["GAME_HOUR=2ms"])
+    ann = collector("ann")
+    for _ in 0..3 {
+      for _ in 0..3 { expect pair_repeating(ann, 1, 2, 3).status() == 201 }
+      wait(120ms)
+    }
+
+    // The list of those clutches is more than a connection holds.
+    request = "GET /species/emperor/clutches HTTP/1.1\r\nhost: 127.0.0.1\r\n"
+      + "authorization: Bearer {new_token("ann", "ann password")}\r\n\r\n"
+    for at in 0..8 { _ = scenarios.write("unread {at}", request, 0s) }
+    wait(1s)
+    expect ann.get("/species/emperor/moths/1").status() == 429
+
+    expect change_password(log_in("ann"), "ann password", "ann password").status() == 204
+    expect is_signed_in(log_in("ann"))
+  })
+}
+
 // ## Species
 
 test "only the keeper defines a species, and only once" {
