@@ -90,7 +90,7 @@ Repeats can't be called off. They end early if, once a clutch has hatched, the n
 | Route | What it does |
 |-|-|
 | `POST /join`, `/login`, `/logout` | Accounts. The first two take a `name` and a `password`, and return a bearer `token`. In an invited circle, `/join` also takes an `invitation` |
-| `POST /password` | Takes your `old_password` and a `new_password`. It ends all of your tokens, so log in again |
+| `POST /password` | Takes your `old_password` and a `new_password`. It ends all of your tokens, so log in again. If a token has leaked, send this with a fresh login, which works whatever the others hold open |
 | `POST /invitations` | Returns a new `invitation` code, which is shown just this once. Only the keeper may |
 | `POST /species` | Defines a species. Only the keeper may |
 | `GET /species`, `/species/NAME` | The species' names, and one's definition. These need no token |
@@ -146,6 +146,7 @@ What's **proved** holds for every input. What's *checked on every change* is loo
 | Nobody borrows more than eight new moths of a species in a game day | **Proved** for every route and job: a newly borrowed moth takes one of its player's eight places for 24 game hours, and a place never changes before its time. Retry-After is only tested, and so is that a free place can always be used |
 | In an invited circle, nobody joins without the keeper's code, and no code makes two accounts | Mostly only tested, with races and crashes: that `/join` demands a code, and uses it up just when it makes an account. It's **proved** that a used code stays used, and checked on every change that only the keeper makes one |
 | After a password is changed, neither the old one nor an old token gets anyone in | Only tested, with races, crashes and restarts. Stet's server/members does the work |
+| Someone with only a player's token can't stop a password change by holding requests open | Only tested, with slow bodies on every route, and with replies that are never read |
 
 These gaps are shared by several rules:
 - A server that refused everything would keep them too. It's only tested that a valid request is accepted.
@@ -170,4 +171,4 @@ The traits and descriptions in replies, points, a want's `gain` and refusals, th
 
 test/largest.stet fills a notebook with 10,000 moths of the largest species, heavily inbred. In the slowest such notebook that we've bred, one moth's page takes about 0.2 s, and a list of ten about 1.2 s. A reply of a search takes up to about 0.6 s there, and a forecast 0.8 s. Those times were measured by hand on `stet build`, and no test holds them. In a full notebook of the emperor, a page takes about 10 ms.
 
-test/upgrade.stet starts the server on data from before a pairing could repeat. Going the other way needs a backup, since an older build refuses data that has a `repeat` in it.
+test/upgrade.stet starts the server on data from before a pairing could repeat. Going the other way needs a backup, since an older build refuses data that has a `repeat` or a count of password changes in it.

@@ -1,8 +1,10 @@
 // Signing up, logging in and out, and changing a password.
+import codec
 import error
 import settings
 import unicode
 import server/account
+import server/auth
 import server/http { Anyone, NoLimit, Request, Response, SignedIn }
 import server/members
 import server/saved_state { Draft }
@@ -18,6 +20,21 @@ pub fn add_routes(edit router: http.Router<Text>) {
     group.write("POST /join", join)
     group.write("POST /login", log_in)
     group.write("POST /password", change_password)
+  })
+}
+
+// Says who is calling, and whose limit of open requests the call counts toward.
+pub fn sign_in(request: http.SignInRequest) -> auth.SignIn<Text> {
+  // This is read first, so that a token is never counted with those of a later password.
+  state = database.state()
+  members.identify_caller(request, database.members()).limit_by_tenant(player_id => {
+    // A password change is the cure for a stolen token, so no other token can use up its limit.
+    if request.without_body().path == "/password" and request.bearer() is some(token) {
+      return "{player_id} token {codec.hex(token.hash()[..8])}"
+    }
+
+    // A player's tokens share a limit, but what an ended one still holds open isn't the player's.
+    "{player_id} password {state.password_change_count(player_id)}"
   })
 }
 
@@ -59,7 +76,8 @@ fn change_password(caller: SignedIn<Text>, request: Request) {
   check_differs_from_name(caller, request)
 
   // This ends every session and begins a new one, whose token is never sent to anyone.
-  _ = members.new_password(request, caller, old_password, new_password, database, (_, _) => {
+  _ = members.new_password(request, caller, old_password, new_password, database, (draft, _) => {
+    draft.state.password_changes.put(caller.id, draft.state.password_change_count(caller.id) + 1)
     http.json(200, `{}`)
   })
 }

@@ -4,7 +4,6 @@
 import cores
 import settings
 import system
-import server/auth
 import server/config
 import server/http
 import server/members
@@ -43,10 +42,6 @@ fn add_routes(edit router: http.Router<Text>) {
   router.health("/healthz", () => true)
 }
 
-fn sign_in(request: http.SignInRequest) -> auth.SignIn<Text> {
-  members.identify_caller(request, database.members())
-}
-
 fn main() {
   system.private_file_modes()  // so that this machine's other users can't read what it saves
   host = settings.host("HOST") else "127.0.0.1"
@@ -72,7 +67,7 @@ fn main() {
         host,
         port,
         http_config,
-        sign_in,
+        accounts.sign_in,
         http.coded_errors,
         add_routes,
         store: database.upkeep(),

@@ -7,7 +7,19 @@ pub State is saved_state.Stored {
 
   fn rules(before: State, after: State, edit tx: Tx) {
     // A new table won't compile until it's listed here.
-    State { species, moths, clutches, loans, places, cabinets, traps, invitations, genomes } = after
+    State {
+      species,
+      moths,
+      clutches,
+      loans,
+      places,
+      cabinets,
+      traps,
+      invitations,
+      password_changes,
+      genomes,
+    } = after
+
     viewer = access.writer_for(tx)
 
     by_keeper = species.all_changes(before.species, (_, _, _) => tx.role >= keeper_role)
@@ -31,6 +43,10 @@ pub State is saved_state.Stored {
     only_own_rows = traps.all_changes(before.traps, ((player, _), _, _) => player == tx.user_id)
       and cabinets.all_changes(before.cabinets, ((player, _), _, _) => player == tx.user_id)
       and places.all_changes(before.places, ((player, _, _), _, _) => player == tx.user_id)
+      and password_changes.all_changes(
+        before.password_changes,
+        (player, _, _) => player == tx.user_id,
+      )
       and moths.all_changes(before.moths, ((player, _, _), _, row) => {
         player == tx.user_id and row?.owner == player
       })

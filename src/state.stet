@@ -126,6 +126,9 @@ pub type State {
 
   pub invitations: store.Table<CodeHash, Invitation> = store.Table(),
 
+  // How often each player has changed their password. One who never has has no row.
+  pub password_changes: store.Table<Text, Int> = store.Table(),
+
   // The hidden truth. It's private, and all that leaves this module is what `add_moth` saves.
   genomes: store.Table<Text, Genome> = store.Table(),
 }
@@ -140,6 +143,10 @@ pub fn State.species_named(self, name: Str) -> Species {
   of = @species.get(name) else fail error.new(404, "There's no such species.", code: "no_species")
   if of.name != name { panic("a species is saved under its name") }
   of
+}
+
+pub fn State.password_change_count(self, player_id: Str) -> Int {
+  @password_changes.get(player_id) else 0
 }
 
 pub fn State.moth_count(self, viewer: Viewer, species: Str) -> Int {

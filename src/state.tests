@@ -87,6 +87,7 @@ test "a player changes only their own rows" {
   expect broken_by_ann(State {}, state => state.cabinets.put(("bo", "emperor"), cabinet)) == rule
   expect broken_by_ann(State {}, state => state.traps.put(("bo", "emperor"), Moment.epoch()))
     == rule
+  expect broken_by_ann(State {}, state => state.password_changes.put("bo", 1)) == rule
 }
 
 test "a new moth has the next number, and its true sex and looks" {
