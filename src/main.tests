@@ -2091,6 +2091,59 @@ test "a bad want is refused before the parents are" {
   })
 }
 
+// ## Names in a query
+
+fn expect_unknown(reply: Reply, name: Str) {
+  expect reply.status() == 400 and reply.text_at("error") == "unknown_name"
+  expect reply.text_at("field") == name
+}
+
+test "a query name that a route doesn't take is refused, after a bad token and before the rest" {
+  with_emperor(() => {
+    ann = collector("ann")
+    for (path, name) in [
+      ("emperor/notebook?mustcarry=fringe:gilt", "mustcarry"),
+      ("emperor/notebook?sex=male&might_carry=fringe:gilt&x=1", "might_carry"),
+      ("emperor/notebook?Sex=male", "Sex"),
+      ("emperor/moths?sex=female", "sex"),
+      ("emperor/loans?shows=ground:jade", "shows"),
+      ("emperor/cabinet?limit=1", "limit"),
+      ("emperor/notebook/99?x", "x"),
+      ("emperor/forecast?mother=1&father=99&wnat=fringe:gilt", "wnat"),
+      ("emperor/notebook?shows=wings:gilt&x", "x"),
+      ("emperor/moths/first?x", "x"),
+      ("atlas/moths?x", "x"),
+    ] {
+      expect_unknown(ann.get("/species/{path}"), name)
+      expect anonymous().get("/species/{path}").status() == 401
+      expect bearer_of("a token that nobody has").get("/species/{path}").status() == 401
+    }
+
+    expect_unknown(anonymous().get("/species?x=1"), "x")
+    expect_unknown(ann.post("/species/emperor/clutches?repeat=3", padded_pairing), "repeat")
+    expect clutches_of(ann).is_empty()
+  })
+}
+
+test "an empty query, a spare &, an odd `from` and an escaped name are all taken" {
+  with_emperor(() => {
+    ann = collector("ann")
+    for (query, numbers) in [
+      ("", "[4, 3, 2, 1]"),
+      ("limit=2&", "[4, 3]"),
+      ("from=zz", "[4, 3, 2, 1]"),
+    ] {
+      listed = ann.get("/species/emperor/moths?{query}").json_at("items")
+      expect "{json.decode<List<moths.MothView>>(listed).map(moth => moth.number)}" == numbers
+    }
+
+    escaped = ann.get("/species/emperor/notebook?must%5Fcarry=fringe:gilt")
+    expect escaped.status() == 200
+    expect escaped.body == ann.get("/species/emperor/notebook?must_carry=fringe:gilt").body
+    expect anonymous().get("/healthz?x=1").status() == 200
+  })
+}
+
 // ## Every route
 
 // The next two tests find each route by themselves, including any that's added later.
