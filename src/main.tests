@@ -2144,6 +2144,32 @@ test "an empty query, a spare &, an odd `from` and an escaped name are all taken
   })
 }
 
+// Each route's names, those of bodies and paths, and some near misses.
+const likely_names = "from,limit,sex,shows,must_carry,could_carry,mother,father,want,repeat,"
+  + "species,number,name,password,Limit,limit ,limit[],must-carry,?limit,x;limit,a&b=c,r\u{e9}p"
+
+// No name can have the value %zz. So a route has to refuse it whether or not it takes that name,
+// and this test needs no list of which route takes what.
+test "no route ignores any name in its query" (letters: [u8; 3]) {
+  set_time_limit(5m)
+  drawn = letters.map(letter => "{Char(' ' + letter % 95)}").join("")
+  with_emperor(() => {
+    keeper = log_in("keeper")
+    expect keeper.post("/species/emperor/catches", "").status() == 201
+    saved = scenarios.stored_rows()
+    for route in every_route().filter(route => not route.ends_with("/healthz")) {
+      [method, path] = route.words().list() else panic("a route has a method and a path")
+      needed = if path.ends_with("/forecast") { "mother=1&father=2&" } else { "" }
+      for name in likely_names.split(',').list() + [drawn] {
+        refused = keeper.call(method, "{path}?{needed}{name.percent_encode()}=%zz", "")
+        expect refused.status() == 400 and refused.text_at("field") == name
+      }
+    }
+
+    expect scenarios.stored_rows() == saved
+  })
+}
+
 // ## Every route
 
 // The next two tests find each route by themselves, including any that's added later.
