@@ -23,6 +23,7 @@
 17. A pairing never lays more clutches than I asked for, even with retries and crashes.
 18. I never have more than three clutches of a species waiting.
 19. Someone who has only my token can't stop me from changing my password by holding requests open.
+20. No part of my query is ignored because of its name.
 
 ## Other rules
 - Collectors compete on the ten rarest different patterns that each has bred, species by species. Rare means rare in the wild, so a score never depends on what others do. Caught and borrowed moths don't count.
@@ -32,11 +33,12 @@
 - A notebook page gives no odds. Twelve dark hatchlings make a hidden pale allele unlikely, but prove nothing, so it still says "might".
 - The notebook supposes each pair for a moth in turn, and follows that through every family. In an inbred family, what only a longer argument would settle stays "might".
 - A filtered reply stops short after a set amount of work, and not by the clock, so the same search of the same notebook always stops at the same moth. The pages that it sends count as work, so in the largest notebook it may have only two or three. A list with no filter is never cut short for time.
+- `unknown_name` for a query comes after a path that has no route (404 or 405) and a bad token (401), and before every other refusal of the route's, even the 403 for a keeper's route. Names are compared once they're percent-decoded, and case matters. `?=1` has an empty name, which is refused too.
 - A list of traits has no spaces and no empty items. A search may repeat an item, and one that no moth could meet just finds nothing. An empty `sex` gets 400.
 - A forecast's range is the lowest and highest chance over every pair on each parent's page, gene by gene, and either way around. For a moth that I bred, no allele came from a parent whose page says `cannot_carry`. Nothing else narrows it, not even wild shares or counts of hatchlings.
 - A chance is rounded to six significant digits. So it's 0 only if it can't happen, but 1 may be a hair short of certain.
 - Full cages, a full notebook and a loan that's been taken back don't stop a forecast.
-- A forecast's refusals come in this order: a `mother` or `father` that isn't a number from 1 up, `no_species`, a `want` that can't be read, `bad_want`, `no_moth` and `wrong_sex`. A want that repeats an item names its gene twice.
+- A forecast's refusals come in this order: `unknown_name`, a `mother` or `father` that isn't a number from 1 up, `no_species`, a `want` that can't be read, `bad_want`, `no_moth` and `wrong_sex`. A want that repeats an item names its gene twice.
 - A want's `gain` goes by my cabinet as it is now, whether or not that pairing could hatch the pattern. Waiting eggs don't count.
 - A search or a forecast answers within two seconds in the largest notebook.
 - A player has eight borrowing places for each species. A moth that's new to them takes one for exactly 24 game hours, even if it's taken back. A refused request takes none, and nor does a moth that already has a number among theirs, including one that was borrowed before there were places.

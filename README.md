@@ -113,7 +113,9 @@ The rest are under `/species/NAME`. Each player's moths and clutches of a specie
 | `GET /cabinet` | The ten rarest patterns that you've bred, whose points are your score |
 | `GET /leaderboard` | Every breeder's score and rarest pattern |
 
-A list is `{"items": […], "next": …}`. Pass `next` as `?from=` for more, until it's null. `?limit=` is the most items to send, up to 100, or 10 for the notebook, and long items may come fewer at a time. A refusal is `{"error": CODE, "message": …}`. To retry a write safely, send it with an `Idempotency-Key` header, and retry within one real day. After that it's done again, even if the server was down in between. There are three exceptions. A repeat of `/join` finds its name taken or its code used, and one of `/password` finds its token ended, so log in instead. A repeat of `/invitations` gets 409 `already_done`, so make another.
+A list is `{"items": […], "next": …}`. Pass `next` as `?from=` for more, until it's null. `?limit=` is the most items to send, up to 100, or 10 for the notebook, and long items may come fewer at a time. A refusal is `{"error": CODE, "message": …}`. On every route but `/healthz`, a query name that the route doesn't take gets 400 `unknown_name`, with the first such name as its `field`.
+
+To retry a write safely, send it with an `Idempotency-Key` header, and retry within one real day. After that it's done again, even if the server was down in between. There are three exceptions. A repeat of `/join` finds its name taken or its code used, and one of `/password` finds its token ended, so log in instead. A repeat of `/invitations` gets 409 `already_done`, so make another.
 
 ## Defining a species
 examples/emperor.json shows every field. A species has up to 32 chromosomes and 32 genes, and its eggs take `hatch_hours`, from 1 to 168.
@@ -147,6 +149,7 @@ What's **proved** holds for every input. What's *checked on every change* is loo
 | In an invited circle, nobody joins without the keeper's code, and no code makes two accounts | Mostly only tested, with races and crashes: that `/join` demands a code, and uses it up just when it makes an account. It's **proved** that a used code stays used, and checked on every change that only the keeper makes one |
 | After a password is changed, neither the old one nor an old token gets anyone in | Only tested, with races, crashes and restarts. Stet's server/members does the work |
 | Someone with only a player's token can't stop a password change by holding requests open | Only tested, with slow bodies on every route, and with replies that are never read |
+| No part of a query is ignored because of its name | Only tested, on every route. One check comes before all of them, and refuses any name that isn't listed for the route |
 
 These gaps are shared by several rules:
 - A server that refused everything would keep them too. It's only tested that a valid request is accepted.
@@ -167,6 +170,7 @@ The traits and descriptions in replies, points, a want's `gain` and refusals, th
 | state, rules, access | The stored data, how it may change, and who may read it |
 | breeding | What laying and hatching change, for the proofs of those rules |
 | heredity, secrecy | The proofs that the saved genomes explain what players have seen, and that replies don't give them away |
+| query_names | The names that each route takes in its query |
 | accounts, invitations, field_guide, moths, clutches, lending, notebook_pages, forecasts, standings, hatching | The routes, and the job that hatches eggs and lays repeats |
 
 test/largest.stet fills a notebook with 10,000 moths of the largest species, heavily inbred. In the slowest such notebook that we've bred, one moth's page takes about 0.2 s, and a list of ten about 1.2 s. A reply of a search takes up to about 0.6 s there, and a forecast 0.8 s. Those times were measured by hand on `stet build`, and no test holds them. In a full notebook of the emperor, a page takes about 10 ms.

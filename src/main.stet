@@ -20,6 +20,7 @@ import ./lending
 import ./moths
 import ./notebook_pages
 import ./pace { Pace }
+import ./query_names
 import ./secrecy
 import ./standings
 import ./state { database, keeper_role }
@@ -71,6 +72,7 @@ fn main() {
         http.coded_errors,
         add_routes,
         store: database.upkeep(),
+        order: query_names.OnlyKnown {},
       )
     })
   }

@@ -2120,6 +2120,8 @@ test "a query name that a route doesn't take is refused, after a bad token and b
     }
 
     expect_unknown(anonymous().get("/species?x=1"), "x")
+    expect_unknown(ann.post("/invitations?x=1", ""), "x")
+    expect ann.get("/species/emperor/moths?=1").text_at("error") == "unknown_name"
     expect_unknown(ann.post("/species/emperor/clutches?repeat=3", padded_pairing), "repeat")
     expect clutches_of(ann).is_empty()
   })
