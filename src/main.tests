@@ -907,6 +907,27 @@ test "repeats end if a borrowed parent isn't being lent when a clutch hatches" {
   })
 }
 
+// ## Retries
+
+test "a pairing's key lasts for seven days, counting those that the server is down" {
+  with_emperor(() => {
+    ann = collector("ann").with_header("idempotency-key", "over the weekend")
+    expect pair_repeating(ann, 1, 2, 3).int_at("number") == 1
+    kill()
+    wait(hour * 48)
+    start([])
+    for days in [4, 2] {
+      again = pair_repeating(ann, 1, 2, 3)
+      expect again.status() == 201 and again.int_at("number") == 1
+      wait(hour * 24 * days)
+    }
+
+    expect repeats_of(ann) == [3, 2, 1, 0] and moth_count_of(ann) == 52
+    late = pair_repeating(ann, 1, 2, 3)
+    expect late.status() == 201 and late.int_at("number") == 5
+  })
+}
+
 // ## The notebook
 
 // The true pairs of each moth of the scene's only player, by name, read from the server's disk.
