@@ -20,10 +20,11 @@
 14. Rounding aside, the true chance is never outside a forecast's range. So nothing with a `most` of 0 ever hatches from that pairing.
 15. A search finds just the moths whose pages match, and following `next` gives each of them once.
 16. Neither a search nor a forecast tells me anything that I haven't seen or can't work out.
-17. A pairing never lays more clutches than I asked for, even with retries and crashes.
+17. A pairing never lays more clutches than I asked for, even with crashes, and with retries within seven real days.
 18. I never have more than three clutches of a species waiting.
 19. Someone who has only my token can't stop me from changing my password by holding requests open.
 20. No part of my query is ignored because of its name.
+21. A retry with the same key, within seven real days, never does anything twice. The routes for accounts take no key.
 
 ## Other rules
 - Collectors compete on the ten rarest different patterns that each has bred, species by species. Rare means rare in the wild, so a score never depends on what others do. Caught and borrowed moths don't count.
@@ -56,6 +57,7 @@
 - A clutch that comes due while the server is down hatches when it starts, and its repeat is laid then. Setting the clock back doesn't undo a hatch.
 - A pattern is the set of traits that show, whatever the moth's sex. Of two equal scores, the one that was reached first ranks higher. That goes by when the eggs were due, to the millisecond, even if the server was down then.
 - A player can have eight requests open at once, however many tokens they hold, and the next gets 429. `POST /password` is counted apart, eight for each token. Once the password has changed, what the ended tokens still hold open no longer counts.
+- A key's seven days run from its first use, and a retry doesn't lengthen them. A player can have 700,000 keys at once, and a write with one more gets 429.
 - In an invited circle, a code that's missing, unknown or used gets the same 403 `bad_invitation`, whatever the name and password are.
 - A code never expires and can't be withdrawn. It's used up just when it makes an account. A refused join leaves it good, and so does a join in an open circle, which ignores it.
 - A new password follows the rules for joining. A refused change leaves the password and the tokens as they were. Changing a password to itself is allowed, and just ends the tokens.

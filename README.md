@@ -115,7 +115,7 @@ The rest are under `/species/NAME`. Each player's moths and clutches of a specie
 
 A list is `{"items": […], "next": …}`. Pass `next` as `?from=` for more, until it's null. `?limit=` is the most items to send, up to 100, or 10 for the notebook, and long items may come fewer at a time. A refusal is `{"error": CODE, "message": …}`. On every route but `/healthz`, a query name that the route doesn't take gets 400 `unknown_name`, with the first such name as its `field`.
 
-To retry a write safely, send it with an `Idempotency-Key` header, and retry within one real day. After that it's done again, even if the server was down in between. There are three exceptions. A repeat of `/join` finds its name taken or its code used, and one of `/password` finds its token ended, so log in instead. A repeat of `/invitations` gets 409 `already_done`, so make another.
+To retry a write safely, send it with an `Idempotency-Key` header, and retry within seven real days, counting any time that the server is down. After that it's a new request, and is done again. The four routes for accounts take no key. A repeat of `/join` finds its name taken or its code used, and one of `/password` or `/logout` finds its token ended, so log in instead. Each `/login` gives another token. A repeat of `/invitations` gets 409 `already_done`, so make another.
 
 ## Defining a species
 examples/emperor.json shows every field. A species has up to 32 chromosomes and 32 genes, and its eggs take `hatch_hours`, from 1 to 168.
@@ -140,7 +140,7 @@ What's **proved** holds for every input. What's *checked on every change* is loo
 | A search or a forecast tells a player nothing that they can't work out | **Proved:** neither depends on a genome, or can open another player's moths. It's only tested that a search's matches and a forecast's `genes` follow from the pages alone, and that others' crosses change neither |
 | A clutch is twelve new eggs from a female and a male | **Proved** for every route and job. That a new egg isn't also in a second clutch, or shown as a moth, is checked on every change |
 | A clutch hatches into its own eggs, and not early | **Proved** for every route and job: it's laid unhatched and due after its species' hours at the game's pace. It's marked as hatched only when due, and with a saved moth for each egg. That no egg hatches apart from its clutch is checked on every change. That a due clutch does hatch is only tested |
-| A pairing never lays more clutches than were asked for | **Proved:** a pairing lays one clutch, with the `repeat` that was asked for, and a repeat is only laid as a clutch hatches. Each clutch hatches once, and is followed by at most one, with the same parents and a `repeat` of one less. Retries and crashes are only tested, and **a retry after more than a real day is a new pairing,** even with the same key. It's also only tested that a repeat is laid when it should be, and not in a full notebook |
+| A pairing never lays more clutches than were asked for | **Proved:** a pairing lays one clutch, with the `repeat` that was asked for, and a repeat is only laid as a clutch hatches. Each clutch hatches once, and is followed by at most one, with the same parents and a `repeat` of one less. Retries and crashes are only tested, and **a retry after more than seven real days is a new pairing,** even with the same key. It's also only tested that a repeat is laid when it should be, and not in a full notebook |
 | Nobody has more than three clutches of a species waiting | **Proved** for every route and job: laying never takes the server's count of a player's waiting clutches past three, and a hatched one never waits again. It's only tested that the count is right, and that a repeat keeps its cage |
 | A moth shows what dominance and masks say | **Proved** for the function that works out its looks: a gene is masked just when an allele that shows masks it, and otherwise shows its dominant allele. That each saved moth and loan has those looks is checked on every change |
 | Nobody breeds from a moth that isn't being lent | **Proved** for every route and job: a borrowed parent is on the lending board when its clutch is laid, even by a repeat. That only its owner puts it there, and that someone else's moth is recorded as borrowed, are checked on every change |
@@ -150,6 +150,7 @@ What's **proved** holds for every input. What's *checked on every change* is loo
 | After a password is changed, neither the old one nor an old token gets anyone in | Only tested, with races, crashes and restarts. Stet's server/members does the work |
 | Someone with only a player's token can't stop a password change by holding requests open | Only tested, with slow bodies on every route, and with replies that are never read |
 | No part of a query is ignored because of its name | Only tested, on every route. One check comes before all of them, and refuses any name that isn't listed for the route |
+| A retry with the same key, within seven days, never does anything twice | Only tested, with outages and new passwords, on every route that takes a key. Stet's store does the work |
 
 These gaps are shared by several rules:
 - A server that refused everything would keep them too. It's only tested that a valid request is accepted.
@@ -175,4 +176,4 @@ The traits and descriptions in replies, points, a want's `gain` and refusals, th
 
 test/largest.stet fills a notebook with 10,000 moths of the largest species, heavily inbred. In the slowest such notebook that we've bred, one moth's page takes about 0.2 s, and a list of ten about 1.2 s. A reply of a search takes up to about 0.6 s there, and a forecast 0.8 s. Those times were measured by hand on `stet build`, and no test holds them. In a full notebook of the emperor, a page takes about 10 ms.
 
-test/upgrade.stet starts the server on data from before a pairing could repeat. Going the other way needs a backup, since an older build refuses data that has a `repeat` or a count of password changes in it.
+test/upgrade.stet starts the server on data from before a pairing could repeat. A key that was used under a build that kept keys for one day still ends after that day. Going the other way needs a backup, since an older build refuses data that has a `repeat` or a count of password changes in it.

@@ -29,6 +29,14 @@ import ./state { database, keeper_role }
 // That takes this claim and those in src/access.stet.
 claim never uses private_rows.read_as except [access.viewer_for, access.writer_for]
 
+// A retry is safe for this many real days. A player may use 100,000 keys a day throughout.
+const days_to_retry = 7
+
+const store_options = saved_state.Options {
+  idempotency_key_ttl: 24h * days_to_retry,
+  max_idempotency_keys_per_caller: 100_000 * days_to_retry,
+}
+
 fn add_routes(edit router: http.Router<Text>) {
   accounts.add_routes(edit router)
   invitations.add_routes(edit router)
@@ -59,7 +67,7 @@ fn main() {
 
   // Check the settings first, since opening the data may upgrade it, and that can't be undone.
   http_config.validate(host)
-  with saved_state.Store = database.open(),
+  with saved_state.Store = database.open(store_options),
       settings.Given = settings.give(pace),
       settings.Given = settings.give(joining) {
     members.add_admin_from_env("KEEPER_NAME", "KEEPER_PASSWORD", database, keeper_role)
