@@ -1,0 +1,179 @@
+// Notebooks of 10,000 moths that are bred to be slow, and the work that it takes to read them.
+import random
+import tasks
+import ./genetics { Genome, Pair, Sex }
+import ./meiosis
+import ./notebook { Sighting }
+import ./odds
+import ./pedigree { Parents }
+import ./search { Candidate, Filter }
+import ./species { Allele, Chromosome, Gene, Name, Species }
+import ./state { eggs_per_clutch, max_moths }
+import ./traits { Trait }
+
+// A real species can have ten times as many, and each takes its own work.
+const hidden_genes = 3
+
+// A ghost shows the first gene's `hide`, and a soot the second's. Either masks all of the others.
+fn masked_species(shares: [Int]) -> Species {
+  hidden: List<Name> = List.filled_by(hidden_genes, at => "g{at}")
+  masking = [
+    Allele { name: "plain", look: "plain", wild_share: 1 },
+    Allele { name: "hide", look: "hidden", wild_share: 1, masks: hidden },
+  ]
+
+  alleles =
+    List.filled_by(6, rank => Allele { name: "a{rank}", look: "a", wild_share: shares[rank] })
+  names: List<Name> = ["ghost", "soot"]
+  genes = names.map(name => Gene { name, chromosome: name, position: 0, alleles: masking })
+    + hidden.map(name => Gene { name, chromosome: name, position: 0, alleles })
+  chromosomes = genes.map(gene => Chromosome { name: gene.name, length: 0 })
+  Species { name: "masked", hatch_hours: 1, chromosomes, genes }
+}
+
+// How many copies of `hide` a moth has, at each of the two genes that mask.
+table Coat | at_first: Int | at_second: Int {
+  carrier  | 1             | 0
+  ghost    | 2             | 0
+  soot     | 0             | 2
+}
+
+data Breeder { of: Species, truth: List<Genome> = [], seen: List<Sighting> = [] }
+
+fn Breeder.add(edit self, take genome: Genome, parents: Parents? = none) -> Size {
+  @seen.push(Sighting { looks: genome.looks(@of), parents })
+  @truth.push(genome)
+  @seen.size - 1
+}
+
+fn Breeder.caught(edit self, sex: Sex, coat: Coat, is_pure_a5: Bool = false) -> Size {
+  var genome = genetics.wild_genome(@of, sex)
+  if is_pure_a5 { genome.pairs.fill(Pair { maternal: 5, paternal: 5 }) }
+  for gene, copies in [coat.at_first, coat.at_second] {
+    genome.pairs[gene] = Pair { maternal: copies / 2, paternal: min(copies, 1) }
+  }
+
+  @add(genome)
+}
+
+fn Breeder.clutch(edit self, mother: Size, father: Size) -> List<Size> {
+  var hatchlings = List<Size>()
+  for _ in 0..eggs_per_clutch {
+    egg = meiosis.conceive(@of, @truth[mother], @truth[father])
+    hatchlings.push(@add(egg, Parents { mother, father }))
+  }
+
+  hatchlings
+}
+
+// Pairs the two until they have a ghost of that sex.
+fn Breeder.ghost_from(edit self, mother: Size, father: Size, sex: Sex) -> Size {
+  loop {
+    for moth in @clutch(mother, father) {
+      if @truth[moth].sex == sex and @is_ghost(moth) { return moth }
+    }
+  }
+}
+
+fn Breeder.of_sex(self, moths: [Size], sex: Sex) -> List<Size> {
+  moths.filter(moth => @truth[moth].sex == sex)
+}
+
+fn Breeder.is_ghost(self, moth: Size) -> Bool { @seen[moth].looks[0] == some(1) }
+
+// Pairs a soot couple until the notebook has this many moths, and returns their children.
+fn Breeder.big_family(edit self, until: Int) -> List<Size> {
+  (hen, cock) = (@caught(:female, :soot), @caught(:male, :soot))
+  var children = @clutch(hen, cock)
+  while @seen.size < until { children += @clutch(hen, cock) }
+  children
+}
+
+fn Breeder.is_full(self) -> Bool { @seen.size > max_moths - 3 * eggs_per_clutch }
+
+// The moths of the second review in REVIEWS.md, by its letters. K is known to be pure. U could have
+// any pair, and whichever is supposed bears on all of their descendants.
+data Line { k: Size, u: Size, a: Size, b: Size, l: Size }
+
+fn Breeder.start_line(edit self) -> Line {
+  (hen, cock) = (@caught(:female, :carrier, true), @caught(:male, :carrier, true))
+  (k, k2) = (@ghost_from(hen, cock, :male), @ghost_from(hen, cock, :female))
+  u = @caught(:female, :ghost)
+  a = @ghost_from(u, @ghost_from(u, k, :male), :female)
+  b = @ghost_from(a, @ghost_from(a, k, :male), :male)
+  Line { k, u, a, b, l: @ghost_from(k2, b, :female) }
+}
+
+// Each generation of the line is also paired with a son from one family of 5,000.
+fn line_bred() -> (Breeder, Line) {
+  var ann = Breeder { of: masked_species([1, 1, 1, 1, 100, 100]) }
+  line = ann.start_line()
+  soots = ann.big_family(until: 5_000)
+  var sons = ann.of_sex(soots, :male), newest = line.l
+  while not ann.is_full() {
+    _ = ann.clutch(newest, sons.pop() else panic("there are thousands"))
+    newest = ann.ghost_from(newest, line.k, :female)
+  }
+
+  (ann, line)
+}
+
+// The newest female is always paired with any male that descends from B.
+fn plainly_bred() -> (Breeder, Line) {
+  var ann = Breeder { of: masked_species([1, 1, 1, 1, 1, 1_000]) }, rng = random.new(0)
+  line = ann.start_line()
+  var males: List<Size> = [line.b], newest = line.l
+  while not ann.is_full() {
+    hatchlings = ann.clutch(newest, males[rng.below(males.size)])
+    males += ann.of_sex(hatchlings, :male)
+    newest = ann.of_sex(hatchlings, :female).last() else newest
+  }
+
+  (ann, line)
+}
+
+// A test's CPU time is counted in calls and loop passes, so it's the same on every machine. A
+// second of it, with a tenth of the genes, was measured at one to two seconds on the built server.
+fn is_quick(work: concurrent fn()) -> Bool {
+  tasks.isolated(limits: tasks.Limits { cpu: :total(1s) }, () => work()) catch _ { return false }
+  true
+}
+
+fn Breeder.check_forecast(self, mother: Size, father: Size) {
+  expect is_quick(() => {
+    for parent in [mother, father] { _ = odds.ways_to_be(@of, @seen, parent) }
+  })
+}
+
+// The replies of a list and of a search that begin at this moth.
+fn Breeder.check_replies_from(self, first: Size) {
+  moths = List.filled_by(first + 1, at => Size(first - at))
+  expect is_quick(() => _ = notebook.entries(@of, @seen, moths.first_items(10)))
+
+  filter = Filter {
+    could_carry: List.filled_by(hidden_genes, at => Trait { gene: 2 + at, allele: 5 }),
+  }
+
+  candidates = moths.map(moth => Candidate { moth, sex: @truth[moth].sex })
+  expect is_quick(() => {
+    found = search.find(@of, @seen, filter, candidates, 10, search.work_per_reply / 10)
+    _ = notebook.entries(@of, @seen, found.moths)
+  })
+}
+
+fn Breeder.check_line(self, line: Line) {
+  @check_forecast(line.a, line.b)
+  for moth in [line.u, line.a, line.b, @seen.size - 1] { @check_replies_from(moth) }
+}
+
+test "a line that keeps crossing one huge family is read in time" {
+  set_time_limit(120s)
+  (ann, line) = line_bred()
+  ann.check_line(line)
+}
+
+test "a line that's bred back to its own males is read in time" {
+  set_time_limit(120s)
+  (ann, line) = plainly_bred()
+  ann.check_line(line)
+}
