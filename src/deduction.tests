@@ -90,7 +90,7 @@ fn random_breeding(seed: u64) -> Seen {
 }
 
 // Catches three moths, and then pairs any two, however closely they're related.
-fn random_inbreeding(seed: u64) -> Seen {
+fn random_inbreeding(seed: u64, moth_count: Int = 10) -> Seen {
   var rng = random.new(seed)
   var seen = Seen { allele_count: 2 + rng.below(3) }, truth = List<Genotype>()
   for moth in 0..3 {
@@ -98,7 +98,7 @@ fn random_inbreeding(seed: u64) -> Seen {
     seen.add(if rng.chance(0.25) { none } else { truth[moth].0 })
   }
 
-  while truth.size < 10 {
+  while truth.size < moth_count {
     couple = rng.sample(List.filled_by(truth.size, moth => moth), 2)
     for _ in 0..rng.between(1, 2) {
       child = punnett_square(truth[couple[0]], truth[couple[1]])[rng.below(4)]
@@ -173,4 +173,41 @@ test "a later sighting never brings back what was struck out" (seed: u64, count:
   earlier = Seen { ..later, shown: later.shown[..kept], parentage: later.parentage[..kept] }
   (before, after) = (earlier.deduced(), later.deduced())
   for moth, genotypes in before { expect after[moth].all(genotype => genotypes.has(genotype)) }
+}
+
+// The model of `settle`, with no agenda: it goes through every family until none changes anything.
+fn settled_slowly(take possible: List<PairSet>, tree: Pedigree) -> List<PairSet>? {
+  loop {
+    before = copy possible
+    for Family { parents, children } in tree.families {
+      kept = narrow(possible, Family { parents, children })
+      possible[parents.mother] = possible[parents.mother].intersection(kept.mother)
+      possible[parents.father] = possible[parents.father].intersection(kept.father)
+      for child in children { possible[child] = possible[child].intersection(kept.child) }
+    }
+
+    if possible.any(pairs => pairs.is_empty()) { return none }
+    if possible == before { return possible }
+  }
+}
+
+// So the agenda's order, which is there for speed, can't change a page.
+test "the agenda leaves nothing for another look at the families to strike out" (seed: u64) {
+  set_time_limit(120s)
+  seen = random_inbreeding(seed, moth_count: 30)
+  tree = Pedigree(seen.parentage)
+  possible = possible_pairs(seen.shown, seen.allele_count, tree) else panic("impossible")
+  from_looks = seen.shown.map(allele => pairs_that_show(allele, seen.allele_count))
+  expect settled_slowly(from_looks, tree) == some(possible)
+
+  for moth, pairs in possible {
+    var kept = PairSet.empty()
+    for (one, other) in seen.genotypes() {
+      var supposed = copy possible
+      supposed[moth] = pairs.intersection(PairSet.of(one, other))
+      if settled_slowly(supposed, tree) is not none { kept = kept.union(supposed[moth]) }
+    }
+
+    expect by_supposing(possible, tree, moth) == kept
+  }
 }

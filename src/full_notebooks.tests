@@ -2,7 +2,6 @@
 import random
 import tasks
 import ./genetics { Genome, Pair, Sex }
-import ./meiosis
 import ./notebook { Sighting }
 import ./odds
 import ./pedigree { Parents }
@@ -38,7 +37,8 @@ table Coat | at_first: Int | at_second: Int {
   soot     | 0             | 2
 }
 
-data Breeder { of: Species, truth: List<Genome> = [], seen: List<Sighting> = [] }
+// It draws the genes itself, so that a seed always gives the same notebook.
+data Breeder { of: Species, rng: random.Rng, truth: List<Genome> = [], seen: List<Sighting> = [] }
 
 fn Breeder.add(edit self, take genome: Genome, parents: Parents? = none) -> Size {
   @seen.push(Sighting { looks: genome.looks(@of), parents })
@@ -47,19 +47,34 @@ fn Breeder.add(edit self, take genome: Genome, parents: Parents? = none) -> Size
 }
 
 fn Breeder.caught(edit self, sex: Sex, coat: Coat, is_pure_a5: Bool = false) -> Size {
-  var genome = genetics.wild_genome(@of, sex)
-  if is_pure_a5 { genome.pairs.fill(Pair { maternal: 5, paternal: 5 }) }
-  for gene, copies in [coat.at_first, coat.at_second] {
-    genome.pairs[gene] = Pair { maternal: copies / 2, paternal: min(copies, 1) }
+  var pairs = [coat.at_first, coat.at_second][..].map(copies => Pair {
+    maternal: copies / 2,
+    paternal: min(copies, 1),
+  })
+
+  for gene in @of.genes[2..] {
+    shares = gene.alleles.map(allele => F64(allele.wild_share))
+    ranks = List.filled_by(2, _ => @rng.weighted(shares) else panic("each allele has a share"))
+    pairs.push(
+      if is_pure_a5 {
+        Pair { maternal: 5, paternal: 5 }
+      } else {
+        Pair { maternal: ranks[0], paternal: ranks[1] }
+      }
+    )
   }
 
-  @add(genome)
+  @add(Genome { sex, pairs })
 }
 
 fn Breeder.clutch(edit self, mother: Size, father: Size) -> List<Size> {
   var hatchlings = List<Size>()
   for _ in 0..eggs_per_clutch {
-    egg = meiosis.conceive(@of, @truth[mother], @truth[father])
+    pairs = List.filled_by(@of.genes.size, gene => {
+      odds.eggs_of(@truth[mother].pairs[gene], @truth[father].pairs[gene])[@rng.below(4)]
+    })
+
+    egg = Genome { sex: Sex.all[@rng.below(2)], pairs }
     hatchlings.push(@add(egg, Parents { mother, father }))
   }
 
@@ -106,7 +121,7 @@ fn Breeder.start_line(edit self) -> Line {
 
 // Each generation of the line is also paired with a son from one family of 5,000.
 fn line_bred() -> (Breeder, Line) {
-  var ann = Breeder { of: masked_species([1, 1, 1, 1, 100, 100]) }
+  var ann = Breeder { of: masked_species([1, 1, 1, 1, 100, 100]), rng: random.new(0) }
   line = ann.start_line()
   soots = ann.big_family(until: 5_000)
   var sons = ann.of_sex(soots, :male), newest = line.l
@@ -120,11 +135,11 @@ fn line_bred() -> (Breeder, Line) {
 
 // The newest female is always paired with any male that descends from B.
 fn plainly_bred() -> (Breeder, Line) {
-  var ann = Breeder { of: masked_species([1, 1, 1, 1, 1, 1_000]) }, rng = random.new(0)
+  var ann = Breeder { of: masked_species([1, 1, 1, 1, 1, 1_000]), rng: random.new(0) }
   line = ann.start_line()
   var males: List<Size> = [line.b], newest = line.l
   while not ann.is_full() {
-    hatchlings = ann.clutch(newest, males[rng.below(males.size)])
+    hatchlings = ann.clutch(newest, males[ann.rng.below(males.size)])
     males += ann.of_sex(hatchlings, :male)
     newest = ann.of_sex(hatchlings, :female).last() else newest
   }
@@ -176,4 +191,50 @@ test "a line that's bred back to its own males is read in time" {
   set_time_limit(120s)
   (ann, line) = plainly_bred()
   ann.check_line(line)
+}
+
+// Each parent is chosen by one of these rules.
+type Habit = newest | recent | any_ghost | k | u | soot | caught
+
+// Breeds by two habits for the mother and two for the father, whatever the moths' sexes.
+fn bred_by_habit(seed: u64) -> (Breeder, Line) {
+  var rng = random.new(seed)
+  shares = [[1, 1, 1, 1, 1, 1], [1, 1, 1, 1, 100, 100], [1, 1, 1, 1, 1, 1_000]][rng.below(3)]
+  var ann = Breeder { of: masked_species(shares), rng: random.stream(seed, 1) }
+  line = ann.start_line()
+  var ghosts: List<Size> = [line.l], soots = ann.big_family(rng.between(100, 5_000))
+  habits = [[Habit.newest, :recent], [Habit.k, :soot]].map(usual => [
+    usual[rng.below(2)],
+    Habit.all[rng.below(Habit.all.size)],
+  ])
+  while not ann.is_full() {
+    var couple = List<Size>()
+    for two in habits {
+      couple.push(match two[rng.below(2)] {
+        :newest => ghosts[ghosts.size - 1]
+        :recent => ghosts[ghosts.size - 1 - rng.below(min(ghosts.size, 30))]
+        :any_ghost => ghosts[rng.below(ghosts.size)]
+        :k => line.k
+        :u => line.u
+        :soot => soots[rng.below(soots.size)]
+        :caught => ann.caught(:female, :ghost)
+      })
+    }
+
+    if couple[0] == couple[1] { couple[1] = line.a }
+    hatchlings = ann.clutch(couple[0], couple[1])
+    ghosts += hatchlings.filter(moth => ann.is_ghost(moth))
+  }
+
+  (ann, line)
+}
+
+test "however a full notebook was bred, it's read in time" (seed: u64) {
+  set_time_limit(120s)
+  (ann, line) = bred_by_habit(seed)
+  ann.check_line(line)
+
+  var rng = random.new(seed)
+  ann.check_forecast(rng.below(ann.seen.size), ann.seen.size - 1)
+  ann.check_replies_from(rng.below(ann.seen.size))
 }
