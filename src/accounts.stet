@@ -77,7 +77,8 @@ fn change_password(caller: SignedIn<Text>, request: Request) {
 
   // This ends every session and begins a new one, whose token is never sent to anyone.
   _ = members.new_password(request, caller, old_password, new_password, database, (draft, _) => {
-    draft.state.password_changes.put(caller.id, draft.state.password_change_count(caller.id) + 1)
+    player_id = draft.tx.user_id
+    draft.state.password_changes.put(player_id, draft.state.password_change_count(player_id) + 1)
     http.json(200, `{}`)
   })
 }
