@@ -41,7 +41,7 @@
 - Full cages, a full notebook and a loan that's been taken back don't stop a forecast.
 - A forecast's refusals come in this order: `unknown_name`, a `mother` or `father` that isn't a number from 1 up, `no_species`, a `want` that can't be read, `bad_want`, `no_moth` and `wrong_sex`. A want that repeats an item names its gene twice.
 - A want's `gain` goes by my cabinet as it is now, whether or not that pairing could hatch the pattern. Waiting eggs don't count.
-- A search or a forecast answers within two seconds in the largest notebook.
+- A page, a list of pages, a reply of a search and a forecast each take under two seconds in the largest notebook. A page says as much there as it would in a small one.
 - A player has eight borrowing places for each species. A moth that's new to them takes one for exactly 24 game hours, even if it's taken back. A refused request takes none, and nor does a moth that already has a number among theirs, including one that was borrowed before there were places.
 - With no place free, borrowing gets 429 `borrowed_enough`, with Retry-After for the first place to come free. Every other refusal comes before that one.
 - A player with 10,000 moths of a species, counting borrowed ones, can't catch, borrow or pair any more of it. Eggs that are already laid still hatch.

@@ -174,6 +174,6 @@ The traits and descriptions in replies, points, a want's `gain` and refusals, th
 | query_names | The names that each route takes in its query |
 | accounts, invitations, field_guide, moths, clutches, lending, notebook_pages, forecasts, standings, hatching | The routes, and the job that hatches eggs and lays repeats |
 
-test/largest.stet fills a notebook with 10,000 moths of the largest species, heavily inbred. In the slowest such notebook that we've bred, one moth's page takes about 0.2 s, and a list of ten about 1.2 s. A reply of a search takes up to about 0.6 s there, and a forecast 0.8 s. Those times were measured by hand on `stet build`, and no test holds them. In a full notebook of the emperor, a page takes about 10 ms.
+In the slowest notebooks that we've bred, with 10,000 moths of 32 genes and hundreds of generations, one moth's page takes about 0.1 s, and a list of ten about 0.6 s. A reply of a search takes up to about 0.3 s there, and a forecast 0.4 s. Those times were measured by hand on `stet build`, and no limit on them is proved. src/full_notebooks.tests breeds full notebooks in many ways, and limits the work of reading each. test/largest.stet fills one on the built server. In a full notebook of the emperor, a page takes about 10 ms.
 
 test/upgrade.stet starts the server on data from before a pairing could repeat. A key that was used under a build that kept keys for one day still ends after that day. Going the other way needs a backup, since an older build refuses data that has a `repeat` or a count of password changes in it.

@@ -124,7 +124,7 @@ fn settle(edit possible: List<PairSet>, tree: Pedigree, unsettled: [Size]) -> Bo
 
   var agenda = Agenda(tree)
   agenda.add(unsettled)
-  while agenda.queue.pop_front() is some(next) {
+  while agenda.next() is some(next) {
     invariant every truth: List<Pair> {
       if allows(old possible, truth) and explains_all(truth, tree) { allows(possible, truth) }
     }
@@ -140,7 +140,7 @@ fn settle(edit possible: List<PairSet>, tree: Pedigree, unsettled: [Size]) -> Bo
     }
 
     // This comes last, since what a family strikes out tells that family nothing new.
-    agenda.is_waiting[next] = false
+    agenda.remove(next)
   }
 
   true
@@ -251,15 +251,32 @@ spec fn could_have(one: Rank, other: Rank, father: Pair, child: PairSet) -> Bool
     or child.has(Pair { maternal: other, paternal: father.paternal })
 }
 
-// The families that are waiting to be looked at, each of them once.
-type Agenda { queue: Deque<Size>, is_waiting: List<Bool> }
+// The families that are waiting to be looked at. They're taken in sweeps, from the oldest to the
+// newest and back. Any order strikes out the same pairs. But this one carries a change down or up a
+// whole line in one sweep, and looks at a family that the line keeps touching only once in that.
+type Agenda { is_waiting: List<Bool>, count: Size = 0, at: Int = 0, step: Int = 1 }
 
 fn Agenda.new(tree: Pedigree) -> Agenda {
-  Agenda { queue: Deque<Size>(), is_waiting: List.filled(tree.families.size, false) }
+  Agenda { is_waiting: List.filled(tree.families.size, false) }
 }
 
 fn Agenda.add(edit self, families: [Size]) {
   for family in families {
-    if not replace(edit @is_waiting[family], true) { @queue.push_back(family) }
+    if not replace(edit @is_waiting[family], true) { @count += 1 }
   }
+}
+
+fn Agenda.remove(edit self, family: Size) {
+  if replace(edit @is_waiting[family], false) { @count -= 1 }
+}
+
+// The next family in the sweep. It's still waiting until it's removed.
+fn Agenda.next(edit self) -> Size? {
+  if @count == 0 { return none }
+  while not @is_waiting[@at] {
+    if not (0 <= @at + @step < @is_waiting.size) { @step = -@step }
+    @at += @step
+  }
+
+  Size(@at)
 }

@@ -19,7 +19,7 @@ pub data Candidate { moth: Size, sex: Sex }
 pub data Found { moths: List<Size>, examined: Size }
 
 // How much work one reply may start, in `work_on`'s units. It's enough to try all ten pairs of one
-// gene on 800 of 2,000 emperors, and takes about half a second in the slowest notebook.
+// gene on 800 of 2,000 emperors, and takes about 0.3 s in the slowest notebook.
 pub const work_per_reply = 16_000_000
 
 // Goes through the candidates in order. It stops before a match that's over the limit, or once it
