@@ -1,7 +1,7 @@
 # Notes
 
 ## Open questions
-- Should a pairing go on repeating after a borrowed parent has been taken back? The ticket for repeats ends them only at a full notebook, but going on would break rule 6. So they end there too.
+- Should a thief's wrong guesses be able to hold up a password change? After ten wrong `old_password`s from a stolen token, the player's own `POST /password` gets 429 for a while, even from a fresh login. Rule 19 is only about open requests, and the limits on wrong passwords were to stay, so it does.
 
 ## Rules that must always hold
 1. Every hatchling gets exactly one copy of each gene from each parent.
@@ -48,7 +48,7 @@
 - A player can lend 50 moths of a species at once. A borrowed moth can't be lent on. Loans made in the same millisecond may be listed in either order.
 - A moth can be in any number of pairings at once, for its owner and for its borrowers, and with any relative.
 - Taking a moth back stops new pairings and repeats. Eggs that are already laid still hatch, and borrowers keep its page. If it's lent again, they can pair it under the same number.
-- A pairing's repeats end if, once one of its clutches has hatched, the notebook is full or a borrowed parent isn't being lent. Only that moment counts: a moth that's lent again before it goes on breeding, and lending it afterward restarts nothing. The last clutch keeps the `repeat` that it was laid with.
+- A pairing's repeats end if, once one of its clutches has hatched, the notebook is full or a borrowed parent isn't being lent. Only that moment counts: a moth that's lent again before it goes on breeding, and lending it afterward restarts nothing. The last clutch keeps the `repeat` that it was laid with, and doesn't say why none followed.
 - A `repeat` that's null gets 400, like any other that isn't a whole number from 0 to 3. That comes before `no_moth`, `taken_back` and `wrong_sex`. If a `mother` or `father` isn't a number from 1 up either, the 400 names whichever was sent first.
 - Moths never die or change hands, a clutch or its repeats can't be canceled, and an account can't be deleted.
 - An egg's sex is a fair coin, and no gene is tied to it. Both parents' chromosomes cross over.
@@ -56,7 +56,7 @@
 - A new `GAME_HOUR` doesn't change when a waiting clutch hatches, an emptied trap is ready or a borrowing place comes free. A repeat goes at the pace that's set when it's laid.
 - A clutch that comes due while the server is down hatches when it starts, and its repeat is laid then. Setting the clock back doesn't undo a hatch.
 - A pattern is the set of traits that show, whatever the moth's sex. Of two equal scores, the one that was reached first ranks higher. That goes by when the eggs were due, to the millisecond, even if the server was down then.
-- A player can have eight requests open at once, however many tokens they hold, and the next gets 429. `POST /password` is counted apart, eight for each token. Once the password has changed, what the ended tokens still hold open no longer counts.
+- A player can have eight requests open at once, however many tokens they hold, and the next gets 429. `POST /password` is counted apart, eight for each token. Once the password has changed, what the ended tokens still hold open no longer counts. If such a request is finished, it does nothing, and gets 401, or 503 once the server has given it up.
 - A key's seven days run from its first use, and a retry doesn't lengthen them. A player can have 700,000 keys at once, and a write with one more gets 429.
 - In an invited circle, a code that's missing, unknown or used gets the same 403 `bad_invitation`, whatever the name and password are.
 - A code never expires and can't be withdrawn. It's used up just when it makes an account. A refused join leaves it good, and so does a join in an open circle, which ignores it.

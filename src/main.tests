@@ -2233,6 +2233,20 @@ test "an empty query, a spare &, an odd `from` and an escaped name are all taken
   })
 }
 
+test "a `from` that's another list's or another player's gives the first page" {
+  with_emperor(() => {
+    (ann, bo) = (collector("ann"), collector("bo"))
+    for _ in 0..2 { expect pair(ann, 1, 2).status() == 201 }
+    first_page = ann.get("/species/emperor/moths").body
+    for other in [
+      ann.get("/species/emperor/clutches?limit=1"),
+      bo.get("/species/emperor/moths?limit=1"),
+    ] {
+      expect ann.get("/species/emperor/moths?from={other.text_at("next")}").body == first_page
+    }
+  })
+}
+
 // Each route's names, those of bodies and paths, and some near misses.
 const likely_names = "from,limit,sex,shows,must_carry,could_carry,mother,father,want,repeat,"
   + "species,number,name,password,Limit,limit ,limit[],must-carry,?limit,x;limit,a&b=c,r\u{e9}p"
