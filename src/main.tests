@@ -2233,6 +2233,16 @@ test "an empty query, a spare &, an odd `from` and an escaped name are all taken
   })
 }
 
+test "every list takes `from` and `limit`" {
+  with_emperor(() => {
+    ann = collector("ann")
+    expect ann.get("/species?from=&limit=1").status() == 200
+    for list in ["moths", "clutches", "notebook", "loans", "leaderboard"] {
+      expect ann.get("/species/emperor/{list}?from=&limit=1").status() == 200
+    }
+  })
+}
+
 test "a `from` that's another list's or another player's gives the first page" {
   with_emperor(() => {
     (ann, bo) = (collector("ann"), collector("bo"))
