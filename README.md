@@ -90,7 +90,7 @@ Repeats can't be called off. They end early if, once a clutch has hatched, the n
 | Route | What it does |
 |-|-|
 | `POST /join`, `/login`, `/logout` | Accounts. The first two take a `name` and a `password`, and return a bearer `token`. In an invited circle, `/join` also takes an `invitation` |
-| `POST /password` | Takes your `old_password` and a `new_password`. It ends all of your tokens, so log in again. If a token has leaked, send this with a fresh login, which works whatever the others hold open |
+| `POST /password` | Takes your `old_password` and a `new_password`. It ends all of your tokens, so log in again |
 | `POST /invitations` | Returns a new `invitation` code, which is shown just this once. Only the keeper may |
 | `POST /species` | Defines a species. Only the keeper may |
 | `GET /species`, `/species/NAME` | The species' names, and one's definition. These need no token |
@@ -116,6 +116,13 @@ The rest are under `/species/NAME`. Each player's moths and clutches of a specie
 A list is `{"items": […], "next": …}`. Pass `next` as `?from=` for more, until it's null. A `from` that isn't that list's `next` gives the first page, and `/moths` and `/notebook` count as one list. `?limit=` is the most items to send, up to 100, or 10 for the notebook, and long items may come fewer at a time. A refusal is `{"error": CODE, "message": …}`. On every route but `/healthz`, a query name that the route doesn't take gets 400 `unknown_name`, with the first such name as its `field`.
 
 To retry a write safely, send it with an `Idempotency-Key` header, and retry within seven real days, counting any time that the server is down. After that it's a new request, and is done again. The four routes for accounts take no key. A repeat of `/join` finds its name taken or its code used, and one of `/password` or `/logout` finds its token ended, so log in instead. Each `/login` gives another token. A repeat of `/invitations` gets 409 `already_done`, so make another.
+
+## If a token has leaked
+Log in afresh, and send `POST /password` with the new token. That ends all of your tokens, including the thief's.
+
+A player can have eight requests open at once, however many tokens they hold, and the next gets 429. But `POST /password` is counted apart, eight for each token, so nothing that a thief holds open can stop it.
+
+**His wrong guesses can hold it up.** After ten wrong `old_password`s, an account gets one more try every 30 seconds, whichever of its tokens sends it. So a thief who keeps guessing can make your own change get 429 for as long as he goes on. If that happens, send `POST /logout` with the leaked token, and try the change again until it works, which takes up to 30 seconds. The logout gets 429 too while he holds eight other requests open.
 
 ## Defining a species
 examples/emperor.json shows every field. A species has up to 32 chromosomes and 32 genes, and its eggs take `hatch_hours`, from 1 to 168.
