@@ -17,13 +17,26 @@ const keeper_settings: [Str] = ["KEEPER_NAME=keeper", "KEEPER_PASSWORD=keeper pa
 
 fn with_server(scene: fn()) { scenarios.run(main, settings: keeper_settings, scene) }
 
-fn sign_up(name: Str) -> TestClient {
-  as_user(name).with_login(anonymous().post("/join", "name={name}&password={name}+password", :form))
+// Each account is made with this password.
+fn password_of(name: Str) -> Text { "{name} password" }
+
+// `password` is the account's usual one if it's left out.
+fn login_body(name: Str, password: Str? = none) -> Text {
+  json.object().put("name", name).put("password", password else password_of(name)).finish()
 }
 
-fn log_in(name: Str) -> TestClient {
-  as_user(name)
-    .with_login(anonymous().post("/login", "name={name}&password={name}+password", :form))
+fn send_join(name: Str, password: Str? = none) -> Reply {
+  anonymous().post("/join", login_body(name, password))
+}
+
+fn send_login(name: Str, password: Str? = none) -> Reply {
+  anonymous().post("/login", login_body(name, password))
+}
+
+fn sign_up(name: Str) -> TestClient { as_user(name).with_login(send_join(name)) }
+
+fn log_in(name: Str, password: Str? = none) -> TestClient {
+  as_user(name).with_login(send_login(name, password))
 }
 
 // Runs the scene on a server whose keeper has defined the emperor.
@@ -41,9 +54,20 @@ fn collector(name: Str) -> TestClient {
   player
 }
 
-fn pair(player: TestClient, mother: Int, father: Int, kind: Str = "emperor") -> Reply {
-  parents = json.object().put("mother", mother).put("father", father).finish()
-  player.post("/species/{kind}/clutches", parents)
+// The body has no `repeat` unless one is given.
+fn pairing_body(mother: Int, father: Int, repeat: Int? = none) -> Text {
+  parents = json.object().put("mother", mother).put("father", father)
+  if repeat is some(count) { parents.put("repeat", count).finish() } else { parents.finish() }
+}
+
+fn pair(
+  player: TestClient,
+  mother: Int,
+  father: Int,
+  repeat: Int? = none,
+  kind: Str = "emperor",
+) -> Reply {
+  player.post("/species/{kind}/clutches", pairing_body(mother, father, repeat))
 }
 
 // ## Invitations
@@ -73,12 +97,12 @@ fn with_invited_circle(scene: fn()) {
 }
 
 fn join_with(code: Str, name: Str) -> Reply {
-  body = json.object().put("name", name).put("password", "{name} password").put("invitation", code)
+  body = json.object().put("name", name).put("password", password_of(name)).put("invitation", code)
   anonymous().post("/join", body.finish())
 }
 
 fn can_log_in(name: Str) -> Bool {
-  status = anonymous().post("/login", "name={name}&password={name}+password", :form).status()
+  status = send_login(name).status()
   expect status == 200 or status == 401
   status == 200
 }
@@ -194,14 +218,21 @@ fn change_password(player: TestClient, old_password: Str, new_password: Str) -> 
   player.post("/password", body.finish())
 }
 
-fn send_login(name: Str, password: Str, path: Str = "/login") -> Reply {
-  anonymous().post(path, json.object().put("name", name).put("password", password).finish())
-}
-
 fn is_signed_in(player: TestClient) -> Bool {
   status = player.get("/species/emperor/moths").status()
   expect status == 200 or status == 401
   status == 200
+}
+
+test "joining and logging in take a form as well as JSON" {
+  with_emperor(() => {
+    for path in ["/join", "/login"] {
+      reply = anonymous().post(path, "name=ann&password=ann+password", :form)
+      expect is_signed_in(as_user("ann").with_login(reply))
+    }
+
+    expect can_log_in("ann")
+  })
 }
 
 test "a new password ends the old one and every token, and a refused one ends nothing" {
@@ -218,7 +249,7 @@ test "a new password ends the old one and every token, and a refused one ends no
     expect changed.status() == 204 and changed.body == ""
     for _ in 0..2 {
       expect not is_signed_in(ann) and not is_signed_in(other) and not can_log_in("ann")
-      renewed = as_user("ann").with_login(send_login("ann", "a better one"))
+      renewed = log_in("ann", "a better one")
       expect renewed.get("/species/emperor/moths").body == her_moths and is_signed_in(bob)
       power_loss()
       start([])
@@ -248,9 +279,9 @@ test "a new password is refused just when joining with it would be" {
   )
 
   var at_joining = 0
-  with_server(() => at_joining = send_login(name, password, "/join").status())
+  with_server(() => at_joining = send_join(name, password).status())
   with_server(() => {
-    player = as_user("player").with_login(send_login(name, "the first one", "/join"))
+    player = as_user("player").with_login(send_join(name, "the first one"))
     statuses = (at_joining, change_password(player, "the first one", password).status())
     expect statuses == (200, 204) or statuses == (400, 400)
   })
@@ -262,7 +293,7 @@ test "a thief who logs in as the password is changed is left with nothing" {
     ann = sign_up("ann")
     replies = simulate(only: [], () => tasks.map_index(3, at => {
       if at == 0 { return change_password(ann, "ann password", "a better one") }
-      send_login("ann", "ann password")
+      send_login("ann")
     }))
 
     expect replies[0].status() == 204
@@ -301,7 +332,7 @@ test "whatever fails, the password and the tokens change together" {
 test "repeating an old login under its idempotency key doesn't get past a new password" {
   with_server(() => {
     (ann, thief) = (sign_up("ann"), anonymous().with_header("idempotency-key", "stolen login"))
-    login = thief.new_request("POST", "/login", "name=ann&password=ann+password", :form)
+    login = thief.new_request("POST", "/login", login_body("ann"))
     expect login.send().status() == 200
     expect change_password(ann, "ann password", "a better one").status() == 204
     expect login.send().status() == 401
@@ -313,20 +344,22 @@ test "a restart doesn't bring back the keeper's first password" {
     expect change_password(log_in("keeper"), "keeper password", "a better one").status() == 204
     start(["KEEPER_NAME={each("keeper", "Keeper")}", "KEEPER_PASSWORD=keeper password"])
     expect not can_log_in("keeper")
-    keeper = as_user("keeper").with_login(send_login("keeper", "a better one"))
+    keeper = log_in("keeper", "a better one")
     expect keeper.post("/species", emperor_json()).status() == 201
   })
 }
 
 // ## Open requests
 
-fn new_token(name: Str, password: Str) -> Text { send_login(name, password).text_at("token") }
+fn new_token(name: Str) -> Text { send_login(name).text_at("token") }
 
 fn bearer_of(token: Str) -> TestClient {
   anonymous().with_header("authorization", "Bearer {token}")
 }
 
 const pairing_route = "POST /species/emperor/clutches"
+
+// A slow request sends these spaces one by one, so its body is valid whenever it's finished.
 const padded_pairing: Text = " ".repeat(40) + `{"mother":1,"father":2}`
 
 // A request whose body comes a byte at a time. `route` is a method and a path.
@@ -363,12 +396,12 @@ fn keep_sending(edit requests: List<SlowRequest>, time: Duration) {
 test "a thief's eight open pairings stop neither a new password nor the next login" {
   with_emperor(() => {
     _ = collector("ann")
-    var held = slow_requests(8, new_token("ann", "ann password"), pairing_route)
+    var held = slow_requests(8, new_token("ann"), pairing_route)
     keep_sending(edit held, 105s)
     expect change_password(log_in("ann"), "ann password", "a better one").status() == 204
 
     keep_sending(edit held, 60s)
-    ann = bearer_of(new_token("ann", "a better one"))
+    ann = log_in("ann", "a better one")
     expect ann.get("/species/emperor/moths/1").status() == 200
 
     // By now the library has seen that their token has ended, and has given them up.
@@ -380,7 +413,7 @@ test "a thief's eight open pairings stop neither a new password nor the next log
 test "a thief's open password changes don't stop the player's own" {
   with_emperor(() => {
     _ = collector("ann")
-    var held = slow_requests(20, new_token("ann", "ann password"), "POST /password")
+    var held = slow_requests(20, new_token("ann"), "POST /password")
     keep_sending(edit held, 105s)
     expect held.count(request => request.sent > 0) == 8
     expect change_password(log_in("ann"), "ann password", "a better one").status() == 204
@@ -395,7 +428,7 @@ test "a player has eight open requests, however many tokens they hold" {
       expect change_password(ann, "ann password", "ann password").status() == 204
     }
 
-    tokens = List.filled_by(3, _ => new_token("ann", "ann password"))
+    tokens = List.filled_by(3, _ => new_token("ann"))
     var held = tokens[..2].flat_map(token => slow_requests(4, token, pairing_route))
     for edit request in held {
       expect is_signed_in(bearer_of(tokens[2])) and request.go_on()
@@ -427,7 +460,7 @@ test "whatever a player's tokens hold open, a fresh login can shut them out" (se
     _ = collector("ann")
     var held = List<SlowRequest>()
     for _ in 0..2 {
-      stolen = List.filled_by(rng.between(1, 3), _ => new_token("ann", "ann password"))
+      stolen = List.filled_by(rng.between(1, 3), _ => new_token("ann"))
       for token in stolen {
         for route in rng.sample(every_route(), 3) { held += slow_requests(9, token, route) }
       }
@@ -446,13 +479,13 @@ test "replies that a thief leaves unread don't outlast a new password either" {
     start(["GAME_HOUR=2ms"])
     ann = collector("ann")
     for _ in 0..3 {
-      for _ in 0..3 { expect pair_repeating(ann, 1, 2, 3).status() == 201 }
+      for _ in 0..3 { expect pair(ann, 1, 2, repeat: 3).status() == 201 }
       wait(120ms)
     }
 
     // The list of those clutches is more than a connection holds.
     request = "GET /species/emperor/clutches HTTP/1.1\r\nhost: 127.0.0.1\r\n"
-      + "authorization: Bearer {new_token("ann", "ann password")}\r\n\r\n"
+      + "authorization: Bearer {new_token("ann")}\r\n\r\n"
     for at in 0..8 { _ = scenarios.write("unread {at}", request, 0s) }
     wait(1s)
     expect ann.get("/species/emperor/moths/1").status() == 429
@@ -657,11 +690,6 @@ test "whatever fails, a clutch hatches once, with the genes that it was laid wit
 
 // ## Repeats
 
-fn pair_repeating(player: TestClient, mother: Int, father: Int, repeat: Int) -> Reply {
-  body = json.object().put("mother", mother).put("father", father).put("repeat", repeat)
-  player.post("/species/emperor/clutches", body.finish())
-}
-
 // The player's clutches, oldest first.
 fn clutches_of(player: TestClient) -> List<clutches.ClutchView> {
   listed = player.get("/species/emperor/clutches?limit=100").json_at("items")
@@ -677,7 +705,7 @@ fn moth_count_of(player: TestClient) -> Int {
 test "a pairing repeats as each clutch hatches, with fresh eggs, as often as was asked" {
   with_emperor(() => {
     ann = collector("ann")
-    laid = pair_repeating(ann, 1, 2, 2)
+    laid = pair(ann, 1, 2, repeat: 2)
     expect laid.status() == 201 and laid.int_at("number") == 1 and laid.int_at("repeat") == 2
 
     wait(hour * 6 - 5s)
@@ -704,7 +732,7 @@ test "a pairing with no repeat, or with 0, lays one clutch" {
   with_emperor(() => {
     ann = collector("ann")
     expect pair(ann, 1, 2).int_at("repeat") == 0
-    expect pair_repeating(ann, 1, 2, 0).int_at("repeat") == 0
+    expect pair(ann, 1, 2, repeat: 0).int_at("repeat") == 0
     wait(hour * 24)
     expect repeats_of(ann) == [0, 0] and moth_count_of(ann) == 28
   })
@@ -725,7 +753,7 @@ test "a bad repeat is refused by name, before the parents are" {
     both_bad = ann.post("/species/emperor/clutches", `{"repeat":4,"mother":0,"father":2}`)
     expect both_bad.text_at("field") == "repeat"
 
-    (missing, swapped) = (pair_repeating(ann, 99, 2, 3), pair_repeating(ann, 2, 1, 3))
+    (missing, swapped) = (pair(ann, 99, 2, repeat: 3), pair(ann, 2, 1, repeat: 3))
     expect missing.status() == 404 and missing.text_at("error") == "no_moth"
     expect swapped.status() == 409 and swapped.text_at("error") == "wrong_sex"
     expect repeats_of(ann) == []
@@ -736,7 +764,7 @@ test "a pairing that's sent twice repeats once, while its player is logged out" 
   with_emperor(() => {
     ann = collector("ann")
     retrying = ann.with_header("idempotency-key", "overnight")
-    expect pair_repeating(retrying, 1, 2, 1).body == pair_repeating(retrying, 1, 2, 1).body
+    expect pair(retrying, 1, 2, repeat: 1).body == pair(retrying, 1, 2, repeat: 1).body
     expect ann.post("/logout", "").status() == 204
 
     wait(hour * 24)
@@ -749,7 +777,7 @@ test "repeats keep their cages, however often a fourth pairing is tried as they 
   set_time_limit(5m)
   with_emperor(() => {
     ann = collector("ann")
-    expect tasks.map_index(3, _ => pair_repeating(ann, 1, 2, 1).status()) == [201, 201, 201]
+    expect tasks.map_index(3, _ => pair(ann, 1, 2, repeat: 1).status()) == [201, 201, 201]
     due = clutches_of(ann)[0].hatches_at
 
     wait(hour * 6 - 1s)
@@ -777,7 +805,7 @@ test "hours that pass while the server is down aren't made up" {
   game_hour = each(1h, 2h)  // after the restart
   with_emperor(() => {
     ann = collector("ann")
-    expect pair_repeating(ann, 1, 2, 3).status() == 201
+    expect pair(ann, 1, 2, repeat: 3).status() == 201
     kill()
     wait(hour * 48)
     started = Moment.from_ms(scenarios.checkpoint().at)
@@ -799,15 +827,15 @@ test "whatever fails, a retried pairing and its hatch lay just the clutches that
   fails_at_hatch = each(false, true)
   with_emperor(() => {
     ann = collector("ann").with_header("idempotency-key", "overnight")
-    if not fails_at_hatch { _ = simulate(() => pair_repeating(ann, 1, 2, 1)) }
-    expect pair_repeating(ann, 1, 2, 1).int_at("number") == 1
+    if not fails_at_hatch { _ = simulate(() => pair(ann, 1, 2, repeat: 1)) }
+    expect pair(ann, 1, 2, repeat: 1).int_at("number") == 1
 
     wait(Duration.from_ms(clutches_of(ann)[0].hatches_at.ms() - scenarios.checkpoint().at) - 1s)
     expect repeats_of(ann) == [1]
     if fails_at_hatch { simulate(() => wait(2s)) }
     wait(120s)
     expect repeats_of(ann) == [1, 0] and moth_count_of(ann) == 16
-    expect pair_repeating(ann, 1, 2, 1).int_at("number") == 1
+    expect pair(ann, 1, 2, repeat: 1).int_at("number") == 1
 
     wait(hour * 13)
     expect repeats_of(ann) == [1, 0] and moth_count_of(ann) == 28
@@ -820,7 +848,7 @@ test "a hatch that races a loan's end still hatches, and repeats only if it came
   with_emperor(() => {
     (ann, bo) = (collector("ann"), collector("bo"))
     expect borrow(bo, lend(ann, 2)).status() == 201
-    expect pair_repeating(bo, 1, 5, 3).status() == 201
+    expect pair(bo, 1, 5, repeat: 3).status() == 201
 
     due = clutches_of(bo)[0].hatches_at
     wait(hour * 6 - 1s)
@@ -841,7 +869,7 @@ fn nearly_full_collector() -> TestClient {
   start(["GAME_HOUR=2ms"])
   ann = collector("ann")
   for _ in 0..69 {
-    for _ in 0..3 { expect pair_repeating(ann, 1, 2, 3).status() == 201 }
+    for _ in 0..3 { expect pair(ann, 1, 2, repeat: 3).status() == 201 }
     wait(120ms)
   }
 
@@ -856,7 +884,7 @@ test "repeats end once the notebook is full" {
     ann = nearly_full_collector()
     for _ in 0..3 { expect pair(ann, 1, 2).status() == 201 }
     wait(hour * 7)
-    expect moth_count_of(ann) == 9_976 and pair_repeating(ann, 1, 2, 3).status() == 201
+    expect moth_count_of(ann) == 9_976 and pair(ann, 1, 2, repeat: 3).status() == 201
 
     for count in [9_988, 10_000, 10_000] {
       wait(hour * 6 + 1m)
@@ -872,7 +900,7 @@ test "repeats that were laid before the notebook filled still hatch" {
   set_time_limit(5m)
   with_emperor(() => {
     ann = nearly_full_collector()
-    for _ in 0..3 { expect pair_repeating(ann, 1, 2, 3).status() == 201 }
+    for _ in 0..3 { expect pair(ann, 1, 2, repeat: 3).status() == 201 }
     wait(hour * 30)
 
     // Just the first four to hatch repeat.
@@ -887,7 +915,7 @@ test "repeats end if a borrowed parent isn't being lent when a clutch hatches" {
     (ann, bo) = (collector("ann"), collector("bo"))
     expect borrow(bo, lend(ann, lent)).int_at("number") == 5
     (mother, father) = if lent == 1 { (5, 2) } else { (1, 5) }
-    expect pair_repeating(bo, mother, father, 3).status() == 201
+    expect pair(bo, mother, father, repeat: 3).status() == 201
 
     // It's lent again in time for the first hatch.
     expect ann.delete("/species/emperor/moths/{lent}/loan").status() == 204
@@ -912,18 +940,18 @@ test "repeats end if a borrowed parent isn't being lent when a clutch hatches" {
 test "a pairing's key lasts for seven days, counting those that the server is down" {
   with_emperor(() => {
     ann = collector("ann").with_header("idempotency-key", "over the weekend")
-    expect pair_repeating(ann, 1, 2, 3).int_at("number") == 1
+    expect pair(ann, 1, 2, repeat: 3).int_at("number") == 1
     kill()
     wait(hour * 48)
     start([])
     for days in [4, 2] {
-      again = pair_repeating(ann, 1, 2, 3)
+      again = pair(ann, 1, 2, repeat: 3)
       expect again.status() == 201 and again.int_at("number") == 1
       wait(hour * 24 * days)
     }
 
     expect repeats_of(ann) == [3, 2, 1, 0] and moth_count_of(ann) == 52
-    late = pair_repeating(ann, 1, 2, 3)
+    late = pair(ann, 1, 2, repeat: 3)
     expect late.status() == 201 and late.int_at("number") == 5
   })
 }
@@ -937,7 +965,7 @@ fn keyed_writes(keeper: TestClient, loan_id: Str) -> List<scenarios.Call> {
     ("POST", "/invitations", ""),
     ("POST", "/species", plain_json),
     ("POST", "/species/emperor/catches", ""),
-    ("POST", "/species/emperor/clutches", padded_pairing),
+    ("POST", "/species/emperor/clutches", pairing_body(1, 2)),
     ("POST", "/species/emperor/loans/{loan_id}/borrow", ""),
     ("PUT", "/species/emperor/moths/1/loan", ""),
     ("DELETE", "/species/emperor/moths/2/loan", ""),
@@ -996,20 +1024,6 @@ test "within seven days no retry does anything, and after that it's a new reques
 
 // ## The notebook
 
-// The true pairs of each moth of the scene's only player, by name, read from the server's disk.
-fn true_pairs() -> List<List<(Text, Text)>> {
-  genes = emperor().genes
-  genomes = Map.of(scenarios.stored_rows("genomes"), row => (row.key, row.value))
-  scenarios.stored_rows("moths").map(moth => {
-    genome_id = json.parse(moth.value).at("row").at("genome_id").text()
-    genome = json.parse(genomes.get(genome_id) else panic("a moth has a genome"))
-    List.filled_by(genes.size, at => {
-      (alleles, ranks) = (genes[at].alleles, genome.at("pairs").item(at))
-      (copy alleles[ranks.at("maternal").int()].name, copy alleles[ranks.at("paternal").int()].name)
-    })
-  })
-}
-
 // The number of one of the player's newest 100 moths that has this sex.
 fn pick_moth(player: TestClient, sex: Str, choice: u8, kind: Str = "emperor") -> Int {
   var numbers = List<Int>()
@@ -1032,19 +1046,7 @@ test "after generations of breeding, the notebook is true to the genes on disk" 
       wait(hour * 7)
     }
 
-    truth = true_pairs()
-    expect truth.size == 4 + 3 * 12
-    for moth, pairs in truth {
-      page = ann.get("/species/emperor/notebook/{moth + 1}")
-      for gene, (one, other) in pairs {
-        must = json.decode<List<Text>>(page.json_at("genes.{gene}.must_carry"))
-        cannot = json.decode<List<Text>>(page.json_at("genes.{gene}.cannot_carry"))
-        possible = json.decode<List<Text>>(page.json_at("genes.{gene}.possible_pairs"))
-        expect must.all(allele => allele == one or allele == other)
-        expect not cannot.has(one) and not cannot.has(other)
-        expect possible.has("{one}/{other}") or possible.has("{other}/{one}")
-      }
-    }
+    check_notebook("ann", emperor(), 4 + 3 * 12)
   })
 }
 
@@ -1063,8 +1065,7 @@ test "a pale hatchling changes its dark parents' pages, but not while it's an eg
     for day in 0..60 {
       (mother, father) = (16 * day + 1, 16 * day + 2)
       caught = ann.post("/species/plain/catches", "")
-      couple = json.object().put("mother", mother).put("father", father).finish()
-      expect ann.post("/species/plain/clutches", couple).status() == 201
+      expect pair(ann, mother, father, kind: "plain").status() == 201
       before = [mother, father].map(parent => ann.get("/species/plain/notebook/{parent}"))
       wait(hour * 24)
 
@@ -1368,7 +1369,7 @@ test "a tie goes to the player whose eggs were due first, even if the server was
     players = ["ann", "bo", "cy"].map(name => sign_up(name))
     for player in reverse players {
       expect player.post("/species/plain/catches", "").status() == 201
-      expect pair(player, 1, 2, "plain").status() == 201
+      expect pair(player, 1, 2, kind: "plain").status() == 201
       wait(10m)
     }
 
@@ -1409,7 +1410,8 @@ test "whenever the server is down, the leaderboard follows from the clutches alo
     for _ in 0..2 {
       rng.shuffle(edit players)
       for (_, player) in players {
-        expect pair(player, 1 + 2 * rng.below(2), 2 + 2 * rng.below(2), "plain").status() == 201
+        expect pair(player, 1 + 2 * rng.below(2), 2 + 2 * rng.below(2), kind: "plain").status()
+          == 201
         wait(1s * rng.between(1, 240))
       }
 
@@ -1559,7 +1561,7 @@ fn check_unproved_parts(page: SentPage, of: Species, pairs: NamedPairs) {
 }
 
 fn check_notebook(name: Str, of: Species, moth_count: Int) {
-  login = anonymous().post("/login", "name={name}&password={name}+password", :form)
+  login = send_login(name)
   player = as_user(name).with_login(login)
   truth = genes_on_disk(login.text_at("id"), of)
   expect truth.size == moth_count
@@ -1591,7 +1593,7 @@ fn cross_with_borrowed(player: TestClient, lender: TestClient, kind: Str, seed: 
     mate =
       pick_moth(player, if lent.sex == :male { "female" } else { "male" }, u8(rng.below(256)), kind)
     (mother, father) = if lent.sex == :male { (mate, borrowed) } else { (borrowed, mate) }
-    expect pair(player, mother, father, kind).status() == 201
+    expect pair(player, mother, father, kind: kind).status() == 201
   }
 }
 
@@ -1780,7 +1782,7 @@ test "nobody can tell what a moth carries and doesn't show" with Dice = DiceBox 
     wait(hour * 7)
     for hatchling in [5, 6] { expect borrow(bo, lend(ann, hatchling)).status() == 201 }
     _ = lend(ann, 7)
-    expect pair_repeating(ann, 5, 2, 1).status() == 201
+    expect pair(ann, 5, 2, repeat: 1).status() == 201
   })
 }
 
@@ -1815,12 +1817,12 @@ fn ann_with_duos() -> TestClient {
 fn hatch_duos(player: TestClient, mother: Int = 1) {
   Dice.load(:crossover, [99])
   Dice.load(:coin, [0, 0, 0, 0, 0, 1, 1, 0, 0, 1, 0, 1])
-  expect pair(player, mother, 2, "duo").status() == 201
+  expect pair(player, mother, 2, kind: "duo").status() == 201
   wait(hour * 2)
 }
 
 // The numbers of the moths in each reply, following `next` to the end.
-fn search(player: TestClient, filter: Str, kind: Str = "duo") -> List<List<Int>> {
+fn search(player: TestClient, filter: Str, kind: Str = "emperor") -> List<List<Int>> {
   var replies = List<List<Int>>(), from = ""
   loop {
     reply = player.get("/species/{kind}/notebook?{filter}&from={from}")
@@ -1840,26 +1842,27 @@ test "a search by sex and looks comes in pages, newest first" with Dice = DiceBo
   with_loaded_dice(() => {
     ann = ann_with_duos()
     hatch_duos(ann)
-    expect search(ann, "sex=male&limit=4") == [[16, 14, 12, 10], [8, 6, 4, 2]]
-    expect search(ann, "shows=color:pale,spots:dotted") == [[16, 15, 12, 11, 8, 7, 4, 2]]
-    expect search(ann, "sex=female&shows=color%3Adark&limit=2") == [[13, 9], [5, 3], [1]]
-    expect search(ann, "shows=color:pale,color:dark") == [[]]
-    expect search(sign_up("bo"), "sex=male") == [[]]
+    expect search(ann, "sex=male&limit=4", "duo") == [[16, 14, 12, 10], [8, 6, 4, 2]]
+    expect search(ann, "shows=color:pale,spots:dotted", "duo") == [[16, 15, 12, 11, 8, 7, 4, 2]]
+    expect search(ann, "sex=female&shows=color%3Adark&limit=2", "duo") == [[13, 9], [5, 3], [1]]
+    expect search(ann, "shows=color:pale,color:dark", "duo") == [[]]
+    expect search(sign_up("bo"), "sex=male", "duo") == [[]]
   })
 }
 
 test "a search finds the carriers that a clutch has proved" with Dice = DiceBox {} {
   with_loaded_dice(() => {
     ann = ann_with_duos()
-    expect search(ann, "must_carry=color:pale") == [[4, 2]]
+    expect search(ann, "must_carry=color:pale", "duo") == [[4, 2]]
     hatch_duos(ann)
-    expect search(ann, "must_carry=color:pale")
+    expect search(ann, "must_carry=color:pale", "duo")
       == [[16, 15, 14, 13, 12, 11, 10, 9, 8, 7], [6, 5, 4, 2, 1]]
-    expect search(ann, "could_carry=color:pale")
+    expect search(ann, "could_carry=color:pale", "duo")
       == [[16, 15, 14, 13, 12, 11, 10, 9, 8, 7], [6, 5, 4, 3, 2, 1]]
-    expect search(ann, "sex=female&shows=color:dark&must_carry=color:pale") == [[13, 9, 5, 1]]
-    expect search(ann, "sex=female&must_carry=color:dark,color:pale") == [[13, 9, 5, 1]]
-    expect search(ann, "shows=color:pale&could_carry=color:dark") == [[]]
+    expect search(ann, "sex=female&shows=color:dark&must_carry=color:pale", "duo")
+      == [[13, 9, 5, 1]]
+    expect search(ann, "sex=female&must_carry=color:dark,color:pale", "duo") == [[13, 9, 5, 1]]
+    expect search(ann, "shows=color:pale&could_carry=color:dark", "duo") == [[]]
   })
 }
 
@@ -1878,10 +1881,10 @@ fn ghost_and_jade_collector() -> TestClient {
 test "a masked gene shows nothing, and could carry anything" with Dice = DiceBox {} {
   with_loaded_dice(() => {
     ann = ghost_and_jade_collector()
-    expect search(ann, "could_carry=ground:jade", "emperor") == [[4, 3, 2, 1]]
-    expect search(ann, "shows=ground:jade", "emperor") == [[4, 2]]
-    expect search(ann, "must_carry=ground:jade", "emperor") == [[4, 2]]
-    expect search(ann, "shows=ground:soot", "emperor") == [[]]
+    expect search(ann, "could_carry=ground:jade") == [[4, 3, 2, 1]]
+    expect search(ann, "shows=ground:jade") == [[4, 2]]
+    expect search(ann, "must_carry=ground:jade") == [[4, 2]]
+    expect search(ann, "shows=ground:soot") == [[]]
   })
 }
 
@@ -1909,14 +1912,21 @@ test "a bad filter is refused by name, even in an empty notebook" {
 
 // ## Forecasts
 
-fn forecast(player: TestClient, mother: Int, father: Int, kind: Str = "duo") -> Reply {
-  player.get("/species/{kind}/forecast?mother={mother}&father={father}")
+fn forecast(
+  player: TestClient,
+  mother: Int,
+  father: Int,
+  want: Str? = none,
+  kind: Str = "emperor",
+) -> Reply {
+  path = "/species/{kind}/forecast?mother={mother}&father={father}"
+  player.get(if want is some(list) { "{path}&want={list}" } else { path })
 }
 
 test "a forecast narrows when a clutch hatches, and not while it waits" with Dice = DiceBox {} {
   with_loaded_dice(() => {
     ann = ann_with_duos()
-    (before, wanted) = (forecast(ann, 1, 2), wanting(ann, 1, 2, pale_dotted))
+    (before, wanted) = (forecast(ann, 1, 2, kind: "duo"), forecast(ann, 1, 2, pale_dotted, "duo"))
     expect before.json_at("want") == "null"
     expect before.json_at("genes")
       == `[{"gene":"color","alleles":[{"allele":"dark","least":0.5,"most":1},`
@@ -1926,19 +1936,19 @@ test "a forecast narrows when a clutch hatches, and not while it waits" with Dic
 
     Dice.load(:crossover, [99])
     Dice.load(:coin, [0, 0, 0, 1, 0, 1])
-    for _ in 0..3 { expect pair(ann, 1, 2, "duo").status() == 201 }
-    expect forecast(ann, 1, 2).body == before.body
-    expect wanting(ann, 1, 2, pale_dotted).body == wanted.body
+    for _ in 0..3 { expect pair(ann, 1, 2, kind: "duo").status() == 201 }
+    expect forecast(ann, 1, 2, kind: "duo").body == before.body
+    expect forecast(ann, 1, 2, pale_dotted, "duo").body == wanted.body
 
     wait(hour * 2)
-    expect forecast(ann, 1, 2).body.count(`"least":0.5,"most":0.5`) == 4
-    expect forecast(ann, 3, 2).body == before.body
+    expect forecast(ann, 1, 2, kind: "duo").body.count(`"least":0.5,"most":0.5`) == 4
+    expect forecast(ann, 3, 2, kind: "duo").body == before.body
   })
 }
 
 test "a forecast covers a masked gene too" with Dice = DiceBox {} {
   with_loaded_dice(() => {
-    ground = forecast(ghost_and_jade_collector(), 1, 2, "emperor").json_at("genes.1.alleles")
+    ground = forecast(ghost_and_jade_collector(), 1, 2).json_at("genes.1.alleles")
     expect ground.count(`"least":0,"most":1`) == 4
   })
 }
@@ -1947,7 +1957,7 @@ test "a forecast refuses the parents that a pairing does, in the same words" {
   with_emperor(() => {
     ann = collector("ann")
     for (mother, father, status) in [(99, 2, 404), (2, 99, 404), (2, 1, 409), (1, 1, 409)] {
-      refused = forecast(ann, mother, father, "emperor")
+      refused = forecast(ann, mother, father)
       expect refused.status() == status and refused.body == pair(ann, mother, father).body
     }
 
@@ -1955,14 +1965,10 @@ test "a forecast refuses the parents that a pairing does, in the same words" {
       expect ann.get("/species/emperor/forecast?{query}").text_at("error") == "bad_request"
     }
 
-    expect forecast(ann, 1, 2, "atlas").text_at("error") == "no_species"
-    expect forecast(sign_up("bo"), 1, 2, "emperor").text_at("error") == "no_moth"
-    expect forecast(anonymous(), 1, 2, "emperor").status() == 401
+    expect forecast(ann, 1, 2, kind: "atlas").text_at("error") == "no_species"
+    expect forecast(sign_up("bo"), 1, 2).text_at("error") == "no_moth"
+    expect forecast(anonymous(), 1, 2).status() == 401
   })
-}
-
-fn wanting(player: TestClient, mother: Int, father: Int, want: Str, kind: Str = "duo") -> Reply {
-  player.get("/species/{kind}/forecast?mother={mother}&father={father}&want={want}")
 }
 
 const pale_dotted = "color:pale,spots:dotted"
@@ -1972,12 +1978,12 @@ fn worth(reply: Reply) -> (Int, Text) { (reply.int_at("want.points"), reply.json
 test "a pattern is a gain until it has hatched" with Dice = DiceBox {} {
   with_loaded_dice(() => {
     ann = ann_with_duos()
-    expect worth(wanting(ann, 1, 2, pale_dotted)) == (40, "40")
+    expect worth(forecast(ann, 1, 2, pale_dotted, "duo")) == (40, "40")
     hatch_duos(ann)
-    expect worth(wanting(ann, 1, 2, pale_dotted)) == (40, "0")
-    expect worth(wanting(ann, 5, 2, "color:pale,spots:plain")) == (24, "24")
-    expect worth(wanting(ann, 5, 2, "color:pale")) == (20, "null")
-    expect worth(wanting(duo_collector("bob", [0], [0]), 1, 2, pale_dotted)) == (40, "40")
+    expect worth(forecast(ann, 1, 2, pale_dotted, "duo")) == (40, "0")
+    expect worth(forecast(ann, 5, 2, "color:pale,spots:plain", "duo")) == (24, "24")
+    expect worth(forecast(ann, 5, 2, "color:pale", "duo")) == (20, "null")
+    expect worth(forecast(duo_collector("bob", [0], [0]), 1, 2, pale_dotted, "duo")) == (40, "40")
   })
 }
 
@@ -1988,20 +1994,20 @@ fn chance(reply: Reply, of: Str = "egg") -> Text {
 test "a want's chance narrows as the parents become known" with Dice = DiceBox {} {
   with_loaded_dice(() => {
     ann = ann_with_duos()
-    expect wanting(ann, 1, 2, pale_dotted).json_at("want")
+    expect forecast(ann, 1, 2, pale_dotted, "duo").json_at("want")
       == `{"egg":{"least":0,"most":0.454268},"clutch":{"least":0,"most":0.999302},`
         + `"points":40,"gain":40}`
 
     // Moth 1 is now a proved carrier of both, but they might be on either side.
     hatch_duos(ann)
-    expect chance(wanting(ann, 1, 2, pale_dotted)) == "0.0457318 to 0.454268"
-    expect chance(wanting(ann, 1, 2, pale_dotted), "clutch") == "0.429776 to 0.999302"
+    expect chance(forecast(ann, 1, 2, pale_dotted, "duo")) == "0.0457318 to 0.454268"
+    expect chance(forecast(ann, 1, 2, pale_dotted, "duo"), "clutch") == "0.429776 to 0.999302"
 
     // Her daughter had both from her father, so they lie together.
-    expect chance(wanting(ann, 5, 2, pale_dotted)) == "0.454268 to 0.454268"
-    expect chance(wanting(ann, 5, 2, "color:pale,spots:plain")) == "0.0457318 to 0.0457318"
-    expect chance(wanting(ann, 5, 2, "color:pale")) == "0.5 to 0.5"
-    expect chance(wanting(ann, 5, 2, "color:pale"), "clutch") == "0.999756 to 0.999756"
+    expect chance(forecast(ann, 5, 2, pale_dotted, "duo")) == "0.454268 to 0.454268"
+    expect chance(forecast(ann, 5, 2, "color:pale,spots:plain", "duo")) == "0.0457318 to 0.0457318"
+    expect chance(forecast(ann, 5, 2, "color:pale", "duo")) == "0.5 to 0.5"
+    expect chance(forecast(ann, 5, 2, "color:pale", "duo"), "clutch") == "0.999756 to 0.999756"
   })
 }
 
@@ -2012,17 +2018,17 @@ test "a borrower's forecast knows nothing of the moth's parents" with Dice = Dic
     // Moth 1 is dark and dotted, 2 pale and plain, and 4 pale and dotted.
     ann = duo_collector("ann", [0, 0, 1, 1], [1, 1, 0, 0, 1, 1, 1, 1])
     hatch_duos(ann)
-    expect chance(wanting(ann, 5, 4, pale_dotted)) == "0.0457318 to 0.0457318"
-    expect chance(wanting(ann, 5, 4, pale_dotted), "clutch") == "0.429776 to 0.429776"
+    expect chance(forecast(ann, 5, 4, pale_dotted, "duo")) == "0.0457318 to 0.0457318"
+    expect chance(forecast(ann, 5, 4, pale_dotted, "duo"), "clutch") == "0.429776 to 0.429776"
 
     bob = duo_collector("bob", [1], [1])
     expect borrow(bob, lend(ann, 5, "duo"), "duo").int_at("number") == 5
-    lent = wanting(bob, 5, 2, pale_dotted)
+    lent = forecast(bob, 5, 2, pale_dotted, "duo")
     expect chance(lent) == "0 to 0.454268"
-    expect search(bob, "must_carry=color:dark,color:pale") == [[]]
+    expect search(bob, "must_carry=color:dark,color:pale", "duo") == [[]]
 
     expect ann.delete("/species/duo/moths/5/loan").status() == 204
-    expect wanting(bob, 5, 2, pale_dotted).body == lent.body
+    expect forecast(bob, 5, 2, pale_dotted, "duo").body == lent.body
   })
 }
 
@@ -2030,21 +2036,21 @@ test "a lender's forecast learns nothing from a borrower's clutch" with Dice = D
   with_loaded_dice(() => {
     (ann, bob) = (ann_with_duos(), duo_collector("bob", [1], [1]))
     expect borrow(bob, lend(ann, 1, "duo"), "duo").int_at("number") == 5
-    before = wanting(ann, 1, 2, pale_dotted)
+    before = forecast(ann, 1, 2, pale_dotted, "duo")
     hatch_duos(bob, mother: 5)
-    expect chance(wanting(bob, 5, 2, pale_dotted)) == "0.0457318 to 0.454268"
-    expect wanting(ann, 1, 2, pale_dotted).body == before.body
-    expect search(ann, "sex=female&must_carry=color:pale") == [[]]
+    expect chance(forecast(bob, 5, 2, pale_dotted, "duo")) == "0.0457318 to 0.454268"
+    expect forecast(ann, 1, 2, pale_dotted, "duo").body == before.body
+    expect search(ann, "sex=female&must_carry=color:pale", "duo") == [[]]
   })
 }
 
 test "a want may span chromosomes and masked genes" with Dice = DiceBox {} {
   with_loaded_dice(() => {
     ann = ghost_and_jade_collector()
-    jade = wanting(ann, 1, 2, "veil:scaled,ground:jade", "emperor")
+    jade = forecast(ann, 1, 2, "veil:scaled,ground:jade")
     expect chance(jade) == "0 to 1" and worth(jade) == (61, "null")
 
-    ghost = wanting(ann, 1, 2, "veil:ghost,eyespots:blind,fringe:gilt,tails:comet", "emperor")
+    ghost = forecast(ann, 1, 2, "veil:ghost,eyespots:blind,fringe:gilt,tails:comet")
     expect chance(ghost) == "0 to 0.0139431" and chance(ghost, "clutch") == "0 to 0.155064"
     expect worth(ghost) == (166, "166")
   })
@@ -2058,7 +2064,7 @@ test "a tiny chance isn't taken for none" with Dice = DiceBox {} {
   with_loaded_dice(() => {
     expect log_in("keeper").post("/species", json.encode(wide)).status() == 201
     all_pale = genes.map(gene => "{gene.name}:pale").join(",")
-    reply = wanting(duo_collector("ann", [0], [0]), 1, 2, all_pale)
+    reply = forecast(duo_collector("ann", [0], [0]), 1, 2, all_pale, "duo")
     expect chance(reply) == "0 to 5.42101e-20" and chance(reply, "clutch") == "0 to 6.50521e-19"
   })
 }
@@ -2069,7 +2075,8 @@ fn sent_pages(player: TestClient, kind: Str, count: Int) -> List<SentPage> {
   })
 }
 
-// The model: a moth's maternal and paternal alleles, read from the pages as the ticket says.
+// The model: the maternal and paternal alleles that a moth could have. They're the pairs on its
+// page, either way around, unless one came from a parent whose page says that it cannot carry it.
 fn ways_from_pages(pages: [SentPage], number: Int, gene: Size) -> NamedPairs {
   page = pages[number - 1]
   var ways = NamedPairs()
@@ -2087,7 +2094,7 @@ fn ways_from_pages(pages: [SentPage], number: Int, gene: Size) -> NamedPairs {
 }
 
 fn check_forecast(player: TestClient, of: Species, pages: [SentPage], mother: Int, father: Int) {
-  sent = json.decode<forecasts.Forecast>(forecast(player, mother, father, of.name).body)
+  sent = json.decode<forecasts.Forecast>(forecast(player, mother, father, kind: of.name).body)
   expect sent.genes.map(it => it.gene) == of.genes.map(it => Text(it.name))
   for at, gene in of.genes {
     dominants = ways_from_pages(pages, mother, at).flat_map(((a, b)) => {
@@ -2138,7 +2145,7 @@ test "after inbreeding, searches and forecasts follow from the pages alone" {
     for generation in 1..=3 {
       mother = pick_moth(ann, "female", u8(rng.below(256)), "random")
       father = pick_moth(ann, "male", u8(rng.below(256)), "random")
-      expect pair(ann, mother, father, "random").status() == 201
+      expect pair(ann, mother, father, kind: "random").status() == 201
       check_forecast(ann, kind, sent_pages(ann, "random", generation * 12 - 8), mother, father)
       wait(hour * 2)
     }
@@ -2159,22 +2166,22 @@ test "a bad want is refused before the parents are" {
         ("veil:ghost,ground:jade", "ground"),
         ("fringe:gilt,fringe:plain", "fringe"),
       ] {
-        refused = wanting(ann, mother, father, want, "emperor")
+        refused = forecast(ann, mother, father, want)
         expect refused.status() == 400 and refused.text_at("error") == "bad_want"
         expect refused.text_at("message").contains(gene)
       }
 
       for want in ["fringe", "fringe:jade", "", "fringe:gilt,fringe:gilt,wings:gilt"] {
-        refused = wanting(ann, mother, father, want, "emperor")
+        refused = forecast(ann, mother, father, want)
         expect refused.status() == 400 and refused.text_at("error") == "bad_request"
         expect refused.text_at("field") == "want"
       }
     }
 
-    expect wanting(ann, 1, 2, "fringe:gilt", "emperor").status() == 200
-    expect wanting(ann, 99, 2, "fringe:gilt", "emperor").text_at("error") == "no_moth"
-    expect wanting(ann, 2, 1, "fringe:gilt", "emperor").text_at("error") == "wrong_sex"
-    expect wanting(anonymous(), 1, 2, "fringe:gilt", "emperor").status() == 401
+    expect forecast(ann, 1, 2, "fringe:gilt").status() == 200
+    expect forecast(ann, 99, 2, "fringe:gilt").text_at("error") == "no_moth"
+    expect forecast(ann, 2, 1, "fringe:gilt").text_at("error") == "wrong_sex"
+    expect forecast(anonymous(), 1, 2, "fringe:gilt").status() == 401
   })
 }
 
@@ -2209,7 +2216,7 @@ test "a query name that a route doesn't take is refused, after a bad token and b
     expect_unknown(anonymous().get("/species?x=1"), "x")
     expect_unknown(ann.post("/invitations?x=1", ""), "x")
     expect ann.get("/species/emperor/moths?=1").text_at("error") == "unknown_name"
-    expect_unknown(ann.post("/species/emperor/clutches?repeat=3", padded_pairing), "repeat")
+    expect_unknown(ann.post("/species/emperor/clutches?repeat=3", pairing_body(1, 2)), "repeat")
     expect clutches_of(ann).is_empty()
   })
 }
@@ -2287,7 +2294,7 @@ test "no route ignores any name in its query" (letters: [u8; 3]) {
 
 // The next two tests find each route by themselves, including any that's added later.
 fn set_up_customer(name: Str) -> Customer {
-  expect change_password(collector(name), "{name} password", "{name} password").status() == 204
+  expect change_password(collector(name), password_of(name), password_of(name)).status() == 204
   (player, spare) = (log_in(name), log_in(name))
   _ = pair(player, 1, 2)
   wait(hour * 7)
@@ -2296,7 +2303,7 @@ fn set_up_customer(name: Str) -> Customer {
   _ = borrow(player, lend(collector("friend-of-{name}"), 1))
   _ = player.get("/species/emperor/notebook?shows=fringe:plain")
   _ = player.get("/species/emperor/notebook?must_carry=fringe:plain&could_carry=tails:comet")
-  _ = wanting(player, 1, 2, "fringe:gilt", "emperor")
+  _ = forecast(player, 1, 2, "fringe:gilt")
   Customer {
     people: [player],
     staff: [log_in("keeper")],
@@ -2321,7 +2328,7 @@ test "each route keeps players apart" {
 fn set_up_repeater(name: Str) -> Customer {
   customer = set_up_customer(name)
   borrowed = 17
-  expect pair_repeating(customer.people[0], borrowed, 2, 2).status() == 201
+  expect pair(customer.people[0], borrowed, 2, repeat: 2).status() == 201
   customer
 }
 
