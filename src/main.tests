@@ -9,6 +9,20 @@ import server/scenarios {
 }
 import server/two_worlds
 import ./samples { emperor, emperor_json, random_species }
+import ./scenes/helpers/dice {
+  Dice, DiceBox, LoadedRandom, ann_with_duos, duo_collector, duo_json, ghost_and_jade_collector,
+  hatch_duos,
+}
+import ./scenes/helpers/game {
+  borrow, clutches_of, collector, define, forecast, lend, moth_count_of, pair, pairing_body,
+  pick_moth, plain_json, repeats_of, search,
+}
+import ./scenes/helpers/pages { NamedPairs, SentGene, SentPage, check_notebook, sent_pages }
+import ./scenes/helpers/players {
+  bearer_of, can_log_in, change_password, is_signed_in, log_in, login_body, password_of, send_join,
+  send_login, sign_up,
+}
+import ./scenes/helpers/routes { every_route, show_password_route }
 import ./species { Chromosome, Gene, Species }
 
 with scenarios
@@ -17,57 +31,12 @@ const keeper_settings: [Str] = ["KEEPER_NAME=keeper", "KEEPER_PASSWORD=keeper pa
 
 fn with_server(scene: fn()) { scenarios.run(main, settings: keeper_settings, scene) }
 
-// Each account is made with this password.
-fn password_of(name: Str) -> Text { "{name} password" }
-
-// `password` is the account's usual one if it's left out.
-fn login_body(name: Str, password: Str? = none) -> Text {
-  json.object().put("name", name).put("password", password else password_of(name)).finish()
-}
-
-fn send_join(name: Str, password: Str? = none) -> Reply {
-  anonymous().post("/join", login_body(name, password))
-}
-
-fn send_login(name: Str, password: Str? = none) -> Reply {
-  anonymous().post("/login", login_body(name, password))
-}
-
-fn sign_up(name: Str) -> TestClient { as_user(name).with_login(send_join(name)) }
-
-fn log_in(name: Str, password: Str? = none) -> TestClient {
-  as_user(name).with_login(send_login(name, password))
-}
-
 // Runs the scene on a server whose keeper has defined the emperor.
 fn with_emperor(scene: fn()) {
   with_server(() => {
-    expect log_in("keeper").post("/species", emperor_json()).status() == 201
+    define(emperor_json())
     scene()
   })
-}
-
-// A new player, whose moths 1 and 3 are female, and 2 and 4 male.
-fn collector(name: Str) -> TestClient {
-  player = sign_up(name)
-  expect player.post("/species/emperor/catches", "").status() == 201
-  player
-}
-
-// The body has no `repeat` unless one is given.
-fn pairing_body(mother: Int, father: Int, repeat: Int? = none) -> Text {
-  parents = json.object().put("mother", mother).put("father", father)
-  if repeat is some(count) { parents.put("repeat", count).finish() } else { parents.finish() }
-}
-
-fn pair(
-  player: TestClient,
-  mother: Int,
-  father: Int,
-  repeat: Int? = none,
-  kind: Str = "emperor",
-) -> Reply {
-  player.post("/species/{kind}/clutches", pairing_body(mother, father, repeat))
 }
 
 // ## Invitations
@@ -99,12 +68,6 @@ fn with_invited_circle(scene: fn()) {
 fn join_with(code: Str, name: Str) -> Reply {
   body = json.object().put("name", name).put("password", password_of(name)).put("invitation", code)
   anonymous().post("/join", body.finish())
-}
-
-fn can_log_in(name: Str) -> Bool {
-  status = send_login(name).status()
-  expect status == 200 or status == 401
-  status == 200
 }
 
 test "a missing, unknown or used code gets the same refusal, whatever else is sent" {
@@ -212,17 +175,6 @@ test "with any other JOINING, the server says why and doesn't start" {
 }
 
 // ## Passwords
-
-fn change_password(player: TestClient, old_password: Str, new_password: Str) -> Reply {
-  body = json.object().put("old_password", old_password).put("new_password", new_password)
-  player.post("/password", body.finish())
-}
-
-fn is_signed_in(player: TestClient) -> Bool {
-  status = player.get("/species/emperor/moths").status()
-  expect status == 200 or status == 401
-  status == 200
-}
 
 test "joining and logging in take a form as well as JSON" {
   with_emperor(() => {
@@ -353,10 +305,6 @@ test "a restart doesn't bring back the keeper's first password" {
 
 fn new_token(name: Str) -> Text { send_login(name).text_at("token") }
 
-fn bearer_of(token: Str) -> TestClient {
-  anonymous().with_header("authorization", "Bearer {token}")
-}
-
 const pairing_route = "POST /species/emperor/clutches"
 
 // A slow request sends these spaces one by one, so its body is valid whenever it's finished.
@@ -441,14 +389,6 @@ test "a player has eight open requests, however many tokens they hold" {
 
     expect is_signed_in(bo) and held[0].finish().status() == 201
     expect is_signed_in(bearer_of(tokens[2]))
-  })
-}
-
-// Each route's method, and a path for it with the emperor and moth 1.
-fn every_route() -> List<Text> {
-  scenarios.served_routes().map(((method, pattern)) => {
-    path = pattern.replace(":species", "emperor").replace(":number", "1").replace(":id", "made-up")
-    "{method} {path}"
   })
 }
 
@@ -689,18 +629,6 @@ test "whatever fails, a clutch hatches once, with the genes that it was laid wit
 }
 
 // ## Repeats
-
-// The player's clutches, oldest first.
-fn clutches_of(player: TestClient) -> List<clutches.ClutchView> {
-  listed = player.get("/species/emperor/clutches?limit=100").json_at("items")
-  json.decode<List<clutches.ClutchView>>(listed).reversed()
-}
-
-fn repeats_of(player: TestClient) -> List<Int> { clutches_of(player).map(it => it.repeat) }
-
-fn moth_count_of(player: TestClient) -> Int {
-  player.get("/species/emperor/moths?limit=1").int_at("items.0.number")
-}
 
 test "a pairing repeats as each clutch hatches, with fresh eggs, as often as was asked" {
   with_emperor(() => {
@@ -1024,17 +952,6 @@ test "within seven days no retry does anything, and after that it's a new reques
 
 // ## The notebook
 
-// The number of one of the player's newest 100 moths that has this sex.
-fn pick_moth(player: TestClient, sex: Str, choice: u8, kind: Str = "emperor") -> Int {
-  var numbers = List<Int>()
-  listed = json.parse(player.get("/species/{kind}/moths?limit=100").body)
-  for moth in listed.at("items").items() {
-    if moth.at("sex").text() == sex { numbers.push(moth.at("number").int()) }
-  }
-
-  numbers[Int(choice) % numbers.size]
-}
-
 test "after generations of breeding, the notebook is true to the genes on disk" (choices: [u8; 6]) {
   set_time_limit(5m)
   with_emperor(() => {
@@ -1050,15 +967,9 @@ test "after generations of breeding, the notebook is true to the genes on disk" 
   })
 }
 
-// The keeper's "plain" has one gene, whose alleles are equally common.
-const plain_json = `{"name":"plain","hatch_hours":1,"chromosomes":[{"name":"one","length":0}],`
-  + `"genes":[{"name":"ground","chromosome":"one","position":0,"alleles":[`
-  + `{"name":"dark","look":"dark wings","wild_share":1},`
-  + `{"name":"pale","look":"pale wings","wild_share":1}]}]}`
-
 test "a pale hatchling changes its dark parents' pages, but not while it's an egg" {
   with_server(() => {
-    expect log_in("keeper").post("/species", plain_json).status() == 201
+    define(plain_json)
     ann = sign_up("ann")
 
     // Each day's pairing has about one chance in four of being two dark carriers.
@@ -1102,15 +1013,6 @@ test "the notebook comes in pages, newest first" {
 }
 
 // ## Lending
-
-// Returns the loan's id.
-fn lend(owner: TestClient, number: Int, kind: Str = "emperor") -> Text {
-  owner.put("/species/{kind}/moths/{number}/loan", "").text_at("id")
-}
-
-fn borrow(player: TestClient, id: Str, kind: Str = "emperor") -> Reply {
-  player.post("/species/{kind}/loans/{id}/borrow", "")
-}
 
 test "a borrowed moth breeds until it's taken back, and its eggs still hatch" {
   with_emperor(() => {
@@ -1216,7 +1118,7 @@ test "a ninth new moth in a day is refused, and nothing else is" {
     expect pair(ann, 1, 2).status() == 201
 
     bob = log_in("bob")
-    expect log_in("keeper").post("/species", plain_json).status() == 201
+    define(plain_json)
     expect borrow(ann, lend_catch(bob, "plain")[0], "plain").status() == 201
     expect borrow(bob, ids[4]).status() == 201
   })
@@ -1365,7 +1267,7 @@ fn leader_names(player: TestClient, kind: Str) -> List<Text> {
 
 test "a tie goes to the player whose eggs were due first, even if the server was down" {
   with_server(() => {
-    expect log_in("keeper").post("/species", all_dark_json()).status() == 201
+    define(all_dark_json())
     players = ["ann", "bo", "cy"].map(name => sign_up(name))
     for player in reverse players {
       expect player.post("/species/plain/catches", "").status() == 201
@@ -1401,7 +1303,7 @@ test "whenever the server is down, the leaderboard follows from the clutches alo
   set_time_limit(5m)
   var rng = random.new(seed)
   with_server(() => {
-    expect log_in("keeper").post("/species", plain_json).status() == 201
+    define(plain_json)
     var players = List.filled_by(12, at => ("player-{at}", sign_up("player-{at}")))
     for (_, player) in players {
       expect player.post("/species/plain/catches", "").status() == 201
@@ -1487,13 +1389,6 @@ test "borrowing a whole family doesn't tell the notebook that they're related" {
   })
 }
 
-// two_worlds can't make up this route's body, so each outsider has to send one for it to copy.
-fn show_password_route(players: [TestClient]) {
-  for player in players {
-    expect change_password(player, "a wrong one", "a better one").status() == 403
-  }
-}
-
 // This runs in two worlds, and Bo pairs Ann's moth in only one. Then Ann and a guest try every
 // route, and the test fails if they're sent anything different.
 test "a lender can't tell that her moth has been paired" {
@@ -1502,7 +1397,7 @@ test "a lender can't tell that her moth has been paired" {
   // Trying a catch waits a day for the trap, and by then Bo is rightly on the leaderboard.
   two_worlds.run(with_server, except: ["POST /species/:species/catches"], worlds => {
     // Each word of the scene is tried in each input, and the real emperor has too many.
-    expect log_in("keeper").post("/species", plain_json.replace("plain", "emperor")).status() == 201
+    define(plain_json.replace("plain", "emperor"))
     (ann, bo) = (collector("ann"), collector("bo"))
     expect borrow(bo, lend(ann, 2)).status() == 201
     show_password_route([ann])
@@ -1511,75 +1406,6 @@ test "a lender can't tell that her moth has been paired" {
 }
 
 // ## A whole circle, against the genes on disk
-
-// The names of a moth's maternal and paternal alleles, gene by gene.
-type NamedPairs = List<(Text, Text)>
-
-// The true genes of each of the player's moths, by its number.
-fn genes_on_disk(player_id: Str, of: Species) -> Map<Int, NamedPairs> {
-  genomes = Map.of(scenarios.stored_rows("genomes"), row => (row.key, row.value))
-  var genes = Map<Int, NamedPairs>()
-  for row in scenarios.stored_rows("moths") {
-    (owner, kind, number) = json.decode<(Text, Text, Int)>("[{row.key}]")
-    if owner != player_id or kind != of.name { continue }
-
-    genome_id = json.parse(row.value).at("row").at("genome_id").text()
-    genome = json.parse(genomes.get(genome_id) else panic("a moth has a genome"))
-    genes[number] = List.filled_by(of.genes.size, at => {
-      (alleles, ranks) = (of.genes[at].alleles, genome.at("pairs").item(at))
-      (copy alleles[ranks.at("maternal").int()].name, copy alleles[ranks.at("paternal").int()].name)
-    })
-  }
-
-  genes
-}
-
-data SentPage is Json { moth: moths.MothView, genes: List<SentGene> }
-
-data SentGene {
-  shows: Text?,
-  must_carry: List<Text>,
-  might_carry: List<Text>,
-  cannot_carry: List<Text>,
-  possible_pairs: List<Text>,
-}
-
-// The page's proof leaves out `shows`, `might_carry` and the moth's traits.
-fn check_unproved_parts(page: SentPage, of: Species, pairs: NamedPairs) {
-  var masked = Set<Text>()
-  for at, gene in of.genes {
-    (sent, (one, other)) = (page.genes[at], pairs[at])
-    dominant = gene.alleles.first_where(allele => allele.name == one or allele.name == other)
-      else panic("they're this gene's alleles")
-    shown: Text? = if masked.has(gene.name) { none } else { dominant.name }
-    if shown is not none { masked.extend(dominant.masks) }
-    expect sent.shows == shown and page.moth.traits.get(gene.name) == some(shown)
-
-    names: List<Text> = gene.alleles.map(allele => allele.name)
-    expect (sent.must_carry + sent.might_carry + sent.cannot_carry).sorted() == names.sorted()
-  }
-}
-
-fn check_notebook(name: Str, of: Species, moth_count: Int) {
-  login = send_login(name)
-  player = as_user(name).with_login(login)
-  truth = genes_on_disk(login.text_at("id"), of)
-  expect truth.size == moth_count
-  for number, pairs in truth {
-    page = json.decode<SentPage>(player.get("/species/{of.name}/notebook/{number}").body)
-    check_unproved_parts(page, of, pairs)
-    for gene, (one, other) in pairs {
-      SentGene { must_carry, cannot_carry, possible_pairs, .. } = page.genes[gene]
-      expect must_carry.all(allele => allele == one or allele == other)
-      expect not cannot_carry.has(one) and not cannot_carry.has(other)
-      expect possible_pairs.has("{one}/{other}") or possible_pairs.has("{other}/{one}")
-      if page.moth.origin is :bred(birth) {
-        (hers, his) = (truth[birth.mother][gene], truth[birth.father][gene])
-        expect (one == hers.0 or one == hers.1) and (other == his.0 or other == his.1)
-      }
-    }
-  }
-}
 
 // The player borrows one of the lender's own moths, and lays two clutches from it. After the first
 // generation, that may be a hatchling of a moth that the player had lent.
@@ -1602,7 +1428,7 @@ test "players who borrow and breed at the same time each get a true notebook" {
   seed = u64(each(0..8))
   with_emperor(() => {
     kinds = [emperor(), random_species(seed)]
-    expect log_in("keeper").post("/species", json.encode(kinds[1])).status() == 201
+    define(json.encode(kinds[1]))
     names = ["ann", "bo", "cy"]
     players = names.map(name => collector(name))
     for player in players {
@@ -1642,47 +1468,10 @@ const dark_json = `{"name":"emperor","hatch_hours":6,"chromosomes":[{"name":"one
   + `{"name":"round","look":"round","wild_share":10},`
   + `{"name":"blind","look":"blind","wild_share":1}]}]}`
 
-// A wild moth takes two throws of each gene's die. An egg takes three of the coin: for the side of
-// its mother's chromosome, for its father's, and for its sex.
-table Die   | sides: Int {
-  ground    | 7
-  spots     | 11
-  coin      | 2
-  crossover | 100
-  duo_color | 26
-  duo_spots | 34
-}
-
 const dark = 0
 const pale = 6
 const round = 0
 const blind = 10
-
-port Dice {
-  // From now on, the die gives these throws over and over.
-  load(die: Die, throws: List<Int>)
-  throw(sides: Int) -> Int?
-}
-
-shared type DiceBox { by_sides: Map<Int, List<Int>> = Map() }
-
-DiceBox is Dice {
-  fn load(edit self, die: Die, throws: List<Int>) { @by_sides[die.sides] = throws }
-
-  fn throw(edit self, sides: Int) -> Int? {
-    edit throws = @by_sides.get(sides) else return none
-    next = throws.remove(0)
-    throws.push(next)
-    next
-  }
-}
-
-type LoadedRandom {}
-
-LoadedRandom is Random {
-  fn below(self, n: Int) -> Int { Dice.throw(n) else Random.below(n) }
-  forward bytes
-}
 
 fn with_loaded_dice(scene: fn()) {
   scenarios.run(() => with Random = LoadedRandom {} { main() }, settings: keeper_settings, scene)
@@ -1788,56 +1577,6 @@ test "nobody can tell what a moth carries and doesn't show" with Dice = DiceBox 
 
 // ## Searching
 
-const duo_json = `{"name":"duo","hatch_hours":1,"chromosomes":[{"name":"one","length":30}],`
-  + `"genes":[{"name":"color","chromosome":"one","position":10,"alleles":[`
-  + `{"name":"dark","look":"dark","wild_share":13},`
-  + `{"name":"pale","look":"pale","wild_share":13}]},`
-  + `{"name":"spots","chromosome":"one","position":20,"alleles":[`
-  + `{"name":"plain","look":"plain","wild_share":17},`
-  + `{"name":"dotted","look":"dotted","wild_share":17}]}]}`
-
-// A new player, with four wild duos. Each list has the ranks of the females' two alleles, and then
-// of the males'.
-fn duo_collector(name: Str, color: [Int], spots: [Int]) -> TestClient {
-  Dice.load(:duo_color, color.map(rank => 13 * rank))
-  Dice.load(:duo_spots, spots.map(rank => 17 * rank))
-  player = sign_up(name)
-  expect player.post("/species/duo/catches", "").status() == 201
-  player
-}
-
-// Ann's 1 and 3 are dark plain females who carry pale and dotted, and 2 and 4 pale dotted males.
-fn ann_with_duos() -> TestClient {
-  expect log_in("keeper").post("/species", duo_json).status() == 201
-  duo_collector("ann", [0, 1, 1, 1], [0, 1, 1, 1])
-}
-
-// Hatches a clutch of moth 2's. By turns, they're a female and a male with their mother's maternal
-// chromosome, and a female and a male with her other one.
-fn hatch_duos(player: TestClient, mother: Int = 1) {
-  Dice.load(:crossover, [99])
-  Dice.load(:coin, [0, 0, 0, 0, 0, 1, 1, 0, 0, 1, 0, 1])
-  expect pair(player, mother, 2, kind: "duo").status() == 201
-  wait(hour * 2)
-}
-
-// The numbers of the moths in each reply, following `next` to the end.
-fn search(player: TestClient, filter: Str, kind: Str = "emperor") -> List<List<Int>> {
-  var replies = List<List<Int>>(), from = ""
-  loop {
-    reply = player.get("/species/{kind}/notebook?{filter}&from={from}")
-    numbers =
-      List.filled_by(reply.int_at("items.size"), at => reply.int_at("items.{at}.moth.number"))
-    for at, number in numbers {
-      expect reply.json_at("items.{at}") == player.get("/species/{kind}/notebook/{number}").body
-    }
-
-    replies.push(numbers)
-    if reply.json_at("next") == "null" { return replies }
-    from = reply.text_at("next")
-  }
-}
-
 test "a search by sex and looks comes in pages, newest first" with Dice = DiceBox {} {
   with_loaded_dice(() => {
     ann = ann_with_duos()
@@ -1864,18 +1603,6 @@ test "a search finds the carriers that a clutch has proved" with Dice = DiceBox 
     expect search(ann, "sex=female&must_carry=color:dark,color:pale", "duo") == [[13, 9, 5, 1]]
     expect search(ann, "shows=color:pale&could_carry=color:dark", "duo") == [[]]
   })
-}
-
-// A new player, whose wild females are ghosts and whose males are scaled and jade. All have round
-// eyespots, a plain fringe and rounded tails.
-fn ghost_and_jade_collector() -> TestClient {
-  expect log_in("keeper").post("/species", emperor_json()).status() == 201
-  ghost_female = [99, 99] + List.filled(12, 0)
-  jade_male = [0, 0, 99, 99] + List.filled(10, 0)
-
-  // Each of the emperor's genes has as many wild shares as this die has sides.
-  Dice.load(:crossover, ghost_female + jade_male)
-  collector("ann")
 }
 
 test "a masked gene shows nothing, and could carry anything" with Dice = DiceBox {} {
@@ -1911,17 +1638,6 @@ test "a bad filter is refused by name, even in an empty notebook" {
 }
 
 // ## Forecasts
-
-fn forecast(
-  player: TestClient,
-  mother: Int,
-  father: Int,
-  want: Str? = none,
-  kind: Str = "emperor",
-) -> Reply {
-  path = "/species/{kind}/forecast?mother={mother}&father={father}"
-  player.get(if want is some(list) { "{path}&want={list}" } else { path })
-}
 
 test "a forecast narrows when a clutch hatches, and not while it waits" with Dice = DiceBox {} {
   with_loaded_dice(() => {
@@ -2013,7 +1729,7 @@ test "a want's chance narrows as the parents become known" with Dice = DiceBox {
 
 test "a borrower's forecast knows nothing of the moth's parents" with Dice = DiceBox {} {
   with_loaded_dice(() => {
-    expect log_in("keeper").post("/species", duo_json).status() == 201
+    define(duo_json)
 
     // Moth 1 is dark and dotted, 2 pale and plain, and 4 pale and dotted.
     ann = duo_collector("ann", [0, 0, 1, 1], [1, 1, 0, 0, 1, 1, 1, 1])
@@ -2062,16 +1778,10 @@ test "a tiny chance isn't taken for none" with Dice = DiceBox {} {
   chromosomes = genes.map(gene => Chromosome { name: gene.chromosome, length: 10 })
   wide = Species { name: "duo", hatch_hours: 1, chromosomes, genes }
   with_loaded_dice(() => {
-    expect log_in("keeper").post("/species", json.encode(wide)).status() == 201
+    define(json.encode(wide))
     all_pale = genes.map(gene => "{gene.name}:pale").join(",")
     reply = forecast(duo_collector("ann", [0], [0]), 1, 2, all_pale, "duo")
     expect chance(reply) == "0 to 5.42101e-20" and chance(reply, "clutch") == "0 to 6.50521e-19"
-  })
-}
-
-fn sent_pages(player: TestClient, kind: Str, count: Int) -> List<SentPage> {
-  List.filled_by(count, at => {
-    json.decode<SentPage>(player.get("/species/{kind}/notebook/{at + 1}").body)
   })
 }
 
@@ -2139,7 +1849,7 @@ test "after inbreeding, searches and forecasts follow from the pages alone" {
   kind = random_species(seed)
   with_server(() => {
     var rng = random.new(seed)
-    expect log_in("keeper").post("/species", json.encode(kind)).status() == 201
+    define(json.encode(kind))
     ann = sign_up("ann")
     expect ann.post("/species/random/catches", "").status() == 201
     for generation in 1..=3 {
