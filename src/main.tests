@@ -2,41 +2,43 @@
 import json { Json }
 import random
 import tasks
-import server/access_test { Customer }
-import server/request_search
 import server/scenarios {
   Reply, TestClient, anonymous, as_user, hour, kill, move_clock, power_loss, start, wait,
 }
-import server/two_worlds
 import ./samples { emperor, emperor_json, random_species }
 import ./scenes/helpers/dice {
   Dice, DiceBox, LoadedRandom, ann_with_duos, duo_collector, duo_json, ghost_and_jade_collector,
   hatch_duos,
 }
 import ./scenes/helpers/game {
-  borrow, clutches_of, collector, define, forecast, lend, moth_count_of, pair, pairing_body,
-  pick_moth, plain_json, repeats_of, search,
+  borrow, clutches_of, collector, define, forecast, lend, moth_count_of, pair, pick_moth,
+  plain_json, repeats_of, search,
 }
 import ./scenes/helpers/pages { NamedPairs, SentGene, SentPage, check_notebook, sent_pages }
 import ./scenes/helpers/players {
   bearer_of, can_log_in, change_password, is_signed_in, log_in, login_body, password_of, send_join,
   send_login, sign_up,
 }
-import ./scenes/helpers/routes { every_route, show_password_route }
+import ./scenes/helpers/routes { every_route }
 import ./species { Chromosome, Gene, Species }
 
 with scenarios
 
 const keeper_settings: [Str] = ["KEEPER_NAME=keeper", "KEEPER_PASSWORD=keeper password"]
 
-fn with_server(scene: fn()) { scenarios.run(main, settings: keeper_settings, scene) }
+pub fn with_server(scene: fn()) { scenarios.run(main, settings: keeper_settings, scene) }
 
 // Runs the scene on a server whose keeper has defined the emperor.
-fn with_emperor(scene: fn()) {
+pub fn with_emperor(scene: fn()) {
   with_server(() => {
     define(emperor_json())
     scene()
   })
+}
+
+// The test has to say `with Dice = DiceBox {}`.
+pub fn with_loaded_dice(scene: fn()) {
+  scenarios.run(() => with Random = LoadedRandom {} { main() }, settings: keeper_settings, scene)
 }
 
 // ## Invitations
@@ -863,93 +865,6 @@ test "repeats end if a borrowed parent isn't being lent when a clutch hatches" {
   })
 }
 
-// ## Retries
-
-test "a pairing's key lasts for seven days, counting those that the server is down" {
-  with_emperor(() => {
-    ann = collector("ann").with_header("idempotency-key", "over the weekend")
-    expect pair(ann, 1, 2, repeat: 3).int_at("number") == 1
-    kill()
-    wait(hour * 48)
-    start([])
-    for days in [4, 2] {
-      again = pair(ann, 1, 2, repeat: 3)
-      expect again.status() == 201 and again.int_at("number") == 1
-      wait(hour * 24 * days)
-    }
-
-    expect repeats_of(ann) == [3, 2, 1, 0] and moth_count_of(ann) == 52
-    late = pair(ann, 1, 2, repeat: 3)
-    expect late.status() == 201 and late.int_at("number") == 5
-  })
-}
-
-// These deal in passwords and tokens, so their replies aren't kept.
-const account_routes: List<Text> = ["/join", "/login", "/logout", "/password"]
-
-// One write for each other route, with its own key. Each would do something if it were run again.
-fn keyed_writes(keeper: TestClient, loan_id: Str) -> List<scenarios.Call> {
-  writes: List<(Text, Text, Text)> = [
-    ("POST", "/invitations", ""),
-    ("POST", "/species", plain_json),
-    ("POST", "/species/emperor/catches", ""),
-    ("POST", "/species/emperor/clutches", pairing_body(1, 2)),
-    ("POST", "/species/emperor/loans/{loan_id}/borrow", ""),
-    ("PUT", "/species/emperor/moths/1/loan", ""),
-    ("DELETE", "/species/emperor/moths/2/loan", ""),
-  ]
-
-  expect writes.size == scenarios.served_routes()
-    .count(((method, path)) => { method != "GET" and not account_routes.has(path) })
-  writes.map(((method, path, body)) => {
-    keeper.with_header("idempotency-key", "{method} {path}").new_request(method, path, body)
-  })
-}
-
-// The saved rows, without the library's own.
-fn game_rows() -> List<scenarios.StoredRow> {
-  scenarios.stored_rows().filter(row => not row.table.starts_with("kit_"))
-}
-
-test "within seven days no retry does anything, and after that it's a new request" (seed: u64) {
-  set_time_limit(5m)
-  var rng = random.new(seed)
-  with_emperor(() => {
-    (keeper, loan_id) = (log_in("keeper"), lend(collector("bo"), 1))
-    firsts = keyed_writes(keeper, loan_id).map(it => it.send())
-    expect firsts.map(it => it.status()) == [201, 201, 201, 201, 201, 201, 204]
-    expect keeper.delete("/species/emperor/moths/1/loan").status() == 204
-    _ = lend(keeper, 2)
-    wait(hour * 7)
-
-    week = 7 * 24 * 60
-    var minutes_passed = 7 * 60
-    for minutes in [rng.between(minutes_passed, week - 1), week - 1] {
-      is_down = rng.chance(0.5)
-      if is_down { power_loss() }
-      wait(1m * (minutes - minutes_passed))
-      minutes_passed = minutes
-      if is_down { start([]) }
-      if rng.chance(0.5) {
-        expect change_password(log_in("keeper"), "keeper password", "keeper password").status()
-          == 204
-      }
-
-      (back, saved) = (log_in("keeper"), game_rows())
-      retries = keyed_writes(back, loan_id).map(it => it.send())
-      expect game_rows() == saved and retries[0].text_at("error") == "already_done"
-      for at in 1..retries.size {
-        expect (retries[at].status(), retries[at].body) == (firsts[at].status(), firsts[at].body)
-      }
-    }
-
-    wait(2m)
-    lates = keyed_writes(log_in("keeper"), loan_id).map(it => it.send())
-    expect lates.map(it => it.status()) == [201, 409, 201, 201, 200, 201, 204]
-    expect lates[3].int_at("number") == 2
-  })
-}
-
 // ## The notebook
 
 test "after generations of breeding, the notebook is true to the genes on disk" (choices: [u8; 6]) {
@@ -1335,76 +1250,6 @@ test "whenever the server is down, the leaderboard follows from the clutches alo
   })
 }
 
-// ## What players can learn from each other
-
-fn genes_of(player: TestClient, number: Int) -> Text {
-  player.get("/species/emperor/notebook/{number}").json_at("genes")
-}
-
-test "lender and borrower each learn only from their own crosses" {
-  with_emperor(() => {
-    (ann, bo, cy) = (collector("ann"), collector("bo"), collector("cy"))
-    from_looks = [1, 2, 3, 4].map(number => genes_of(ann, number))
-    for number in 1..=4 {
-      id = lend(ann, number)
-      for borrower in [bo, cy] { expect borrow(borrower, id).status() == 201 }
-    }
-
-    for (mother, father) in [(5, 6), (7, 8), (5, 8)] {
-      expect pair(bo, mother, father).status() == 201
-    }
-
-    wait(hour * 7)
-    bos_pages = [5, 6, 7, 8].map(number => genes_of(bo, number))
-    expect bos_pages != from_looks
-    expect [1, 2, 3, 4].map(number => genes_of(ann, number)) == from_looks
-
-    for (mother, father) in [(1, 2), (3, 4), (3, 2)] {
-      expect pair(ann, mother, father).status() == 201
-    }
-
-    wait(hour * 7)
-    expect [1, 2, 3, 4].map(number => genes_of(ann, number)) != from_looks
-    expect [5, 6, 7, 8].map(number => genes_of(bo, number)) == bos_pages
-    expect [5, 6, 7, 8].map(number => genes_of(cy, number)) == from_looks
-  })
-}
-
-test "borrowing a whole family doesn't tell the notebook that they're related" {
-  with_emperor(() => {
-    (ann, bo) = (collector("ann"), sign_up("bo"))
-    from_looks = [1, 2].map(number => genes_of(ann, number))
-    expect pair(ann, 1, 2).status() == 201
-    wait(hour * 7)
-    expect [1, 2].map(number => genes_of(ann, number)) != from_looks
-
-    for number in 1..=16 {
-      if number == 9 { wait(hour * 24) }  // for Bo's borrowing places
-      expect borrow(bo, lend(ann, number)).int_at("number") == number
-    }
-
-    expect [1, 2].map(number => genes_of(bo, number)) == from_looks
-    expect not bo.get("/species/emperor/moths").contains("mother")
-    expect not bo.get("/species/emperor/loans").contains("mother")
-  })
-}
-
-// This runs in two worlds, and Bo pairs Ann's moth in only one. Then Ann and a guest try every
-// route, and the test fails if they're sent anything different.
-test "a lender can't tell that her moth has been paired" {
-  set_time_limit(5m)
-
-  // Trying a catch waits a day for the trap, and by then Bo is rightly on the leaderboard.
-  two_worlds.run(with_server, except: ["POST /species/:species/catches"], worlds => {
-    // Each word of the scene is tried in each input, and the real emperor has too many.
-    define(plain_json.replace("plain", "emperor"))
-    (ann, bo) = (collector("ann"), collector("bo"))
-    expect borrow(bo, lend(ann, 2)).status() == 201
-    show_password_route([ann])
-    _ = worlds.secretly(owner: bo, outsiders: [ann, anonymous()], () => pair(bo, 1, 5))
-  })
-}
-
 // ## A whole circle, against the genes on disk
 
 // The player borrows one of the lender's own moths, and lays two clutches from it. After the first
@@ -1457,124 +1302,6 @@ test "players who borrow and breed at the same time each get a true notebook" {
   })
 }
 
-// ## Two worlds that differ only in hidden genes
-
-// Dark wings mask the spots. No other die has as many sides as either gene has wild shares.
-const dark_json = `{"name":"emperor","hatch_hours":6,"chromosomes":[{"name":"one","length":1}],`
-  + `"genes":[{"name":"ground","chromosome":"one","position":0,"alleles":[`
-  + `{"name":"dark","look":"dark","wild_share":6,"masks":["spots"]},`
-  + `{"name":"pale","look":"pale","wild_share":1}]},`
-  + `{"name":"spots","chromosome":"one","position":1,"alleles":[`
-  + `{"name":"round","look":"round","wild_share":10},`
-  + `{"name":"blind","look":"blind","wild_share":1}]}]}`
-
-const dark = 0
-const pale = 6
-const round = 0
-const blind = 10
-
-fn with_loaded_dice(scene: fn()) {
-  scenarios.run(() => with Random = LoadedRandom {} { main() }, settings: keeper_settings, scene)
-}
-
-// two_worlds changes one input at a time, so it wouldn't make these up. Moth 5 is a hatchling of
-// Ann's, and Bo's borrowed male.
-fn searches_and_forecasts() -> List<Text> {
-  var paths = List<Text>()
-  for list in ["ground:pale", "ground:pale,spots:blind"] {
-    for field in ["shows", "must_carry", "could_carry"] { paths.push("notebook?{field}={list}") }
-    for (mother, father) in [(1, 2), (1, 5), (5, 2)] {
-      paths.push("forecast?mother={mother}&father={father}&want={list}")
-    }
-  }
-
-  paths.map(path => "/species/emperor/{path}")
-}
-
-// Returns whether this is the first world. From here on, the players and a guest have to be sent
-// the same in both. The library wants someone who can tell the two apart, so the keeper makes a
-// catch in only one.
-fn part_worlds(edit worlds: two_worlds.Worlds, players: List<TestClient>) -> Bool {
-  keeper = log_in("keeper")
-  expect keeper.post("/species", dark_json).status() == 201
-  Dice.load(:crossover, [99])
-  show_password_route(players)
-  worlds.also_get(searches_and_forecasts())
-
-  var is_first = false
-  _ = worlds.secretly(owner: keeper, outsiders: players + [anonymous()], () => {
-    is_first = true
-    keeper.post("/species/emperor/catches", "")
-  })
-
-  is_first
-}
-
-// How many copies of pale and of blind are in the genomes that `make` saves. The tests check this,
-// since with dice that no longer worked they'd compare two worlds that are the same.
-fn recessives_from(make: fn()) -> [Int; 2] {
-  known = scenarios.stored_rows("genomes")
-  make()
-  var counts = [0, 0]
-  for row in scenarios.stored_rows("genomes").filter(row => not known.has(row)) {
-    genome = json.parse(row.value)
-    for gene in 0..2 {
-      ranks = genome.at("pairs").item(gene)
-      counts[gene] += ranks.at("maternal").int() + ranks.at("paternal").int()
-    }
-  }
-
-  counts
-}
-
-// Both catch, Bo borrows Ann's second moth, and each lays a clutch from it.
-fn catch_and_pair(ann: TestClient, bo: TestClient) {
-  expect ann.post("/species/emperor/catches", "").status() == 201
-  expect pair(ann, 1, 2).status() == 201
-  expect bo.post("/species/emperor/catches", "").status() == 201
-  expect borrow(bo, lend(ann, 2)).status() == 201
-  expect pair(bo, 1, 5).status() == 201
-}
-
-test "nobody can tell what's inside an egg" with Dice = DiceBox {} {
-  set_time_limit(10m)
-
-  // Trying a catch waits a day for the trap, and by then the eggs have rightly hatched.
-  two_worlds.run(with_loaded_dice, except: ["POST /species/:species/catches"], worlds => {
-    (ann, bo) = (sign_up("ann"), sign_up("bo"))
-    is_first = part_worlds(edit worlds, [ann, bo])
-    Dice.load(:ground, [dark, pale])
-    Dice.load(:spots, [round, blind])
-
-    // The eggs are all pure dark females, or else a mix with pale males in it.
-    Dice.load(:coin, if is_first { [0] } else { [1, 1, 1, 0, 1, 0] })
-    expect recessives_from(() => catch_and_pair(ann, bo))
-      == if is_first { [8, 8] } else { [44, 44] }
-    wait(hour * 5)
-  })
-}
-
-test "nobody can tell what a moth carries and doesn't show" with Dice = DiceBox {} {
-  set_time_limit(10m)
-  two_worlds.run(with_loaded_dice, worlds => {
-    (ann, bo) = (sign_up("ann"), sign_up("bo"))
-    is_first = part_worlds(edit worlds, [ann, bo])
-
-    // Every moth and hatchling is dark. In the second world some carry pale, and their masked spots
-    // would be blind.
-    Dice.load(:ground, if is_first { [dark] } else { [dark, dark, dark, pale] })
-    Dice.load(:spots, if is_first { [round] } else { [blind, blind, round, blind] })
-    Dice.load(:coin, [0, 1, 0, 0, 0, 1])
-    expect recessives_from(() => catch_and_pair(ann, bo))
-      == if is_first { [0, 0] } else { [16, 48] }
-
-    wait(hour * 7)
-    for hatchling in [5, 6] { expect borrow(bo, lend(ann, hatchling)).status() == 201 }
-    _ = lend(ann, 7)
-    expect pair(ann, 5, 2, repeat: 1).status() == 201
-  })
-}
-
 // ## Searching
 
 test "a search by sex and looks comes in pages, newest first" with Dice = DiceBox {} {
@@ -1612,15 +1339,6 @@ test "a masked gene shows nothing, and could carry anything" with Dice = DiceBox
     expect search(ann, "shows=ground:jade") == [[4, 2]]
     expect search(ann, "must_carry=ground:jade") == [[4, 2]]
     expect search(ann, "shows=ground:soot") == [[]]
-  })
-}
-
-test "an empty `from` still asks for the first page, and an empty `limit` is still refused" {
-  with_emperor(() => {
-    ann = collector("ann")
-    expect ann.get("/species/emperor/notebook?from=").int_at("items.size") == 4
-    expect ann.get("/species/emperor/notebook?limit=").status() == 400
-    expect ann.get("/species/emperor/moths?limit=").status() == 400
   })
 }
 
@@ -1893,158 +1611,4 @@ test "a bad want is refused before the parents are" {
     expect forecast(ann, 2, 1, "fringe:gilt").text_at("error") == "wrong_sex"
     expect forecast(anonymous(), 1, 2, "fringe:gilt").status() == 401
   })
-}
-
-// ## Names in a query
-
-fn expect_unknown(reply: Reply, name: Str) {
-  expect reply.status() == 400 and reply.text_at("error") == "unknown_name"
-  expect reply.text_at("field") == name
-}
-
-test "a query name that a route doesn't take is refused, after a bad token and before the rest" {
-  with_emperor(() => {
-    ann = collector("ann")
-    for (path, name) in [
-      ("emperor/notebook?mustcarry=fringe:gilt", "mustcarry"),
-      ("emperor/notebook?sex=male&might_carry=fringe:gilt&x=1", "might_carry"),
-      ("emperor/notebook?Sex=male", "Sex"),
-      ("emperor/moths?sex=female", "sex"),
-      ("emperor/loans?shows=ground:jade", "shows"),
-      ("emperor/cabinet?limit=1", "limit"),
-      ("emperor/notebook/99?x", "x"),
-      ("emperor/forecast?mother=1&father=99&wnat=fringe:gilt", "wnat"),
-      ("emperor/notebook?shows=wings:gilt&x", "x"),
-      ("emperor/moths/first?x", "x"),
-      ("atlas/moths?x", "x"),
-    ] {
-      expect_unknown(ann.get("/species/{path}"), name)
-      expect anonymous().get("/species/{path}").status() == 401
-      expect bearer_of("a token that nobody has").get("/species/{path}").status() == 401
-    }
-
-    expect_unknown(anonymous().get("/species?x=1"), "x")
-    expect_unknown(ann.post("/invitations?x=1", ""), "x")
-    expect ann.get("/species/emperor/moths?=1").text_at("error") == "unknown_name"
-    expect_unknown(ann.post("/species/emperor/clutches?repeat=3", pairing_body(1, 2)), "repeat")
-    expect clutches_of(ann).is_empty()
-  })
-}
-
-test "an empty query, a spare &, an odd `from` and an escaped name are all taken" {
-  with_emperor(() => {
-    ann = collector("ann")
-    for (query, numbers) in [
-      ("", "[4, 3, 2, 1]"),
-      ("limit=2&", "[4, 3]"),
-      ("from=zz", "[4, 3, 2, 1]"),
-    ] {
-      listed = ann.get("/species/emperor/moths?{query}").json_at("items")
-      expect "{json.decode<List<moths.MothView>>(listed).map(moth => moth.number)}" == numbers
-    }
-
-    escaped = ann.get("/species/emperor/notebook?must%5Fcarry=fringe:gilt")
-    expect escaped.status() == 200
-    expect escaped.body == ann.get("/species/emperor/notebook?must_carry=fringe:gilt").body
-    expect anonymous().get("/healthz?x=1").status() == 200
-  })
-}
-
-test "every list takes `from` and `limit`" {
-  with_emperor(() => {
-    ann = collector("ann")
-    expect ann.get("/species?from=&limit=1").status() == 200
-    for list in ["moths", "clutches", "notebook", "loans", "leaderboard"] {
-      expect ann.get("/species/emperor/{list}?from=&limit=1").status() == 200
-    }
-  })
-}
-
-test "a `from` that's another list's or another player's gives the first page" {
-  with_emperor(() => {
-    (ann, bo) = (collector("ann"), collector("bo"))
-    for _ in 0..2 { expect pair(ann, 1, 2).status() == 201 }
-    first_page = ann.get("/species/emperor/moths").body
-    for other in [
-      ann.get("/species/emperor/clutches?limit=1"),
-      bo.get("/species/emperor/moths?limit=1"),
-    ] {
-      expect ann.get("/species/emperor/moths?from={other.text_at("next")}").body == first_page
-    }
-  })
-}
-
-// Each route's names, those of bodies and paths, and some near misses.
-const likely_names = "from,limit,sex,shows,must_carry,could_carry,mother,father,want,repeat,"
-  + "species,number,name,password,Limit,limit ,limit[],must-carry,?limit,x;limit,a&b=c,r\u{e9}p"
-
-// No name can have the value %zz. So a route has to refuse it whether or not it takes that name,
-// and this test needs no list of which route takes what.
-test "no route ignores any name in its query" (letters: [u8; 3]) {
-  set_time_limit(5m)
-  drawn = letters.map(letter => "{Char(' ' + letter % 95)}").join("")
-  with_emperor(() => {
-    keeper = log_in("keeper")
-    expect keeper.post("/species/emperor/catches", "").status() == 201
-    saved = scenarios.stored_rows()
-    for route in every_route().filter(route => not route.ends_with("/healthz")) {
-      [method, path] = route.words().list() else panic("a route has a method and a path")
-      needed = if path.ends_with("/forecast") { "mother=1&father=2&" } else { "" }
-      for name in likely_names.split(',').list() + [drawn] {
-        refused = keeper.call(method, "{path}?{needed}{name.percent_encode()}=%zz", "")
-        expect refused.status() == 400 and refused.text_at("field") == name
-      }
-    }
-
-    expect scenarios.stored_rows() == saved
-  })
-}
-
-// ## Every route
-
-// The next two tests find each route by themselves, including any that's added later.
-fn set_up_customer(name: Str) -> Customer {
-  expect change_password(collector(name), password_of(name), password_of(name)).status() == 204
-  (player, spare) = (log_in(name), log_in(name))
-  _ = pair(player, 1, 2)
-  wait(hour * 7)
-  _ = pair(player, 3, 2)
-  _ = lend(player, 2)
-  _ = borrow(player, lend(collector("friend-of-{name}"), 1))
-  _ = player.get("/species/emperor/notebook?shows=fringe:plain")
-  _ = player.get("/species/emperor/notebook?must_carry=fringe:plain&could_carry=tails:comet")
-  _ = forecast(player, 1, 2, "fringe:gilt")
-  Customer {
-    people: [player],
-    staff: [log_in("keeper")],
-    staff_only: ["POST /species", "POST /invitations"],
-    leavers: [(spare, spare.new_request("POST", "/logout", ""))],
-  }
-}
-
-test "each route keeps players apart" {
-  set_time_limit(10m)
-  access_test.run(with_emperor, set_up_customer, [
-    :shared_reply("GET /species/:species/loans"),
-    :shared_reply("GET /species/:species/leaderboard"),
-    :shared_input("POST /species/:species/loans/:id/borrow", "id"),
-    :shared("GET /species/:species"),  // These two need no sign-in.
-    :shared("GET /species/:species/points"),
-  ])
-}
-
-// The test above can't use this. The hatching job draws everyone's repeats from one simulated
-// stream of random numbers, so it would take another player's draws for a leak.
-fn set_up_repeater(name: Str) -> Customer {
-  customer = set_up_customer(name)
-  borrowed = 17
-  expect pair(customer.people[0], borrowed, 2, repeat: 2).status() == 201
-  customer
-}
-
-// This sends thousands of generated requests, and fails if one breaks a rule in rules.stet, causes
-// a panic or gets a 500.
-test "no sequence of requests breaks a rule" (seed: request_search.Seed) {
-  set_time_limit(10m)
-  request_search.run(with_emperor, seed, set_up_repeater)
 }
