@@ -63,6 +63,16 @@ test "a forecast refuses the parents that a pairing does, in the same words" {
   })
 }
 
+test "an unknown species is refused after a bad number, and before a bad want" {
+  with_emperor(() => {
+    ann = collector("ann")
+    bad_number = forecast(ann, 0, 2, kind: "atlas")
+    expect bad_number.status() == 400 and bad_number.text_at("field") == "mother"
+    bad_want = forecast(ann, 1, 2, "fringe", "atlas")
+    expect bad_want.status() == 404 and bad_want.text_at("error") == "no_species"
+  })
+}
+
 const pale_dotted = "color:pale,spots:dotted"
 
 fn worth(reply: Reply) -> (Int, Text) { (reply.int_at("want.points"), reply.json_at("want.gain")) }

@@ -35,6 +35,27 @@ test "a borrowed moth breeds until it's taken back, and its eggs still hatch" {
   })
 }
 
+test "lending or taking back a second time changes nothing, and a loan keeps its id" {
+  with_emperor(() => {
+    ann = collector("ann")
+    first = ann.put("/species/emperor/moths/2/loan", "")
+    again = ann.put("/species/emperor/moths/2/loan", "")
+    expect first.status() == 201 and again.status() == 200 and again.body == first.body
+    expect ann.get("/species/emperor/loans").int_at("items.size") == 1
+    expect ann.get("/species/emperor/moths/2").json_at("is_on_loan") == "true"
+
+    for _ in 0..2 {
+      expect ann.delete("/species/emperor/moths/2/loan").status() == 204
+    }
+
+    expect ann.get("/species/emperor/moths/2").json_at("is_on_loan") == "false"
+    expect ann.delete("/species/emperor/moths/1/loan").status() == 204
+    missing = ann.delete("/species/emperor/moths/99/loan")
+    expect missing.status() == 404 and missing.text_at("error") == "no_moth"
+    expect lend(ann, 2) == first.text_at("id")
+  })
+}
+
 test "a borrower can't lend a moth on or end its loan, and an owner can't borrow it" {
   with_emperor(() => {
     (ann, bo) = (collector("ann"), collector("bo"))

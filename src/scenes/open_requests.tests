@@ -73,6 +73,18 @@ test "a thief's open password changes don't stop the player's own" {
   })
 }
 
+test "a leaked token can't be logged out while it holds eight requests open" {
+  with_emperor(() => {
+    _ = collector("ann")
+    leaked = new_token("ann")
+    var held = slow_requests(8, leaked, pairing_route)
+    keep_sending(edit held, 15s)
+    expect bearer_of(leaked).post("/logout", "").status() == 429
+    expect held[0].finish().status() == 201
+    expect bearer_of(leaked).post("/logout", "").status() == 204
+  })
+}
+
 test "a player has eight open requests, however many tokens they hold" {
   has_changed_password = each(false, true)
   with_emperor(() => {

@@ -1,6 +1,6 @@
 // Logging in, and changing a password.
 import tasks
-import server/scenarios { anonymous, as_user, power_loss, start }
+import server/scenarios { anonymous, as_user, power_loss, start, wait }
 import /src/main { with_emperor, with_server }
 import /src/samples { emperor_json }
 import ./helpers/game { collector }
@@ -86,6 +86,26 @@ test "a thief who logs in as the password is changed is left with nothing" {
     for login in replies[1..] {
       expect login.status() == 401 or not is_signed_in(as_user("thief").with_login(login))
     }
+  })
+}
+
+test "a thief's wrong guesses hold up a change until his token is logged out" {
+  with_emperor(() => {
+    (thief, ann) = (sign_up("ann"), log_in("ann"))
+    for _ in 0..10 {
+      expect change_password(thief, "a wrong one", "his own one").status() == 403
+    }
+
+    for _ in 0..3 {
+      expect change_password(ann, "ann password", "a better one").status() == 429
+      wait(30s)
+      expect change_password(thief, "a wrong one", "his own one").status() == 403
+    }
+
+    expect thief.post("/logout", "").status() == 204
+    wait(30s)
+    expect change_password(thief, "a wrong one", "his own one").status() == 401
+    expect change_password(ann, "ann password", "a better one").status() == 204
   })
 }
 

@@ -43,6 +43,14 @@ test "a query name that a route doesn't take is refused, after a bad token and b
   })
 }
 
+test "a path or a method with no route is refused before its query is" {
+  with_emperor(() => {
+    (lost, wrong) = (anonymous().get("/nowhere?x=1"), anonymous().delete("/species?x=1"))
+    expect lost.status() == 404 and lost.text_at("error") == "no_route"
+    expect wrong.status() == 405 and wrong.text_at("error") == "bad_method"
+  })
+}
+
 test "an empty query, a spare &, an odd `from` and an escaped name are all taken" {
   with_emperor(() => {
     ann = collector("ann")

@@ -2,7 +2,9 @@
 import random
 import server/scenarios { TestClient, hour, kill, power_loss, start, wait }
 import /src/main { with_emperor }
-import ./helpers/game { collector, lend, moth_count_of, pair, pairing_body, plain_json, repeats_of }
+import ./helpers/game {
+  clutches_of, collector, lend, moth_count_of, pair, pairing_body, plain_json, repeats_of,
+}
 import ./helpers/players { change_password, log_in }
 
 with scenarios
@@ -23,6 +25,19 @@ test "a pairing's key lasts for seven days, counting those that the server is do
     expect repeats_of(ann) == [3, 2, 1, 0] and moth_count_of(ann) == 52
     late = pair(ann, 1, 2, repeat: 3)
     expect late.status() == 201 and late.int_at("number") == 5
+  })
+}
+
+test "a key can't be used for another pairing, but another player has their own" {
+  with_emperor(() => {
+    ann = collector("ann").with_header("idempotency-key", "first pairing")
+    expect pair(ann, 1, 2).status() == 201
+    reused = pair(ann, 3, 4)
+    expect reused.status() == 409 and reused.text_at("error") == "key_reused"
+    expect clutches_of(ann).size == 1
+
+    his = pair(collector("bo").with_header("idempotency-key", "first pairing"), 3, 4)
+    expect his.status() == 201 and his.int_at("number") == 1 and his.int_at("mother") == 3
   })
 }
 
