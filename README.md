@@ -176,7 +176,7 @@ The traits and descriptions in replies, points, a want's `gain` and refusals, th
 | odds, wants, linkage | The ways that a parent could be, what may be wanted, and its chance |
 | rarity | Points and cabinets |
 | state, rules, access | The stored data, how it may change, and who may read it |
-| breeding | What laying and hatching change, for the proofs of those rules |
+| changes | The terms for what one change did, which the rules and their proofs use |
 | heredity, secrecy | The proofs that the saved genomes explain what players have seen, and that replies don't give them away |
 | query_names | The names that each route takes in its query |
 | accounts, invitations, field_guide, moths, clutches, lending, notebook_pages, forecasts, standings, hatching | The routes, and the job that hatches eggs and lays repeats |

@@ -71,59 +71,6 @@ spec fn State.clutch_at(self, key: RowKey) -> Clutch? {
   stored.read(private_rows.read_as(key.0))
 }
 
-// ## What the rules say of one change
-
-spec fn State.keeps_rows_of(self, before: State) -> Bool {
-  (every name: Text {
-    before.species.row(name) is none or identical(@species.row(name), before.species.row(name))
-  })
-    and (every id: Text {
-      before.genomes.row(id) is none or identical(@genomes.row(id), before.genomes.row(id))
-    })
-    and every key: RowKey {
-      before.moths.row(key) is none or identical(@moths.row(key), before.moths.row(key))
-    }
-}
-
-spec fn State.keeps_eggs_of(self, before: State) -> Bool {
-  every key: RowKey {
-    if before.clutches.row(key) is not none and @clutch_at(key) is some(clutch) {
-      before.clutch_at(key) is some(laid)
-        and clutch.mother == laid.mother
-        and clutch.father == laid.father
-        and clutch.eggs == laid.eggs
-    }
-  }
-}
-
-spec fn State.new_moths_look_true(self, before: State) -> Bool {
-  every key: RowKey {
-    if before.moths.row(key) is none and @moth_at(key) is some(moth) {
-      @has_true_looks(key.1, moth.genome_id, moth.sex, moth.looks)
-    }
-  }
-}
-
-spec fn State.new_hatchlings_were_eggs(self, before: State) -> Bool {
-  every key: RowKey {
-    if before.moths.row(key) is none
-        and @moth_at(key) is some(moth)
-        and moth.origin is :bred(birth) {
-      before.clutch_at((key.0, key.1, birth.clutch)) is some(clutch)
-        and clutch.eggs.has(moth.genome_id)
-        and (birth.mother, birth.father) == (clutch.mother, clutch.father)
-    }
-  }
-}
-
-spec fn State.new_eggs_are_explained(self, before: State) -> Bool {
-  every key: RowKey {
-    if before.clutches.row(key) is none and @clutch_at(key) is some(clutch) {
-      @explains_eggs(key, clutch)
-    }
-  }
-}
-
 proof fn stays_explained(before: State, after: State) {
   require after.keeps_rows_of(before), after.keeps_eggs_of(before)
   require after.new_moths_look_true(before), after.new_hatchlings_were_eggs(before)

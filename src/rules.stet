@@ -220,18 +220,6 @@ pub State is saved_state.Stored {
   }
 }
 
-// Whether the rule holds of each clutch that's been laid since `before`.
-inline fn State.all_laid(
-  self,
-  before: State,
-  viewer: Viewer,
-  rule: fn(RowKey, Clutch) -> Bool,
-) -> Bool {
-  @clutches.all_changes(before.clutches, (key, old_row, row) => {
-    old_row is not none or (viewer.try_open(row) is some(clutch) and rule(key, clutch))
-  })
-}
-
 fn State.seen_by(self, viewer: Viewer, species_name: Str, number: Int) -> Moth? {
   viewer.try_open(@moths.get(viewer.key(species_name, number)))
 }
@@ -328,11 +316,4 @@ fn State.is_own_or_lent(self, viewer: Viewer, species_name: Str, number: Int) ->
 
 fn State.has_place(self, player: Str, species_name: Str, place: Place) -> Bool {
   any number in 1..=borrowing_places { @places.get((player, species_name, number)) == some(place) }
-}
-
-pub spec fn State.has_borrowed_nothing_since(self, before: State, viewer: Viewer) -> Bool {
-  every key: RowKey {
-    identical(@moths.row(key), before.moths.row(key))
-      or viewer.try_open(@moths.row(key))?.origin is not some(:borrowed(_))
-  }
 }

@@ -1,5 +1,5 @@
 // The stored data. rules.stet says how it may change, and access.stet who may read it.
-part rules, heredity, breeding
+part rules, changes, heredity
 
 import codec
 import error
