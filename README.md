@@ -113,7 +113,7 @@ The rest are under `/species/NAME`. Each player's moths and clutches of a specie
 | `GET /cabinet` | The ten rarest patterns that you've bred, whose points are your score |
 | `GET /leaderboard` | Every breeder's score and rarest pattern |
 
-A list is `{"items": […], "next": …}`. Pass `next` as `?from=` for more, until it's null. A `from` that isn't that list's `next` gives the first page, and `/moths` and `/notebook` count as one list. `?limit=` is the most items to send, up to 100, or 10 for the notebook, and long items may come fewer at a time. A refusal is `{"error": CODE, "message": …}`. On every route but `/healthz`, a query name that the route doesn't take gets 400 `unknown_name`, with the first such name as its `field`.
+A list is `{"items": […], "next": …}`. Pass `next` as `?from=` for more, until it's null. A `from` that isn't that list's `next` starts at the top, and `/moths` and `/notebook` count as one list. `?limit=` is the most items to send, up to 100, or 10 for the notebook, and long items may come fewer at a time. A refusal is `{"error": CODE, "message": …}`. On every route but `/healthz`, a query name that the route doesn't take gets 400 `unknown_name`, with the first such name as its `field`.
 
 To retry a write safely, send it with an `Idempotency-Key` header, and retry within seven real days, counting any time that the server is down. After that it's a new request, and is done again. The four routes for accounts take no key. A repeat of `/join` finds its name taken or its code used, and one of `/password` or `/logout` finds its token ended, so log in instead. Each `/login` gives another token. A repeat of `/invitations` gets 409 `already_done`, so make another.
 

@@ -8,9 +8,9 @@ import server/saved_state { Tx }
 import server/verbs { Verbs }
 import ./access { Viewer }
 import ./genetics { Sex }
+import ./lists { ListQuery, Listing, listing_of }
 import ./moths { MothView }
 import ./pace { Pace }
-import ./paging { Listing, PageQuery }
 import ./species { Species }
 import ./state { Clutch, Number, Repeat, State, cages, database, eggs_per_clutch }
 
@@ -149,7 +149,7 @@ fn list(
   caller: SignedIn<Text>,
   request: Request,
   species: Str,
-  query: PageQuery,
+  query: ListQuery,
 ) -> Listing<ClutchView> {
   database.read(request, state => listing(state, access.viewer_for(caller), species, query))
 }
@@ -158,15 +158,13 @@ pub fn listing(
   state: State,
   viewer: Viewer,
   species: Str,
-  query: PageQuery,
+  query: ListQuery,
 ) -> Listing<ClutchView> {
   of = state.species_named(species)
   rows = state.clutches.all().under((viewer.id(), of.name)).reversed()
-  page = rows.page(query.from, query.limit, ((_, _, number), stored) => {
+  listing_of(rows.page(query.from, query.limit, ((_, _, number), stored) => {
     some(view(state, viewer, of, number, viewer.open(stored)))
-  })
-
-  Listing { items: page.items, next: page.next }
+  }))
 }
 
 fn show(caller: SignedIn<Text>, species: Str, number: Int) -> ClutchView {

@@ -2,7 +2,7 @@
 import error
 import server/http { Anyone, Created, Request, Response, Staff }
 import server/verbs { Verbs }
-import ./paging { Listing, PageQuery }
+import ./lists { ListQuery, Listing, listing_of }
 import ./rarity
 import ./species { Species }
 import ./state { database }
@@ -16,10 +16,9 @@ pub fn add_routes(edit router: http.Router<Text>) {
   router.with(http.Options { max_body: 1 << 20 }, group => group.write("POST /species", define))
 }
 
-fn list(_: Anyone, request: Request, query: PageQuery) -> Listing<Text> {
+fn list(_: Anyone, request: Request, query: ListQuery) -> Listing<Text> {
   database.read(request, state => {
-    page = state.species.all().page(query.from, query.limit, (name, _) => some(copy name))
-    Listing { items: page.items, next: page.next }
+    listing_of(state.species.all().page(query.from, query.limit, (name, _) => some(copy name)))
   })
 }
 

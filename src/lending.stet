@@ -7,9 +7,9 @@ import server/http { Created, Request, Response, SignedIn }
 import server/verbs { Verbs }
 import ./access { Viewer }
 import ./genetics { Sex }
+import ./lists { ListQuery, Listing, listing_of }
 import ./moths
 import ./pace { Pace }
-import ./paging { Listing, PageQuery }
 import ./species { Species }
 import ./state { Loan, Place, RowKey, State, borrowing_places, database, hours_per_borrowing }
 
@@ -77,15 +77,14 @@ fn take_back(caller: SignedIn<Text>, request: Request, species: Str, number: Int
 }
 
 // The newest come first.
-fn list(_: SignedIn<Text>, request: Request, species: Str, query: PageQuery) -> Listing<LoanView> {
+fn list(_: SignedIn<Text>, request: Request, species: Str, query: ListQuery) -> Listing<LoanView> {
   database.read(request, state => listing(state, species, query))
 }
 
-pub fn listing(state: State, species: Str, query: PageQuery) -> Listing<LoanView> {
+pub fn listing(state: State, species: Str, query: ListQuery) -> Listing<LoanView> {
   of = state.species_named(species)
   rows = state.loans.all_by(it => it.newest).under(of.name).reversed()
-  page = rows.page(query.from, query.limit, ((_, id), loan) => some(view(of, id, loan)))
-  Listing { items: page.items, next: page.next }
+  listing_of(rows.page(query.from, query.limit, ((_, id), loan) => some(view(of, id, loan))))
 }
 
 // Gives the moth a number among the borrower's own, and so a page in their notebook.

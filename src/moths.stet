@@ -7,8 +7,8 @@ import server/saved_state { Tx }
 import server/verbs { Verbs }
 import ./access { Viewer }
 import ./genetics { Looks, Sex }
+import ./lists { ListQuery, Listing, listing_of }
 import ./pace { Pace }
-import ./paging { Listing, PageQuery }
 import ./rarity
 import ./species { Species }
 import ./state { Birth, Moth, State, database }
@@ -114,19 +114,17 @@ fn list(
   caller: SignedIn<Text>,
   request: Request,
   species: Str,
-  query: PageQuery,
+  query: ListQuery,
 ) -> Listing<MothView> {
   database.read(request, state => listing(state, access.viewer_for(caller), species, query))
 }
 
-pub fn listing(state: State, viewer: Viewer, species: Str, query: PageQuery) -> Listing<MothView> {
+pub fn listing(state: State, viewer: Viewer, species: Str, query: ListQuery) -> Listing<MothView> {
   of = state.species_named(species)
   rows = state.moths.all().under((viewer.id(), of.name)).reversed()
-  page = rows.page(query.from, query.limit, ((_, _, number), stored) => {
+  listing_of(rows.page(query.from, query.limit, ((_, _, number), stored) => {
     some(view(state, of, number, viewer.open(stored)))
-  })
-
-  Listing { items: page.items, next: page.next }
+  }))
 }
 
 fn show(caller: SignedIn<Text>, species: Str, number: Int) -> MothView {

@@ -5,9 +5,9 @@ import server/verbs { Verbs }
 import ./access { Viewer }
 import ./deduction
 import ./genetics { Genome, Looks, Pair, Rank, Sex }
+import ./lists { Listing, listing_of }
 import ./moths { MothView }
 import ./notebook { Entry, Sighting, Verdict }
-import ./paging { Listing }
 import ./search { Candidate, Filter }
 import ./sightings
 import ./species { Gene, Species }
@@ -34,11 +34,11 @@ pub data GeneView {
 GeneView is Json { writes_null = true }
 
 // A page takes far more work than another list's item does.
-pub type PageCount = Int where 1 <= it <= 10
+pub type NotebookLimit = Int where 1 <= it <= 10
 
-pub data PagesQuery {
+pub data NotebookQuery {
   from: Text = "",
-  limit: PageCount = 10,
+  limit: NotebookLimit = 10,
   sex: Sex?,
   shows: Text?,
   must_carry: Text?,
@@ -46,9 +46,9 @@ pub data PagesQuery {
 }
 
 // An empty filter is refused, and isn't taken for one that was left out.
-pub PagesQuery is http.Query { null_is_none = false }
+pub NotebookQuery is http.Query { null_is_none = false }
 
-fn PagesQuery.filter(self, of: Species) -> Filter {
+fn NotebookQuery.filter(self, of: Species) -> Filter {
   Filter {
     sex: @sex,
     shows: traits_in(of, "shows", @shows),
@@ -67,12 +67,12 @@ fn list(
   caller: SignedIn<Text>,
   request: Request,
   species: Str,
-  query: PagesQuery,
+  query: NotebookQuery,
 ) -> Listing<Page> {
   database.read(request, state => listing(state, access.viewer_for(caller), species, query))
 }
 
-pub fn listing(state: State, viewer: Viewer, species: Str, query: PagesQuery) -> Listing<Page> {
+pub fn listing(state: State, viewer: Viewer, species: Str, query: NotebookQuery) -> Listing<Page> {
   of = state.species_named(species)
   filter = query.filter(of)
   numbers = if filter == Filter {} {
@@ -92,8 +92,7 @@ fn newest(
   limit: Int,
 ) -> Listing<Int> {
   rows = all_moths.all().under((viewer.id(), of.name)).reversed()
-  numbers = rows.page(from, limit, ((_, _, number), _) => some(number))
-  Listing { items: numbers.items, next: numbers.next }
+  listing_of(rows.page(from, limit, ((_, _, number), _) => some(number)))
 }
 
 // `next` comes after the last moth that was examined, whether or not that one matched.
@@ -103,7 +102,7 @@ fn matching(
   of: Species,
   seen: [Sighting],
   filter: Filter,
-  query: PagesQuery,
+  query: NotebookQuery,
 ) -> Listing<Int> {
   rows = all_moths.all().under((viewer.id(), of.name)).reversed()
   candidates = rows.page(query.from, seen.size, ((_, _, number), stored) => {

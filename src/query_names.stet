@@ -5,20 +5,20 @@ import format
 import url
 import server/http
 import ./forecasts { ForecastQuery }
-import ./notebook_pages { PagesQuery }
-import ./paging { PageQuery }
+import ./lists { ListQuery }
+import ./notebook_pages { NotebookQuery }
 
-const page_names = format.names_of<PageQuery, http.InQuery>()
-const search_names = format.names_of<PagesQuery, http.InQuery>()
+const list_names = format.names_of<ListQuery, http.InQuery>()
+const notebook_names = format.names_of<NotebookQuery, http.InQuery>()
 const forecast_names = format.names_of<ForecastQuery, http.InQuery>()
 
 table names_for_get(pattern: Str) -> [Str] {
-  "/species"                      => page_names
-  "/species/:species/moths"       => page_names
-  "/species/:species/clutches"    => page_names
-  "/species/:species/loans"       => page_names
-  "/species/:species/leaderboard" => page_names
-  "/species/:species/notebook"    => search_names
+  "/species"                      => list_names
+  "/species/:species/moths"       => list_names
+  "/species/:species/clutches"    => list_names
+  "/species/:species/loans"       => list_names
+  "/species/:species/leaderboard" => list_names
+  "/species/:species/notebook"    => notebook_names
   "/species/:species/forecast"    => forecast_names
   else                            => []
 }

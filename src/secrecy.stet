@@ -6,25 +6,25 @@ import ./access { Viewer }
 import ./clutches { Pairing }
 import ./forecasts { ForecastQuery }
 import ./lending
+import ./lists { ListQuery }
 import ./moths
-import ./notebook_pages { PagesQuery }
+import ./notebook_pages { NotebookQuery }
 import ./pace { Pace }
-import ./paging { PageQuery }
 import ./standings
 import ./state { State }
 
 // Every GET that needs a token. Add a case for each new one.
 pub type Get =
-  | moths(PageQuery)
+  | moths(ListQuery)
   | moth(number: Int)
-  | clutches(PageQuery)
+  | clutches(ListQuery)
   | clutch(number: Int)
-  | notebook(PagesQuery)
+  | notebook(NotebookQuery)
   | notebook_page(number: Int)
   | forecast(ForecastQuery)
-  | loans(PageQuery)
+  | loans(ListQuery)
   | cabinet
-  | leaderboard(PageQuery)
+  | leaderboard(ListQuery)
 
 pub fn genes_change_no_get(
   one: State,

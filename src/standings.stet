@@ -4,7 +4,7 @@ import server/http { Request, SignedIn }
 import server/verbs { Verbs }
 import ./access { Viewer }
 import ./genetics
-import ./paging { Listing, PageQuery }
+import ./lists { ListQuery, Listing, listing_of }
 import ./state { State, database }
 
 pub fn add_routes(edit router: http.Router<Text>) {
@@ -39,22 +39,20 @@ fn list_leaders(
   _: SignedIn<Text>,
   request: Request,
   species: Str,
-  query: PageQuery,
+  query: ListQuery,
 ) -> Listing<Leader> {
   database.read(request, state => leaders(state, species, query))
 }
 
-pub fn leaders(state: State, species: Str, query: PageQuery) -> Listing<Leader> {
+pub fn leaders(state: State, species: Str, query: ListQuery) -> Listing<Leader> {
   of = state.species_named(species)
   rows = state.cabinets.all_by(it => it.standing).under(of.name)
-  page = rows.page(query.from, query.limit, (_, cabinet) => {
+  listing_of(rows.page(query.from, query.limit, (_, cabinet) => {
     rarest = cabinet.specimens.first() else panic("a cabinet is saved with a hatchling in it")
     some(Leader {
       player: cabinet.player_name,
       score: cabinet.score(),
       rarest_pattern: genetics.describe_pattern(of, rarest.looks),
     })
-  })
-
-  Listing { items: page.items, next: page.next }
+  }))
 }

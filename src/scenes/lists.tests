@@ -5,7 +5,7 @@ import ./helpers/game { collector, pair }
 
 with scenarios
 
-test "an empty `from` still asks for the first page, and an empty `limit` is still refused" {
+test "an empty `from` still starts at the top, and an empty `limit` is still refused" {
   with_emperor(() => {
     ann = collector("ann")
     expect ann.get("/species/emperor/notebook?from=").int_at("items.size") == 4
@@ -14,16 +14,16 @@ test "an empty `from` still asks for the first page, and an empty `limit` is sti
   })
 }
 
-test "a `from` that's another list's or another player's gives the first page" {
+test "a `from` that's another list's or another player's starts at the top" {
   with_emperor(() => {
     (ann, bo) = (collector("ann"), collector("bo"))
     for _ in 0..2 { expect pair(ann, 1, 2).status() == 201 }
-    first_page = ann.get("/species/emperor/moths").body
+    from_the_top = ann.get("/species/emperor/moths").body
     for other in [
       ann.get("/species/emperor/clutches?limit=1"),
       bo.get("/species/emperor/moths?limit=1"),
     ] {
-      expect ann.get("/species/emperor/moths?from={other.text_at("next")}").body == first_page
+      expect ann.get("/species/emperor/moths?from={other.text_at("next")}").body == from_the_top
     }
   })
 }

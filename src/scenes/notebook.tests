@@ -56,7 +56,7 @@ test "a pale hatchling changes its dark parents' pages, but not while it's an eg
   })
 }
 
-test "the notebook comes in pages, newest first" {
+test "the notebook comes a few pages at a time, newest first" {
   with_emperor(() => {
     ann = collector("ann")
     first = ann.get("/species/emperor/notebook?limit=3")

@@ -7,7 +7,7 @@ import ./helpers/players { sign_up }
 
 with scenarios
 
-test "a search by sex and looks comes in pages, newest first" with Dice = DiceBox {} {
+test "a search by sex and looks comes in portions, newest first" with Dice = DiceBox {} {
   with_loaded_dice(() => {
     ann = ann_with_duos()
     hatch_duos(ann)

@@ -58,7 +58,7 @@ test "a species may reach each limit, and not pass it" {
   })
 }
 
-test "anyone can read the species, a page at a time" {
+test "anyone can read the species, a portion at a time" {
   with_server(() => {
     keeper = log_in("keeper")
     for name in ["emperor", "luna"] {
