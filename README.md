@@ -172,6 +172,7 @@ The traits and descriptions in replies, points, a want's `gain` and refusals, th
 |-|-|
 | species, genetics, meiosis | A species' definition, what shows, and how an egg is made |
 | sightings, notebook, deduction, pedigree, pair_sets | What a player's sightings prove |
+| notebook_pages, notebook_lists | The wording of a page, and which moths are in a reply |
 | traits, search | Lists of traits, and the moths that match them |
 | odds, wants, linkage | The ways that a parent could be, what may be wanted, and its chance |
 | rarity | Points and cabinets |
@@ -179,7 +180,7 @@ The traits and descriptions in replies, points, a want's `gain` and refusals, th
 | changes | The terms for what one change did, which the rules and their proofs use |
 | heredity, secrecy | The proofs that the saved genomes explain what players have seen, and that replies don't give them away |
 | query_names | The names that each route takes in its query |
-| accounts, invitations, field_guide, moths, clutches, lending, notebook_pages, forecasts, standings, hatching | The routes, and the job that hatches eggs and lays repeats |
+| accounts, invitations, field_guide, moths, clutches, lending, notebook_routes, forecasts, standings, hatching | The routes, and the job that hatches eggs and lays repeats |
 
 In the slowest notebooks that we've bred, with 10,000 moths of 32 genes and hundreds of generations, one moth's page takes about 0.1 s, and a list of ten about 0.6 s. A reply of a search takes up to about 0.3 s there, and a forecast 0.4 s. Those times were measured by hand on `stet build`, and no limit on them is proved. src/full_notebooks.tests breeds full notebooks in many ways, and limits the work of reading each. test/largest.stet fills one on the built server. In a full notebook of the emperor, a page takes about 10 ms.
 

@@ -17,3 +17,8 @@ pub Listing<T: Json> is Json { writes_null = true }
 pub fn listing_of<T: Owned>(take portion: store.Page<T>) -> Listing<T> {
   Listing { items: portion.items, next: portion.next }
 }
+
+// The same portion of the list, with these in place of its items.
+pub fn Listing.with_items<T, U>(self, take items: List<U>) -> Listing<U> {
+  Listing { items, next: @next }
+}

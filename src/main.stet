@@ -18,7 +18,7 @@ import ./hatching
 import ./invitations { Joining }
 import ./lending
 import ./moths
-import ./notebook_pages
+import ./notebook_routes
 import ./pace { Pace }
 import ./query_names
 import ./secrecy
@@ -44,7 +44,7 @@ fn add_routes(edit router: http.Router<Text>) {
   moths.add_routes(edit router)
   clutches.add_routes(edit router)
   lending.add_routes(edit router)
-  notebook_pages.add_routes(edit router)
+  notebook_routes.add_routes(edit router)
   forecasts.add_routes(edit router)
   standings.add_routes(edit router)
   hatching.add_job(edit router)

@@ -1,23 +1,13 @@
-// The routes for a player's notebook, which has a page for each moth that they've seen.
+// The wording of a moth's page in the notebook, and the proof that no page rules out its genes.
 import json { Json }
-import server/http { Request, SignedIn }
-import server/verbs { Verbs }
 import ./access { Viewer }
 import ./deduction
-import ./genetics { Genome, Looks, Pair, Rank, Sex }
-import ./lists { Listing, listing_of }
+import ./genetics { Genome, Looks, Pair, Rank }
 import ./moths { MothView }
 import ./notebook { Entry, Sighting, Verdict }
-import ./search { Candidate, Filter }
 import ./sightings
 import ./species { Gene, Species }
-import ./state { MothTable, State, database }
-import ./traits { Trait }
-
-pub fn add_routes(edit router: http.Router<Text>) {
-  router.read("GET /species/:species/notebook", list)
-  router.read("GET /species/:species/notebook/:number", show)
-}
+import ./state { State }
 
 pub data Page is Json { moth: MothView, genes: List<GeneView> }
 
@@ -32,99 +22,6 @@ pub data GeneView {
 }
 
 GeneView is Json { writes_null = true }
-
-// A page takes far more work than another list's item does.
-pub type NotebookLimit = Int where 1 <= it <= 10
-
-pub data NotebookQuery {
-  from: Text = "",
-  limit: NotebookLimit = 10,
-  sex: Sex?,
-  shows: Text?,
-  must_carry: Text?,
-  could_carry: Text?,
-}
-
-// An empty filter is refused, and isn't taken for one that was left out.
-pub NotebookQuery is http.Query { null_is_none = false }
-
-fn NotebookQuery.filter(self, of: Species) -> Filter {
-  Filter {
-    sex: @sex,
-    shows: traits_in(of, "shows", @shows),
-    must_carry: traits_in(of, "must_carry", @must_carry),
-    could_carry: traits_in(of, "could_carry", @could_carry),
-  }
-}
-
-// Repeats are dropped, so that a long list is no more work than a short one.
-fn traits_in(of: Species, field: Str, given: Text?) -> List<Trait> {
-  Set.of(traits.parse(of, field, given else return [])).keys()
-}
-
-// The newest come first.
-fn list(
-  caller: SignedIn<Text>,
-  request: Request,
-  species: Str,
-  query: NotebookQuery,
-) -> Listing<Page> {
-  database.read(request, state => listing(state, access.viewer_for(caller), species, query))
-}
-
-pub fn listing(state: State, viewer: Viewer, species: Str, query: NotebookQuery) -> Listing<Page> {
-  of = state.species_named(species)
-  filter = query.filter(of)
-  numbers = if filter == Filter {} {
-    newest(state.moths, viewer, of, query.from, query.limit)
-  } else {
-    matching(state.moths, viewer, of, sightings.read(state, viewer, of), filter, query)
-  }
-
-  Listing { items: pages(state, viewer, of, numbers.items), next: numbers.next }
-}
-
-fn newest(
-  all_moths: MothTable,
-  viewer: Viewer,
-  of: Species,
-  from: Str,
-  limit: Int,
-) -> Listing<Int> {
-  rows = all_moths.all().under((viewer.id(), of.name)).reversed()
-  listing_of(rows.page(from, limit, ((_, _, number), _) => some(number)))
-}
-
-// `next` comes after the last moth that was examined, whether or not that one matched.
-fn matching(
-  all_moths: MothTable,
-  viewer: Viewer,
-  of: Species,
-  seen: [Sighting],
-  filter: Filter,
-  query: NotebookQuery,
-) -> Listing<Int> {
-  rows = all_moths.all().under((viewer.id(), of.name)).reversed()
-  candidates = rows.page(query.from, seen.size, ((_, _, number), stored) => {
-    some(Candidate { moth: number - 1, sex: viewer.open(stored).sex })
-  })
-
-  found = search.find(of, seen, filter, candidates.items, query.limit, search.work_per_reply)
-  Listing {
-    items: found.moths.map(moth => moth + 1),
-    next: newest(all_moths, viewer, of, query.from, found.examined).next,
-  }
-}
-
-fn show(caller: SignedIn<Text>, request: Request, species: Str, number: Int) -> Page {
-  database.read(request, state => look_up(state, access.viewer_for(caller), species, number))
-}
-
-pub fn look_up(state: State, viewer: Viewer, species: Str, number: Int) -> Page {
-  of = state.species_named(species)
-  _ = viewer.moth(state, of.name, number)  // This fails unless they have such a moth.
-  pages(state, viewer, of, [number])[0]
-}
 
 // Whether there's a view of each gene, and each is true of a moth with this genome.
 spec fn are_true_of(views: [GeneView], of: Species, genome: Genome) -> Bool {
@@ -145,7 +42,8 @@ spec fn GeneView.is_true_of(self, gene: Gene, pair: Pair) -> Bool {
     }
 }
 
-fn pages(state: State, viewer: Viewer, of: Species, numbers: [Int]) -> List<Page> {
+// A page for each of these moths, which all have to be the viewer's.
+pub fn pages(state: State, viewer: Viewer, of: Species, numbers: [Int]) -> List<Page> {
   // No page rules out the genes that are saved for its moth.
   claim if succeeds and state.is_explained() and state.species.row(of.name) == some(of) {
     result.size == numbers.size and every at, page in result {
@@ -169,12 +67,17 @@ fn pages(state: State, viewer: Viewer, of: Species, numbers: [Int]) -> List<Page
   }
 
   views = numbers.map(number => moths.view_by_number(state, viewer, of, number))
-  bind(of, views, seen, entries)
+  pages_from_entries(of, views, seen, entries)
 }
 
-// Puts each moth together with its entries. It's given no State, for the sake of secrecy.stet's
-// proof.
-fn bind(of: Species, views: [MothView], seen: [Sighting], entries: [List<Entry>]) -> List<Page> {
+// Makes a page of each moth's view and its entries. It's given no State, for the sake of
+// secrecy.stet's proof.
+fn pages_from_entries(
+  of: Species,
+  views: [MothView],
+  seen: [Sighting],
+  entries: [List<Entry>],
+) -> List<Page> {
   List.filled_by(views.size, at => Page {
     moth: views[at],
     genes: gene_views(of, seen[views[at].number - 1].looks, entries, at),

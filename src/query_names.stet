@@ -6,7 +6,7 @@ import url
 import server/http
 import ./forecasts { ForecastQuery }
 import ./lists { ListQuery }
-import ./notebook_pages { NotebookQuery }
+import ./notebook_lists { NotebookQuery }
 
 const list_names = format.names_of<ListQuery, http.InQuery>()
 const notebook_names = format.names_of<NotebookQuery, http.InQuery>()

@@ -8,7 +8,8 @@ import ./forecasts { ForecastQuery }
 import ./lending
 import ./lists { ListQuery }
 import ./moths
-import ./notebook_pages { NotebookQuery }
+import ./notebook_lists { NotebookQuery }
+import ./notebook_routes
 import ./pace { Pace }
 import ./standings
 import ./state { State }
@@ -41,9 +42,9 @@ pub fn genes_change_no_get(
     :moth(number) => agree(one, other, it => moths.look_up(it, viewer, species, number))
     :clutches(query) => agree(one, other, it => clutches.listing(it, viewer, species, query))
     :clutch(number) => agree(one, other, it => clutches.look_up(it, viewer, species, number))
-    :notebook(query) => agree(one, other, it => notebook_pages.listing(it, viewer, species, query))
+    :notebook(query) => agree(one, other, it => notebook_routes.listing(it, viewer, species, query))
     :notebook_page(number) =>
-      agree(one, other, it => notebook_pages.look_up(it, viewer, species, number))
+      agree(one, other, it => notebook_routes.look_up(it, viewer, species, number))
     :forecast(query) => agree(one, other, it => forecasts.look_up(it, viewer, species, query))
     :loans(query) => agree(one, other, it => lending.listing(it, species, query))
     :cabinet => agree(one, other, it => standings.cabinet_of(it, viewer, species))

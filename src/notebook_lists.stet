@@ -1,0 +1,89 @@
+// Which moths are in one reply of a notebook's list, with or without a search, and where the next
+// reply goes on from.
+import server/http
+import ./access { Viewer }
+import ./genetics { Sex }
+import ./lists { Listing, listing_of }
+import ./notebook { Sighting }
+import ./search { Candidate, Filter }
+import ./sightings
+import ./species { Species }
+import ./state { MothTable, State }
+import ./traits { Trait }
+
+// A page takes far more work than another list's item does.
+pub type NotebookLimit = Int where 1 <= it <= 10
+
+pub data NotebookQuery {
+  from: Text = "",
+  limit: NotebookLimit = 10,
+  sex: Sex?,
+  shows: Text?,
+  must_carry: Text?,
+  could_carry: Text?,
+}
+
+// An empty filter is refused, and isn't taken for one that was left out.
+pub NotebookQuery is http.Query { null_is_none = false }
+
+fn NotebookQuery.filter(self, of: Species) -> Filter {
+  Filter {
+    sex: @sex,
+    shows: traits_in(of, "shows", @shows),
+    must_carry: traits_in(of, "must_carry", @must_carry),
+    could_carry: traits_in(of, "could_carry", @could_carry),
+  }
+}
+
+// Repeats are dropped, so that a long list is no more work than a short one.
+fn traits_in(of: Species, field: Str, given: Text?) -> List<Trait> {
+  Set.of(traits.parse(of, field, given else return [])).keys()
+}
+
+// Returns the moths' numbers, newest first. The two ways to choose them are given just the one
+// table, for the sake of secrecy.stet's proof.
+pub fn choose_moths(
+  state: State,
+  viewer: Viewer,
+  of: Species,
+  query: NotebookQuery,
+) -> Listing<Int> {
+  filter = query.filter(of)
+  if filter == Filter {} {
+    newest(state.moths, viewer, of, query.from, query.limit)
+  } else {
+    matching(state.moths, viewer, of, sightings.read(state, viewer, of), filter, query)
+  }
+}
+
+fn newest(
+  all_moths: MothTable,
+  viewer: Viewer,
+  of: Species,
+  from: Str,
+  limit: Int,
+) -> Listing<Int> {
+  rows = all_moths.all().under((viewer.id(), of.name)).reversed()
+  listing_of(rows.page(from, limit, ((_, _, number), _) => some(number)))
+}
+
+// `next` comes after the last moth that was examined, whether or not that one matched.
+fn matching(
+  all_moths: MothTable,
+  viewer: Viewer,
+  of: Species,
+  seen: [Sighting],
+  filter: Filter,
+  query: NotebookQuery,
+) -> Listing<Int> {
+  rows = all_moths.all().under((viewer.id(), of.name)).reversed()
+  candidates = rows.page(query.from, seen.size, ((_, _, number), stored) => {
+    some(Candidate { moth: number - 1, sex: viewer.open(stored).sex })
+  })
+
+  found = search.find(of, seen, filter, candidates.items, query.limit, search.work_per_reply)
+  Listing {
+    items: found.moths.map(moth => moth + 1),
+    next: newest(all_moths, viewer, of, query.from, found.examined).next,
+  }
+}
