@@ -173,6 +173,7 @@ The traits and descriptions in replies, points, a want's `gain` and refusals, th
 | species, genetics, meiosis | A species' definition, what shows, and how an egg is made |
 | sightings, notebook, deduction, pedigree, pair_sets | What a player's sightings prove |
 | notebook_pages, notebook_lists | The wording of a page, and which moths are in a reply |
+| numbering | Converting between a moth's number, from 1, and its position, from 0 |
 | traits, search | Lists of traits, and the moths that match them |
 | odds, wants, linkage | The ways that a parent could be, what may be wanted, and its chance |
 | rarity | Points and cabinets |

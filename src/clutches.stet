@@ -23,8 +23,8 @@ pub fn add_routes(edit router: http.Router<Text>) {
 // `hatchlings` is left out until they hatch.
 pub data ClutchView {
   number: Int,
-  mother: Int,
-  father: Int,
+  mother: Number,
+  father: Number,
   repeat: Int,
   eggs: Int,
   laid_at: Moment,

@@ -7,7 +7,7 @@
 import ./genetics { Pair, Rank }
 import ./meiosis { inherits }
 import ./pair_sets { PairSet }
-import ./pedigree { Family, Pedigree }
+import ./pedigree { Family, Pedigree, Position }
 import ./species { max_alleles }
 
 pub type AlleleCount = Int where 0 <= it <= max_alleles
@@ -59,7 +59,7 @@ pub fn possible_pairs(shown: [Rank?], allele_count: AlleleCount, tree: Pedigree)
 
 // Returns those of a moth's possible pairs that lead to no contradiction when each is supposed in
 // turn. Inbreeding needs this: two families can each be explained, and still not both at once.
-pub fn by_supposing(possible: [PairSet], tree: Pedigree, moth: Size) -> PairSet {
+pub fn by_supposing(possible: [PairSet], tree: Pedigree, moth: Position) -> PairSet {
   claim every truth: List<Pair> {
     if allows(possible, truth) and explains_all(truth, tree) and moth < truth.size {
       result.has(truth[moth])
@@ -149,7 +149,7 @@ fn settle(edit possible: List<PairSet>, tree: Pedigree, unsettled: [Size]) -> Bo
 // Strikes out the moth's pairs that aren't in `kept`.
 fn restrict(
   edit possible: List<PairSet>,
-  moth: Size,
+  moth: Position,
   kept: PairSet,
   tree: Pedigree,
   edit agenda: Agenda,

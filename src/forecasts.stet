@@ -8,6 +8,7 @@ import ./genetics { Genome, Pair }
 import ./linkage
 import ./meiosis { inherits }
 import ./notebook { Sighting }
+import ./numbering { position_of }
 import ./odds { Range, Ways }
 import ./pedigree { Parents }
 import ./rarity { Cabinet }
@@ -56,7 +57,7 @@ pub fn look_up(state: State, viewer: Viewer, species: Str, query: ForecastQuery)
   father = viewer.moth(state, of.name, query.father)
   clutches.check_sexes(mother.sex, father.sex)
 
-  parents = Parents { mother: query.mother - 1, father: query.father - 1 }
+  parents = Parents { mother: position_of(query.mother), father: position_of(query.father) }
   cabinet = state.cabinets.get((viewer.id(), of.name))
   seen = sightings.read(state, viewer, of)
   spec truth = sightings.true_genomes(state, viewer, of, seen.size)

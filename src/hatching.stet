@@ -102,9 +102,9 @@ fn add_to_cabinet(edit state: State, tx: Tx, of: Species, hatchlings: [Number], 
   viewer = access.writer_for(tx)
   var cabinet = state.cabinets.get((viewer.id(), of.name))
     else Cabinet { player_name: access.player_name(tx), since: due }
-  for moth in hatchlings {
-    looks = viewer.moth(state, of.name, moth).looks
-    cabinet.offer(Specimen { moth, looks, points: rarity.points(of, looks) }, due)
+  for number in hatchlings {
+    looks = viewer.moth(state, of.name, number).looks
+    cabinet.offer(Specimen { moth: number, looks, points: rarity.points(of, looks) }, due)
   }
 
   state.cabinets.put((viewer.id(), of.name), cabinet)

@@ -11,7 +11,7 @@ import ./lists { ListQuery, Listing, listing_of }
 import ./pace { Pace }
 import ./rarity
 import ./species { Species }
-import ./state { Birth, Moth, State, database }
+import ./state { Birth, Moth, Number, State, database }
 
 const hours_between_catches = 24
 
@@ -41,7 +41,7 @@ pub MothView is Json
 pub type OriginView = wild | bred(BirthView) | borrowed(LenderView)
 pub OriginView is Json { tag = :member("kind") }
 
-pub data BirthView { clutch: Int, mother: Int, father: Int }
+pub data BirthView { clutch: Number, mother: Number, father: Number }
 pub data LenderView { lender: Text }
 
 fn view(state: State, of: Species, number: Int, moth: Moth) -> MothView {

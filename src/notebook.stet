@@ -4,11 +4,10 @@ import ./deduction { could_show }
 import ./genetics { Genome, Looks, Pair, Rank }
 import ./meiosis { inherits }
 import ./pair_sets { AlleleSet, PairSet }
-import ./pedigree { Parents, Pedigree }
+import ./pedigree { Parents, Pedigree, Position }
 import ./species { Species }
 
-// One moth, as a player saw it. `parents` are positions among the same player's sightings, and are
-// none unless that player bred it.
+// One moth, as a player saw it. `parents` is none unless that player bred it.
 pub data Sighting { looks: Looks, parents: Parents? }
 
 // Whether a moth carries an allele.
@@ -47,7 +46,7 @@ pub spec fn Entry.is_true_of(self, pair: Pair) -> Bool {
 }
 
 // Returns a list for each gene, with an entry for each of the `wanted` moths.
-pub fn entries(of: Species, seen: [Sighting], wanted: [Size]) -> List<List<Entry>> {
+pub fn entries(of: Species, seen: [Sighting], wanted: [Position]) -> List<List<Entry>> {
   require every moth in wanted { moth < seen.size }
   claim result.size == of.genes.size and every column in result { column.size == wanted.size }
   claim every gene, column in result {
@@ -72,7 +71,7 @@ pub fn entries(of: Species, seen: [Sighting], wanted: [Size]) -> List<List<Entry
   List.filled_by(of.genes.size, gene => entries_for_gene(of, seen, wanted, gene))
 }
 
-fn entries_for_gene(of: Species, seen: [Sighting], wanted: [Size], gene: Size) -> List<Entry> {
+fn entries_for_gene(of: Species, seen: [Sighting], wanted: [Position], gene: Size) -> List<Entry> {
   require gene < of.genes.size, every moth in wanted { moth < seen.size }
   claim result.size == wanted.size
   claim every entry in result { entry.verdicts.size == of.genes[gene].alleles.size }
@@ -115,7 +114,7 @@ pub fn GeneNotes.new(of: Species, seen: [Sighting], gene: Size) -> GeneNotes {
   GeneNotes { allele_count, tree, possible }
 }
 
-pub fn GeneNotes.entry(self, moth: Size) -> Entry {
+pub fn GeneNotes.entry(self, moth: Position) -> Entry {
   Entry(deduction.by_supposing(@possible, @tree, moth), @allele_count)
 }
 

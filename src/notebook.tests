@@ -7,7 +7,7 @@ fn sighting(words: Str, parents: Parents? = none) -> Sighting {
   Sighting { looks: emperor_genome(:female, words).looks(emperor()), parents }
 }
 
-fn verdicts(seen: [Sighting], moth: Size, gene: Size) -> List<Verdict> {
+fn verdicts(seen: [Sighting], moth: Position, gene: Size) -> List<Verdict> {
   entries(emperor(), seen, [moth])[gene][0].verdicts
 }
 

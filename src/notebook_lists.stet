@@ -5,10 +5,11 @@ import ./access { Viewer }
 import ./genetics { Sex }
 import ./lists { Listing, listing_of }
 import ./notebook { Sighting }
+import ./numbering { number_at, position_of }
 import ./search { Candidate, Filter }
 import ./sightings
 import ./species { Species }
-import ./state { MothTable, State }
+import ./state { MothTable, Number, State }
 import ./traits { Trait }
 
 // A page takes far more work than another list's item does.
@@ -47,7 +48,7 @@ pub fn choose_moths(
   viewer: Viewer,
   of: Species,
   query: NotebookQuery,
-) -> Listing<Int> {
+) -> Listing<Number> {
   filter = query.filter(of)
   if filter == Filter {} {
     newest(state.moths, viewer, of, query.from, query.limit)
@@ -62,9 +63,9 @@ fn newest(
   of: Species,
   from: Str,
   limit: Int,
-) -> Listing<Int> {
+) -> Listing<Number> {
   rows = all_moths.all().under((viewer.id(), of.name)).reversed()
-  listing_of(rows.page(from, limit, ((_, _, number), _) => some(number)))
+  listing_of(rows.page(from, limit, ((_, _, number), _) => some(Number(number))))
 }
 
 // `next` comes after the last moth that was examined, whether or not that one matched.
@@ -75,15 +76,15 @@ fn matching(
   seen: [Sighting],
   filter: Filter,
   query: NotebookQuery,
-) -> Listing<Int> {
+) -> Listing<Number> {
   rows = all_moths.all().under((viewer.id(), of.name)).reversed()
   candidates = rows.page(query.from, seen.size, ((_, _, number), stored) => {
-    some(Candidate { moth: number - 1, sex: viewer.open(stored).sex })
+    some(Candidate { moth: position_of(number), sex: viewer.open(stored).sex })
   })
 
   found = search.find(of, seen, filter, candidates.items, query.limit, search.work_per_reply)
   Listing {
-    items: found.moths.map(moth => moth + 1),
+    items: found.moths.map(moth => number_at(moth)),
     next: newest(all_moths, viewer, of, query.from, found.examined).next,
   }
 }

@@ -5,9 +5,10 @@ import ./deduction
 import ./genetics { Genome, Looks, Pair, Rank }
 import ./moths { MothView }
 import ./notebook { Entry, Sighting, Verdict }
+import ./numbering { position_of }
 import ./sightings
 import ./species { Gene, Species }
-import ./state { State }
+import ./state { Number, State }
 
 pub data Page is Json { moth: MothView, genes: List<GeneView> }
 
@@ -43,7 +44,7 @@ spec fn GeneView.is_true_of(self, gene: Gene, pair: Pair) -> Bool {
 }
 
 // A page for each of these moths, which all have to be the viewer's.
-pub fn pages(state: State, viewer: Viewer, of: Species, numbers: [Int]) -> List<Page> {
+pub fn pages(state: State, viewer: Viewer, of: Species, numbers: [Number]) -> List<Page> {
   // No page rules out the genes that are saved for its moth.
   claim if succeeds and state.is_explained() and state.species.row(of.name) == some(of) {
     result.size == numbers.size and every at, page in result {
@@ -55,12 +56,12 @@ pub fn pages(state: State, viewer: Viewer, of: Species, numbers: [Int]) -> List<
 
   seen = sightings.read(state, viewer, of)
   spec truth = sightings.true_genomes(state, viewer, of, seen.size)
-  entries = notebook.entries(of, seen, numbers.map(number => Size(number - 1)))
+  entries = notebook.entries(of, seen, numbers.map(number => position_of(number)))
   prove if state.is_explained() and state.species.row(of.name) == some(of) {
     every at, number in numbers {
-      1 <= number <= seen.size
+      number <= seen.size
         and state.genome_at(viewer.key(of.name, number)) is some(genome)
-        and identical(truth[number - 1], genome)
+        and identical(truth[position_of(number)], genome)
         and genome.is_of(of)
         and every gene, column in entries { column[at].is_true_of(genome.pairs[gene]) }
     }
@@ -80,7 +81,7 @@ fn pages_from_entries(
 ) -> List<Page> {
   List.filled_by(views.size, at => Page {
     moth: views[at],
-    genes: gene_views(of, seen[views[at].number - 1].looks, entries, at),
+    genes: gene_views(of, seen[position_of(views[at].number)].looks, entries, at),
   })
 }
 

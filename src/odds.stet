@@ -2,13 +2,14 @@
 // it's given only what one player has seen.
 import ./genetics { Genome, Pair, Rank }
 import ./notebook { Entry, Sighting }
+import ./pedigree { Position }
 import ./species { Species }
 
 // For each gene, the pairs that a moth might have. Any choice of one for each gene is a way that it
 // could be, with all of the maternal alleles on one side of its chromosomes.
 pub type Ways = List<List<Pair>>
 
-pub fn ways_to_be(of: Species, seen: [Sighting], moth: Size) -> Ways {
+pub fn ways_to_be(of: Species, seen: [Sighting], moth: Position) -> Ways {
   require moth < seen.size
   claim result.size == of.genes.size
 

@@ -25,7 +25,7 @@ test "no allele came from a parent that cannot carry it" {
 // The father shows soot, and only his other hatchling proves that he cannot carry jade.
 test "a parent's page counts, and not just its looks" {
   (soot, mother, father, tester, child) = (0, 0, 1, 2, 5)
-  bred: List<(Rank, Size, Size)> = [
+  bred: List<(Rank, Position, Position)> = [
     (jade, mother, tester),
     (rose, tester, father),
     (soot, mother, father),

@@ -1,10 +1,13 @@
-// Who is whose child, among the moths that one player has seen. A moth is its position in the list
-// of them.
+// Who is whose child, among the moths that one player has seen.
 
-pub data Parents { mother: Size, father: Size }
+// Where a moth is in the list of its player's sightings, from 0. It isn't the moth's number, and
+// numbering.stet converts between the two.
+pub type Position = Size
+
+pub data Parents { mother: Position, father: Position }
 
 // Two parents, and their children from all of their clutches.
-pub data Family { parents: Parents, children: List<Size> }
+pub data Family { parents: Parents, children: List<Position> }
 
 pub type Pedigree { pub readonly families: List<Family>, families_by_moth: List<List<Size>> }
 
@@ -23,8 +26,8 @@ pub fn Pedigree.new(parentage: [Parents?]) -> Pedigree {
   Pedigree { families, families_by_moth }
 }
 
-// The positions in `families` of those that have this moth as a parent or a child.
-pub fn Pedigree.families_with(self, moth: Size) -> [Size] { @families_by_moth[moth] }
+// The indexes in `families` of those that have this moth as a parent or a child.
+pub fn Pedigree.families_with(self, moth: Position) -> [Size] { @families_by_moth[moth] }
 
 pub spec fn Family.is_in(self, parentage: [Parents?]) -> Bool {
   @children.size > 0 and every child in @children {

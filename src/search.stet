@@ -2,6 +2,7 @@
 // player has seen.
 import ./genetics { Sex }
 import ./notebook { Entry, GeneNotes, Sighting, Verdict }
+import ./pedigree { Position }
 import ./species { Species }
 import ./traits { Trait }
 
@@ -12,11 +13,10 @@ pub data Filter {
   could_carry: List<Trait> = [],
 }
 
-// `moth` is a position among the sightings.
-pub data Candidate { moth: Size, sex: Sex }
+pub data Candidate { moth: Position, sex: Sex }
 
 // `moths` has all the matches among the first `examined` candidates.
-pub data Found { moths: List<Size>, examined: Size }
+pub data Found { moths: List<Position>, examined: Size }
 
 // How much work one reply may start, in `work_on`'s units. It's enough to try all ten pairs of one
 // gene on 800 of 2,000 emperors, and takes about 0.3 s in the slowest notebook.
@@ -49,7 +49,7 @@ pub fn find(
 
   genes = filter.carried_genes(of)
   notes = genes.map(gene => GeneNotes(of, seen, gene))
-  var moths = List<Size>(), work = 0
+  var moths = List<Position>(), work = 0
   for examined, Candidate { moth, sex } in candidates {
     invariant examined > 0 or (work == 0 and moths.is_empty())
     invariant every found in moths {
@@ -99,7 +99,7 @@ spec fn matches(of: Species, seen: [Sighting], filter: Filter, it: Candidate) ->
     }
 }
 
-fn verdict(of: Species, seen: [Sighting], moth: Size, item: Trait) -> Verdict? {
+fn verdict(of: Species, seen: [Sighting], moth: Position, item: Trait) -> Verdict? {
   GeneNotes(of, seen, item.gene).entry(moth).verdicts.get(item.allele)
 }
 
@@ -109,7 +109,7 @@ fn Filter.is_of(self, of: Species) -> Bool {
 
 // For one entry, the notebook may suppose each pair that fits the moth's looks, and follow it
 // through every other moth.
-fn work_on(of: Species, seen: [Sighting], moth: Size, gene: Size) -> Int {
+fn work_on(of: Species, seen: [Sighting], moth: Position, gene: Size) -> Int {
   alleles = of.genes[gene].alleles.size
   pairs = if seen[moth].looks[gene] is some(shown) {
     alleles - shown

@@ -40,7 +40,7 @@ test "going on from each stop finds each match once" (seed: u64, couples: List<(
   filter = random_filter(kind, seed)
   (limit, budget) = each((1, work_per_reply), (10, work_per_reply), (10, 1), (2, 500))
 
-  var moths = List<Size>(), from = 0
+  var moths = List<Position>(), from = 0
   while from < candidates.size {
     found = find(kind, seen, filter, candidates[from..], limit, budget)
     expect found.moths.size <= limit and found.examined > 0
@@ -55,7 +55,7 @@ test "going on from each stop finds each match once" (seed: u64, couples: List<(
 test "a search finds what only supposing each pair can prove" {
   bands_only = Species { ..emperor(), genes: [emperor().genes[2]] }
   wild: List<Rank> = [0, 0, 2]
-  bred: List<(Rank, Size, Size)> = [(1, 2, 1), (0, 0, 1), (0, 0, 1), (0, 4, 5), (2, 2, 6)]
+  bred: List<(Rank, Position, Position)> = [(1, 2, 1), (0, 0, 1), (0, 0, 1), (0, 4, 5), (2, 2, 6)]
   seen = wild.map(shown => Sighting { looks: [shown], parents: none })
     + bred.map(((shown, mother, father)) => {
       Sighting { looks: [shown], parents: Parents { mother, father } }

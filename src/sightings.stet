@@ -2,11 +2,12 @@
 import ./access { Viewer }
 import ./genetics { Genome }
 import ./notebook { Sighting }
+import ./numbering { number_at, numbered, position_of }
 import ./pedigree { Parents }
 import ./species { Species }
 import ./state { Moth, MothTable, State, moth_in }
 
-// Each moth's sighting is at its number less one.
+// Each moth's sighting is at its Position.
 pub fn read(state: State, viewer: Viewer, of: Species) -> List<Sighting> {
   // The saved genomes are among those that the notebook never rules out.
   claim if state.is_explained() and state.species.row(of.name) == some(of) {
@@ -25,7 +26,8 @@ fn walk(moths: MothTable, viewer: Viewer, of: Species) -> List<Sighting> {
   var seen = List<Sighting>()
   for row in moths.all().under((viewer.id(), of.name)) {
     invariant every at, sighting in seen {
-      moth_in(moths, viewer.key(of.name, at + 1)) is some(moth) and is_sighting_of(sighting, moth)
+      moth_in(moths, viewer.key(of.name, numbered(at))) is some(moth)
+        and is_sighting_of(sighting, moth)
     }
 
     invariant every number: Int {
@@ -34,7 +36,7 @@ fn walk(moths: MothTable, viewer: Viewer, of: Species) -> List<Sighting> {
       }
     }
 
-    if row.key().2 != seen.size + 1 { panic("moths are numbered from 1 without gaps") }
+    if row.key().2 != number_at(seen.size) { panic("moths are numbered from 1 without gaps") }
     seen.push(sighting_of(viewer.open(row.value())))
   }
 
@@ -48,7 +50,8 @@ spec fn are_sightings(seen: [Sighting], moths: MothTable, viewer: Viewer, of: Sp
   })
     and every at: Size {
       if at < seen.size {
-        moth_in(moths, viewer.key(of.name, at + 1)) is some(moth) and is_sighting_of(seen[at], moth)
+        moth_in(moths, viewer.key(of.name, numbered(at))) is some(moth)
+          and is_sighting_of(seen[at], moth)
       }
     }
 }
@@ -57,8 +60,8 @@ spec fn is_sighting_of(sighting: Sighting, moth: Moth) -> Bool {
   sighting.looks == moth.looks
     and if moth.origin is :bred(birth) {
       sighting.parents is some(parents)
-        and parents.mother + 1 == birth.mother
-        and parents.father + 1 == birth.father
+        and numbered(parents.mother) == birth.mother
+        and numbered(parents.father) == birth.father
     } else {
       sighting.parents is none
     }
@@ -68,7 +71,7 @@ spec fn is_sighting_of(sighting: Sighting, moth: Moth) -> Bool {
 pub spec fn true_genomes(state: State, viewer: Viewer, of: Species, count: Size) -> [Genome] {
   claim result.size == count
   claim every at in 0..count {
-    if state.genome_at(viewer.key(of.name, at + 1)) is some(genome) {
+    if state.genome_at(viewer.key(of.name, numbered(at))) is some(genome) {
       identical(result[at], genome)
     }
   }
@@ -87,7 +90,7 @@ proof fn saved_genes_fit(state: State, viewer: Viewer, of: Species, seen: List<S
 
 fn sighting_of(moth: Moth) -> Sighting {
   parents: Parents? = match moth.origin {
-    :bred(birth) => Parents { mother: birth.mother - 1, father: birth.father - 1 }
+    :bred(birth) => Parents { mother: position_of(birth.mother), father: position_of(birth.father) }
     :wild | :borrowed(_) => none
   }
 

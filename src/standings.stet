@@ -13,6 +13,8 @@ pub fn add_routes(edit router: http.Router<Text>) {
 }
 
 pub data CabinetView is Json { score: Int, specimens: List<SpecimenView> }
+
+// `moth` is its number.
 pub data SpecimenView is Json { moth: Int, points: Int, pattern: Text }
 
 fn show_cabinet(caller: SignedIn<Text>, species: Str) -> CabinetView {
