@@ -51,7 +51,7 @@ pub fn choose_moths(
 ) -> Listing<Number> {
   filter = query.filter(of)
   if filter == Filter {} {
-    newest(state.moths, viewer, of, query.from, query.limit)
+    newest(state.moths, viewer, of, query)
   } else {
     matching(state.moths, viewer, of, sightings.read(state, viewer, of), filter, query)
   }
@@ -61,11 +61,10 @@ fn newest(
   all_moths: MothTable,
   viewer: Viewer,
   of: Species,
-  from: Str,
-  limit: Int,
+  query: NotebookQuery,
 ) -> Listing<Number> {
   rows = all_moths.all().under((viewer.id(), of.name)).reversed()
-  listing_of(rows.page(from, limit, ((_, _, number), _) => some(Number(number))))
+  listing_of(rows.page(query.from, query.limit, ((_, _, number), _) => some(Number(number))))
 }
 
 // `next` comes after the last moth that was examined, whether or not that one matched.
@@ -83,8 +82,20 @@ fn matching(
   })
 
   found = search.find(of, seen, filter, candidates.items, query.limit, search.work_per_reply)
+  last = candidates.items[..found.examined].last()
   Listing {
     items: found.moths.map(moth => number_at(moth)),
-    next: newest(all_moths, viewer, of, query.from, found.examined).next,
+    next: if last is some(it) {
+      cursor_after(all_moths, viewer, of, number_at(it.moth))
+    } else {
+      none
+    },
   }
+}
+
+// Returns none after the oldest moth. Only the store can write a cursor, so this asks it for a
+// portion that has just the one moth.
+fn cursor_after(all_moths: MothTable, viewer: Viewer, of: Species, number: Number) -> Text? {
+  rows = all_moths.all().under((viewer.id(), of.name)).through(viewer.key(of.name, number))
+  rows.reversed().page("", 1, (_, _) => some(number)).next
 }

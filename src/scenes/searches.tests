@@ -19,6 +19,21 @@ test "a search by sex and looks comes in portions, newest first" with Dice = Dic
   })
 }
 
+test "a search's `next` is the list's own, from the last moth that it examined"
+    with Dice = DiceBox {} {
+  with_loaded_dice(() => {
+    ann = ann_with_duos()
+    hatch_duos(ann)
+
+    // The males have the even numbers, so each reply also examines the female after its last.
+    for limit in 1..=8 {
+      males = ann.get("/species/duo/notebook?sex=male&limit={limit}")
+      expect males.json_at("next")
+        == ann.get("/species/duo/moths?limit={2 * limit}").json_at("next")
+    }
+  })
+}
+
 test "a search finds the carriers that a clutch has proved" with Dice = DiceBox {} {
   with_loaded_dice(() => {
     ann = ann_with_duos()
