@@ -180,6 +180,7 @@ The traits and descriptions in replies, points, a want's `gain` and refusals, th
 | state, rules, access | The stored data, how it may change, and who may read it |
 | changes | The terms for what one change did, which the rules and their proofs use |
 | heredity, secrecy | The proofs that the saved genomes explain what players have seen, and that replies don't give them away |
+| open_requests | How many requests a player can have open |
 | query_names | The names that each route takes in its query |
 | accounts, invitations, field_guide, moths, clutches, lending, notebook_routes, forecasts, standings, hatching | The routes, and the job that hatches eggs and lays repeats |
 

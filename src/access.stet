@@ -1,6 +1,7 @@
 // Who may read what. A player's rows can only be opened by that player's Viewer.
 import error
 import server/http
+import server/members { Members }
 import server/private_rows { Private, Reader }
 import server/saved_state { Tx }
 import ./state { Clutch, Moth, RowKey, State }
@@ -21,10 +22,12 @@ pub fn writer_for(tx: Tx) -> Viewer {
   Viewer { reader: private_rows.read_as(tx.user_id) }
 }
 
-// The name that others know a change's player by.
-pub fn player_name(tx: Tx) -> Text {
-  tx.members.get(tx.user_id)?.name else panic("an account is never removed")
+// The name that others know a player by.
+pub fn name_of(accounts: Members, player_id: Str) -> Text {
+  accounts.get(player_id)?.name else panic("an account is never removed")
 }
+
+pub fn player_name(tx: Tx) -> Text { name_of(tx.members, tx.user_id) }
 
 pub fn Viewer.id(self) -> Str { @reader.owner }
 

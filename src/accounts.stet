@@ -1,5 +1,4 @@
 // Signing up, logging in and out, and changing a password.
-import codec
 import error
 import settings
 import unicode
@@ -9,7 +8,9 @@ import server/http { Anyone, NoLimit, Request, Response, SignedIn }
 import server/members
 import server/saved_state { Draft }
 import server/verbs { Verbs }
+import ./access
 import ./invitations { Joining }
+import ./open_requests
 import ./state { database }
 
 pub fn add_routes(edit router: http.Router<Text>) {
@@ -23,19 +24,12 @@ pub fn add_routes(edit router: http.Router<Text>) {
   })
 }
 
-// Says who is calling, and whose limit of open requests the call counts toward.
+// Says who is calling, and which allowance of open requests the call counts toward.
 pub fn sign_in(request: http.SignInRequest) -> auth.SignIn<Text> {
   // This is read first, so that a token is never counted with those of a later password.
   state = database.state()
-  members.identify_caller(request, database.members()).limit_by_tenant(player_id => {
-    // A password change is the cure for a stolen token, so no other token can use up its limit.
-    if request.without_body().path == "/password" and request.bearer() is some(token) {
-      return "{player_id} token {codec.hex(token.hash()[..8])}"
-    }
-
-    // A player's tokens share a limit, but what an ended one still holds open isn't the player's.
-    "{player_id} password {state.password_change_count(player_id)}"
-  })
+  members.identify_caller(request, database.members())
+    .limit_by_tenant(player_id => open_requests.tenant_name(request, player_id, state))
 }
 
 // server/members limits the rate of these two itself.
@@ -75,17 +69,17 @@ fn change_password(caller: SignedIn<Text>, request: Request) {
   new_password = account.password_in(request, "new_password")
   check_differs_from_name(caller, request)
 
-  // This ends every session and begins a new one, whose token is never sent to anyone.
+  // This ends every session. The library then begins a new one, and wants a response to put its
+  // token in. That's dropped, so nobody ever has the token, and the caller gets a plain 204.
   _ = members.new_password(request, caller, old_password, new_password, database, (draft, _) => {
-    player_id = draft.tx.user_id
-    draft.state.password_changes.put(player_id, draft.state.password_change_count(player_id) + 1)
-    http.json(200, `{}`)
+    draft.state.count_password_change(draft.tx.user_id)
+    http.empty(204)
   })
 }
 
 // This is the one rule for a password that server/members only applies at joining.
 fn check_differs_from_name(caller: SignedIn<Text>, request: Request) {
-  name = database.members().get(caller.id)?.name else panic("an account is never removed")
+  name = access.name_of(database.members(), caller.id)
 
   // `text_in` refuses a NUL, which a password may have and a name can't.
   password = account.text_in(request, "new_password") catch error.Error { status: 400, .. } {

@@ -19,6 +19,7 @@ import ./invitations { Joining }
 import ./lending
 import ./moths
 import ./notebook_routes
+import ./open_requests
 import ./pace { Pace }
 import ./query_names
 import ./secrecy
@@ -58,7 +59,7 @@ fn main() {
   http_config = http.Config {
     max_body: 65_536,
     staff_role: keeper_role,
-    calls_per_tenant: 8,  // so that one player's long notebook reads can't fill the server
+    calls_per_tenant: open_requests.max_per_allowance,
     logged_params: ["species", "number"],
   }
 

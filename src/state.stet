@@ -126,7 +126,9 @@ pub type State {
 
   pub invitations: store.Table<CodeHash, Invitation> = store.Table(),
 
-  // How often each player has changed their password. One who never has has no row.
+  // How often each player has changed their password, with no row for never. The count is only here
+  // to give each password its own allowance of open requests, so that a thief's stop counting
+  // against the player once the password has changed. See open_requests.stet.
   pub password_changes: store.Table<Text, Int> = store.Table(),
 
   // The hidden truth. It's private, and all that leaves this module is what `add_moth` saves.
@@ -147,6 +149,10 @@ pub fn State.species_named(self, name: Str) -> Species {
 
 pub fn State.password_change_count(self, player_id: Str) -> Int {
   @password_changes.get(player_id) else 0
+}
+
+pub fn State.count_password_change(edit self, player_id: Str) {
+  @password_changes.put(player_id, @password_change_count(player_id) + 1)
 }
 
 pub fn State.moth_count(self, viewer: Viewer, species: Str) -> Int {
