@@ -4,7 +4,7 @@ import tasks
 import ./genetics { Genome, Pair, Sex }
 import ./notebook { Sighting }
 import ./odds
-import ./pedigree { Parents }
+import ./pedigree { Parents, Position }
 import ./search { Candidate, Filter }
 import ./species { Allele, Chromosome, Gene, Name, Species }
 import ./state { eggs_per_clutch, max_moths }
@@ -40,13 +40,13 @@ table Coat | at_first: Int | at_second: Int {
 // It draws the genes itself, so that a seed always gives the same notebook.
 data Breeder { of: Species, rng: random.Rng, truth: List<Genome> = [], seen: List<Sighting> = [] }
 
-fn Breeder.add(edit self, take genome: Genome, parents: Parents? = none) -> Size {
+fn Breeder.add(edit self, take genome: Genome, parents: Parents? = none) -> Position {
   @seen.push(Sighting { looks: genome.looks(@of), parents })
   @truth.push(genome)
   @seen.size - 1
 }
 
-fn Breeder.caught(edit self, sex: Sex, coat: Coat, is_pure_a5: Bool = false) -> Size {
+fn Breeder.caught(edit self, sex: Sex, coat: Coat, is_pure_a5: Bool = false) -> Position {
   var pairs = [coat.at_first, coat.at_second][..].map(copies => Pair {
     maternal: copies / 2,
     paternal: min(copies, 1),
@@ -67,8 +67,8 @@ fn Breeder.caught(edit self, sex: Sex, coat: Coat, is_pure_a5: Bool = false) -> 
   @add(Genome { sex, pairs })
 }
 
-fn Breeder.clutch(edit self, mother: Size, father: Size) -> List<Size> {
-  var hatchlings = List<Size>()
+fn Breeder.clutch(edit self, mother: Position, father: Position) -> List<Position> {
+  var hatchlings = List<Position>()
   for _ in 0..eggs_per_clutch {
     pairs = List.filled_by(@of.genes.size, gene => {
       odds.eggs_of(@truth[mother].pairs[gene], @truth[father].pairs[gene])[@rng.below(4)]
@@ -82,7 +82,7 @@ fn Breeder.clutch(edit self, mother: Size, father: Size) -> List<Size> {
 }
 
 // Pairs the two until they have a ghost of that sex.
-fn Breeder.ghost_from(edit self, mother: Size, father: Size, sex: Sex) -> Size {
+fn Breeder.ghost_from(edit self, mother: Position, father: Position, sex: Sex) -> Position {
   loop {
     for moth in @clutch(mother, father) {
       if @truth[moth].sex == sex and @is_ghost(moth) { return moth }
@@ -90,14 +90,14 @@ fn Breeder.ghost_from(edit self, mother: Size, father: Size, sex: Sex) -> Size {
   }
 }
 
-fn Breeder.of_sex(self, moths: [Size], sex: Sex) -> List<Size> {
+fn Breeder.of_sex(self, moths: [Position], sex: Sex) -> List<Position> {
   moths.filter(moth => @truth[moth].sex == sex)
 }
 
-fn Breeder.is_ghost(self, moth: Size) -> Bool { @seen[moth].looks[0] == some(1) }
+fn Breeder.is_ghost(self, moth: Position) -> Bool { @seen[moth].looks[0] == some(1) }
 
 // Pairs a soot couple until the notebook has this many moths, and returns their children.
-fn Breeder.big_family(edit self, until: Int) -> List<Size> {
+fn Breeder.big_family(edit self, until: Int) -> List<Position> {
   (hen, cock) = (@caught(:female, :soot), @caught(:male, :soot))
   var children = @clutch(hen, cock)
   while @seen.size < until { children += @clutch(hen, cock) }
@@ -106,17 +106,24 @@ fn Breeder.big_family(edit self, until: Int) -> List<Size> {
 
 fn Breeder.is_full(self) -> Bool { @seen.size > max_moths - 3 * eggs_per_clutch }
 
-// The moths of the second review in REVIEWS.md, by its letters. K is known to be pure. U could have
-// any pair, and whichever is supposed bears on all of their descendants.
-data Line { k: Size, u: Size, a: Size, b: Size, l: Size }
+// The start of an inbred line of ghosts. Whichever pair is supposed for the founder bears on all of
+// her descendants, and that's what makes these notebooks slow.
+data Line {
+  pure_male: Position,      // known to have only a5, since both of his parents show it
+  founder: Position,        // a caught female, who could have any pair
+  inbred_female: Position,  // from the founder and her son by the pure male
+  inbred_male: Position,    // from the inbred female and her son by the pure male
+  first_of_line: Position,  // a daughter of the inbred male and the pure male's sister
+}
 
 fn Breeder.start_line(edit self) -> Line {
   (hen, cock) = (@caught(:female, :carrier, true), @caught(:male, :carrier, true))
-  (k, k2) = (@ghost_from(hen, cock, :male), @ghost_from(hen, cock, :female))
-  u = @caught(:female, :ghost)
-  a = @ghost_from(u, @ghost_from(u, k, :male), :female)
-  b = @ghost_from(a, @ghost_from(a, k, :male), :male)
-  Line { k, u, a, b, l: @ghost_from(k2, b, :female) }
+  (pure_male, pure_female) = (@ghost_from(hen, cock, :male), @ghost_from(hen, cock, :female))
+  founder = @caught(:female, :ghost)
+  inbred_female = @ghost_from(founder, @ghost_from(founder, pure_male, :male), :female)
+  inbred_male = @ghost_from(inbred_female, @ghost_from(inbred_female, pure_male, :male), :male)
+  first_of_line = @ghost_from(pure_female, inbred_male, :female)
+  Line { pure_male, founder, inbred_female, inbred_male, first_of_line }
 }
 
 // Each generation of the line is also paired with a son from one family of 5,000.
@@ -124,20 +131,20 @@ fn line_bred() -> (Breeder, Line) {
   var ann = Breeder { of: masked_species([1, 1, 1, 1, 100, 100]), rng: random.new(0) }
   line = ann.start_line()
   soots = ann.big_family(until: 5_000)
-  var sons = ann.of_sex(soots, :male), newest = line.l
+  var sons = ann.of_sex(soots, :male), newest = line.first_of_line
   while not ann.is_full() {
     _ = ann.clutch(newest, sons.pop() else panic("there are thousands"))
-    newest = ann.ghost_from(newest, line.k, :female)
+    newest = ann.ghost_from(newest, line.pure_male, :female)
   }
 
   (ann, line)
 }
 
-// The newest female is always paired with any male that descends from B.
+// The newest female is always paired with any male that descends from the inbred male.
 fn plainly_bred() -> (Breeder, Line) {
   var ann = Breeder { of: masked_species([1, 1, 1, 1, 1, 1_000]), rng: random.new(0) }
   line = ann.start_line()
-  var males: List<Size> = [line.b], newest = line.l
+  var males: List<Position> = [line.inbred_male], newest = line.first_of_line
   while not ann.is_full() {
     hatchlings = ann.clutch(newest, males[ann.rng.below(males.size)])
     males += ann.of_sex(hatchlings, :male)
@@ -154,15 +161,15 @@ fn is_quick(work: concurrent fn()) -> Bool {
   true
 }
 
-fn Breeder.check_forecast(self, mother: Size, father: Size) {
+fn Breeder.check_forecast(self, mother: Position, father: Position) {
   expect is_quick(() => {
     for parent in [mother, father] { _ = odds.ways_to_be(@of, @seen, parent) }
   })
 }
 
 // The replies of a list and of a search that begin at this moth.
-fn Breeder.check_replies_from(self, first: Size) {
-  moths = List.filled_by(first + 1, at => Size(first - at))
+fn Breeder.check_replies_from(self, first: Position) {
+  moths = List.filled_by(first + 1, at => Position(first - at))
   expect is_quick(() => _ = notebook.entries(@of, @seen, moths.first_items(10)))
 
   filter = Filter {
@@ -177,8 +184,10 @@ fn Breeder.check_replies_from(self, first: Size) {
 }
 
 fn Breeder.check_line(self, line: Line) {
-  @check_forecast(line.a, line.b)
-  for moth in [line.u, line.a, line.b, @seen.size - 1] { @check_replies_from(moth) }
+  @check_forecast(line.inbred_female, line.inbred_male)
+  for moth in [line.founder, line.inbred_female, line.inbred_male, @seen.size - 1] {
+    @check_replies_from(moth)
+  }
 }
 
 test "a line that keeps crossing one huge family is read in time" {
@@ -194,7 +203,7 @@ test "a line that's bred back to its own males is read in time" {
 }
 
 // Each parent is chosen by one of these rules.
-type Habit = newest | recent | any_ghost | k | u | soot | caught
+type Habit = newest | recent | any_ghost | pure_male | founder | soot | caught
 
 // Breeds by two habits for the mother and two for the father, whatever the moths' sexes.
 fn bred_by_habit(seed: u64) -> (Breeder, Line) {
@@ -202,26 +211,26 @@ fn bred_by_habit(seed: u64) -> (Breeder, Line) {
   shares = [[1, 1, 1, 1, 1, 1], [1, 1, 1, 1, 100, 100], [1, 1, 1, 1, 1, 1_000]][rng.below(3)]
   var ann = Breeder { of: masked_species(shares), rng: random.stream(seed, 1) }
   line = ann.start_line()
-  var ghosts: List<Size> = [line.l], soots = ann.big_family(rng.between(100, 5_000))
-  habits = [[Habit.newest, :recent], [Habit.k, :soot]].map(usual => [
+  var ghosts: List<Position> = [line.first_of_line], soots = ann.big_family(rng.between(100, 5_000))
+  habits = [[Habit.newest, :recent], [Habit.pure_male, :soot]].map(usual => [
     usual[rng.below(2)],
     Habit.all[rng.below(Habit.all.size)],
   ])
   while not ann.is_full() {
-    var couple = List<Size>()
+    var couple = List<Position>()
     for two in habits {
       couple.push(match two[rng.below(2)] {
         :newest => ghosts[ghosts.size - 1]
         :recent => ghosts[ghosts.size - 1 - rng.below(min(ghosts.size, 30))]
         :any_ghost => ghosts[rng.below(ghosts.size)]
-        :k => line.k
-        :u => line.u
+        :pure_male => line.pure_male
+        :founder => line.founder
         :soot => soots[rng.below(soots.size)]
         :caught => ann.caught(:female, :ghost)
       })
     }
 
-    if couple[0] == couple[1] { couple[1] = line.a }
+    if couple[0] == couple[1] { couple[1] = line.inbred_female }
     hatchlings = ann.clutch(couple[0], couple[1])
     ghosts += hatchlings.filter(moth => ann.is_ghost(moth))
   }

@@ -2,7 +2,9 @@
 // would notice if a rule were weakened or removed.
 import ./samples { emperor, emperor_genome }
 
-with settings.Given = settings.give(Pace { hour: 10m })  // So the emperor's eggs take an hour.
+const game_hour = 10m  // So the emperor's eggs take a real hour.
+
+with settings.Given = settings.give(Pace { hour: game_hour })
 
 // Returns the name of the rule that the edit breaks, or "" if it breaks none.
 fn broken_by(before: State, take tx: Tx, make_edit: fn(edit State)) -> Text {
@@ -137,12 +139,22 @@ test "a notebook is full at 10,000 moths" {
 
 const first_clutch: RowKey = ("ann", "emperor", 1)
 
-// Adds twelve eggs with the same genes, the first of which is "egg". Returns a clutch of them from
-// moths 1 and 2, which is due an hour after the epoch.
-fn new_clutch(edit state: State, words: Str = "ground=jade/russet") -> Clutch {
-  eggs: List<Text> = List.filled_by(12, at => if at == 0 { "egg" } else { "egg {at}" })
+// The genome id of one egg in the clutch that has this number.
+fn egg_id(at: Int, clutch: Int = 1) -> Text { "egg {at} of clutch {clutch}" }
+
+const first_egg = egg_id(0)
+
+// Adds twelve eggs with the same genes, for the clutch that has this number. Returns that clutch,
+// which is from moths 1 and 2, and is due an hour after it's laid.
+fn new_clutch(
+  edit state: State,
+  words: Str = "ground=jade/russet",
+  number: Int = 1,
+  laid_at: Moment = Moment.epoch(),
+) -> Clutch {
+  eggs = List.filled_by(12, at => egg_id(at, number))
   for egg in eggs { state.genomes.insert(egg, emperor_genome(:male, words)) }
-  Clutch { mother: 1, father: 2, eggs, laid_at: Moment.epoch(), hatches_at: Moment.epoch() + 1h }
+  Clutch { mother: 1, father: 2, eggs, laid_at, hatches_at: laid_at + 1h }
 }
 
 fn lay(edit state: State, words: Str, player: Str = "ann") {
@@ -198,7 +210,7 @@ test "a clutch is laid with twelve new eggs" {
   rule = "a clutch is laid with twelve new eggs"
   expect broken_by_laying(it => it.eggs.clear()) == rule
   expect broken_by_laying(it => it.eggs.truncate(11)) == rule
-  expect broken_by_laying(it => it.eggs[11] = "egg") == rule
+  expect broken_by_laying(it => it.eggs[11] = first_egg) == rule
   expect broken_by_laying(it => it.eggs[11] = "him") == rule
 }
 
@@ -208,7 +220,7 @@ test "an egg can't be shown as a catch, or put in a second clutch, even as it's 
     clutch = new_clutch(edit state)
     state.clutches.insert(first_clutch, Private("ann", clutch))
     if is_caught {
-      _ = state.add_moth(as_player("ann"), emperor(), "egg", :wild)
+      _ = state.add_moth(as_player("ann"), emperor(), first_egg, :wild)
     } else {
       state.clutches.insert(("ann", "emperor", 2), Private("ann", clutch))
     }
@@ -230,11 +242,11 @@ const due = Moment.epoch() + 1h
 const first_birth = Birth { clutch: 1, mother: 1, father: 2 }
 
 // Hatches Ann's clutch, as her moths 3 to 14. The first of them has this genome and birth.
-fn hatch(edit state: State, genome_id: Str = "egg", birth: Birth = first_birth) {
+fn hatch(edit state: State, genome_id: Str = first_egg, birth: Birth = first_birth) {
   (tx, of) = (as_player("ann"), emperor())
   var hatchlings: List<Number> = [state.add_moth(tx, of, genome_id, :bred(birth))]
   for at in 1..12 {
-    hatchlings.push(state.add_moth(tx, of, "egg {at}", :bred(first_birth)))
+    hatchlings.push(state.add_moth(tx, of, egg_id(at), :bred(first_birth)))
   }
 
   change_clutch(edit state, it => it.hatchlings = copy hatchlings)
@@ -259,7 +271,7 @@ test "a hatchling comes from its clutch's egg and parents, and not early" {
   expect broken_at(due - 1ms, state => hatch(edit state)) == rule
   expect broken_at(due, state => hatch(edit state, "him")) == rule
   for birth in [Birth { ..first_birth, mother: 2, father: 1 }, Birth { ..first_birth, clutch: 2 }] {
-    expect broken_at(due, state => hatch(edit state, "egg", birth)) == rule
+    expect broken_at(due, state => hatch(edit state, first_egg, birth)) == rule
   }
 }
 
@@ -274,7 +286,7 @@ test "a clutch's hatchlings are all of its eggs, and nothing else" {
 
 test "an egg can't hatch while its clutch stays unhatched" {
   expect broken_at(due, state => {
-    _ = state.add_moth(as_player("ann"), emperor(), "egg", :bred(first_birth))
+    _ = state.add_moth(as_player("ann"), emperor(), first_egg, :bred(first_birth))
   }) == "an egg hatches only with its whole clutch"
 }
 
@@ -282,12 +294,7 @@ test "an egg can't hatch while its clutch stays unhatched" {
 // clutch.
 fn lay_another(edit state: State, now: Moment, change: fn(edit Clutch)) {
   number = state.clutches.count_under(("ann", "emperor")) + 1
-  eggs: List<Text> = List.filled_by(12, at => "egg {at} of clutch {number}")
-  for egg in eggs {
-    state.genomes.insert(egg, emperor_genome(:male, "ground=jade/russet"))
-  }
-
-  var clutch = Clutch { mother: 1, father: 2, eggs, laid_at: now, hatches_at: now + 1h }
+  var clutch = new_clutch(edit state, number: number, laid_at: now)
   change(edit clutch)
   state.clutches.insert(("ann", "emperor", number), Private("ann", clutch))
 }
@@ -346,7 +353,8 @@ fn lend(edit state: State, lender_id: Str, genome_id: Str) {
   state.loans.put(("emperor", genome_id), loan)
 }
 
-const next_day = Moment.epoch() + 4h
+// A game day after the epoch, which is when Bo borrows.
+const next_day = Moment.epoch() + game_hour * 24
 
 // Bo borrows Ann's female and male, as his moths 1 and 2, in his places 1 and 2.
 fn borrow_couple(edit state: State) {
@@ -365,7 +373,7 @@ fn with_loans() -> State {
 test "only its owner lends a moth or takes it back" {
   rule = "only its owner lends a moth or takes it back"
   expect broken_by_ann(with_couple(), state => lend(edit state, "ann", "him")) == ""
-  expect broken_by_ann(with_egg(), state => lend(edit state, "ann", "egg")) == rule
+  expect broken_by_ann(with_egg(), state => lend(edit state, "ann", first_egg)) == rule
   expect broken_by(with_loans(), as_player("bo"), state => state.loans.remove(("emperor", "him")))
     == rule
 
