@@ -57,7 +57,7 @@ fn pair(caller: SignedIn<Text>, request: Request, species: Str, pairing: Pairing
   })
 }
 
-pub fn add(edit state: State, tx: Tx, species: Str, pairing: Pairing, speed: Pace) -> ClutchView {
+pub fn add(edit state: State, tx: Tx, species: Str, pairing: Pairing, pace: Pace) -> ClutchView {
   // One clutch is saved, with the parents and the `repeat` that were asked for.
   spec player = access.writer_for(tx)
   claim if succeeds {
@@ -67,13 +67,13 @@ pub fn add(edit state: State, tx: Tx, species: Str, pairing: Pairing, speed: Pac
       and (laid.mother, laid.father, laid.repeat)
         == (pairing.mother, pairing.father, pairing.repeat)
       and (old state).species.row(species) is some(kind)
-      and (laid.laid_at, laid.hatches_at) == (tx.now, tx.now + speed.hour * kind.hatch_hours)
+      and (laid.laid_at, laid.hatches_at) == (tx.now, tx.now + pace.hour * kind.hatch_hours)
       and laid.hatchlings is none
   }
 
   viewer = access.writer_for(tx)
   of = state.species_named(species)
-  clutch = lay(edit state, tx, of, pairing, speed.hours(of.hatch_hours))
+  clutch = lay(edit state, tx, of, pairing, pace.hours(of.hatch_hours))
   number = state.clutches.count_under((viewer.id(), of.name)) + 1
   state.clutches.insert(viewer.key(of.name, number), Private(viewer.id(), clutch))
   prove state.has_laid_since(old state, viewer, viewer.key(of.name, number), clutch)

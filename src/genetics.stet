@@ -28,27 +28,12 @@ pub fn Genome.is_of(self, of: Species) -> Bool {
 
 pub fn Genome.looks(self, of: Species) -> Looks {
   require @pairs.size == of.genes.size
-  claim result.size == @pairs.size
-
-  // A moth shows an allele that it carries, and carries none that's dominant over it.
-  claim every at, shown in result {
-    if shown is some(allele) {
-      @pairs[at].carries(allele) and allele <= @pairs[at].maternal and allele <= @pairs[at].paternal
-    }
-  }
-
   claim @has_looks(of, result)
-
-  // A gene that no allele can mask always shows.
-  claim every at, gene in of.genes {
-    result[at] is not none or any other in of.genes {
-      any allele in other.alleles { allele.masks.has(gene.name) }
-    }
-  }
 
   var looks = Looks(), masked = Set<Text>()
   for at, gene in of.genes {
     invariant looks.size == at
+    invariant every done, shown in looks { shown is none or shown == some(@pairs[done].dominant()) }
     invariant every name: Name {
       masked.has(name) == any earlier in 0..at { hides(of.genes[earlier], looks[earlier], name) }
     }

@@ -59,13 +59,13 @@ pub fn genes_change_no_pairing(
   tx: Tx,
   species: Str,
   pairing: Pairing,
-  speed: Pace,
+  pace: Pace,
 ) -> ProofOnly<Bool> fails nothing {
   proved require one.differs_only_in_genes(other)
   claim result
 
-  first = outcome(() => clutches.add(edit one, tx, species, pairing, speed))
-  second = outcome(() => clutches.add(edit other, tx, species, pairing, speed))
+  first = outcome(() => clutches.add(edit one, tx, species, pairing, pace))
+  second = outcome(() => clutches.add(edit other, tx, species, pairing, pace))
 
   // The prover needs the reply a few fields at a time.
   prove if first is :refused(_) { identical(first, second) }
