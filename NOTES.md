@@ -1,6 +1,8 @@
 # Notes
 
 ## Rules that must always hold
+README.md says what checks each of these, under the same numbers.
+
 1. Every hatchling gets exactly one copy of each gene from each parent.
 2. My notebook never rules out a moth's true genes.
 3. My notebook, a search and a forecast never use or tell anything that I haven't seen or can't work out.
