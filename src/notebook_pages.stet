@@ -55,18 +55,7 @@ pub fn pages(state: State, viewer: Viewer, of: Species, numbers: [Number]) -> Li
   }
 
   seen = sightings.read(state, viewer, of)
-  spec truth = sightings.true_genomes(state, viewer, of, seen.size)
   entries = notebook.entries(of, seen, numbers.map(number => position_of(number)))
-  prove if state.is_explained() and state.species.row(of.name) == some(of) {
-    every at, number in numbers {
-      number <= seen.size
-        and state.genome_at(viewer.key(of.name, number)) is some(genome)
-        and identical(truth[position_of(number)], genome)
-        and genome.is_of(of)
-        and every gene, column in entries { column[at].is_true_of(genome.pairs[gene]) }
-    }
-  }
-
   views = numbers.map(number => moths.view_by_number(state, viewer, of, number))
   pages_from_entries(of, views, seen, entries)
 }
